@@ -1,0 +1,85 @@
+import random
+import ./model { Output, Shoot }
+
+type SmallSide = Int where 2 <= it <= 7
+
+fn combined(shoot: Shoot, threshold: u16) -> Output {
+  pattern = Pattern.from_name(shoot.pattern) else panic("not a pattern")
+  job = Job { width: shoot.width, height: shoot.height, pattern, threshold }
+  var output = Output {}, positions = [0; 4]
+  run(
+    job,
+    (shift, edit row) => {
+      edit at = positions[shift.dx + 2 * shift.dy]
+      row.copy_from(shoot.shots[shift.dx + 2 * shift.dy][at..at + row.size])
+      at += row.size
+    },
+    (colors, map) => {
+      for x in 0..map.size {
+        output.photo.extend([colors.red[x], colors.green[x], colors.blue[x]])
+      }
+
+      output.map.extend(map)
+    },
+  )
+
+  output
+}
+
+// Every point and color has its own value, as in the finest fabric.
+fn fabric(x: Int, y: Int, channel: Int) -> u16 {
+  u16((x * 7919 + y * 104_729 + channel * 20_011) % 60_000)
+}
+
+test "any four shots give the model's photo and map" (
+  width: SmallSide,
+  height: SmallSide,
+  pattern: Pattern,
+  threshold: u16,
+  seed: u32,
+) {
+  var rng = random.new(seed)
+  shoot = model.shoot(width, height, pattern.name, (_, _, _, _) => u16(rng.below(65_536)))
+  expect combined(shoot, threshold) == shoot.combined(threshold)
+}
+
+test "a noisy scene with a few specks gives the model's photo and map" {
+  var rng = random.new(1)
+  shoot = model.shoot(each(17, 258, 530), 5, each(Pattern.all).name, (_, x, y, channel) => {
+    fabric(x, y, channel) + u16(if rng.below(400) == 0 { 5000 } else { rng.below(9) })
+  })
+
+  expect combined(shoot, 8) == shoot.combined(8)
+}
+
+test "a still scene comes back exactly, apart from the top row and the left column" (
+  width: SmallSide,
+  height: SmallSide,
+  pattern: Pattern,
+) {
+  shoot = model.shoot(width, height, pattern.name, (_, x, y, channel) => fabric(x, y, channel))
+  output = combined(shoot, 0)
+  for y in 0..height {
+    for x in 0..width {
+      at = y * width + x
+      is_edge = x == 0 or y == 0
+      expect output.map[at] == if is_edge { 128 } else { 0 }
+      expect is_edge or output.photo[3 * at..3 * at + 3] == [0, 1, 2].map(c => fabric(x, y, c))
+    }
+  }
+}
+
+test "a flat color has no fringe, even where it's estimated" {
+  color: [u16; 3] = [65_535, 300, 7]
+  shoot = model.shoot(5, 4, each(Pattern.all).name, (_, _, _, channel) => color[channel])
+  expect combined(shoot, 0).photo == List.filled_by(60, at => color[at % 3])
+}
+
+test "a thread that's in just one of the later shots leaves no ghost" {
+  shot_with_thread = each(1..4)
+  shoot = model.shoot(9, 9, each(Pattern.all).name, (shot, x, y, _) => {
+    if shot == shot_with_thread and x == 4 and 2 <= y <= 6 { 9000 } else { 100 }
+  })
+
+  expect combined(shoot, 50).photo.all(sample => sample == 100)
+}

@@ -1,0 +1,86 @@
+// A slow and obvious combiner, written from the spec, and a camera to take shots for it. It calls
+// none of the program's code.
+
+// `pattern` is four letters, such as "rggb". Shots are in the order 0,0 1,0 0,1 1,1.
+pub data Shoot { width: Int, height: Int, pattern: Text, shots: List<List<u16>> }
+
+// The photo has red, green and blue for each pixel in turn.
+pub data Output { photo: List<u16> = [], map: List<u8> = [] }
+
+const offsets = [(0, 0), (1, 0), (0, 1), (1, 1)]
+
+fn filter_at(pattern: Str, x: Int, y: Int) -> u8 { pattern[2 * y.floor_mod(2) + x.floor_mod(2)] }
+
+// `scene` is given a shot's number, a point, and 0, 1 or 2 for red, green or blue.
+pub fn shoot(width: Size, height: Size, pattern: Str, scene: fn(Int, Int, Int, Int) -> u16) -> Shoot {
+  var shots = List<List<u16>>()
+  for number, (dx, dy) in offsets {
+    var shot = List<u16>()
+    for y in 0..height {
+      for x in 0..width {
+        channel = "rgb".find(filter_at(pattern, x, y)) else panic("a pattern has only r, g and b")
+        shot.push(scene(number, x + dx, y + dy, channel))
+      }
+    }
+
+    shots.push(shot)
+  }
+
+  Shoot { width, height, pattern, shots }
+}
+
+// Every reading of one color at a point of the photo.
+fn Shoot.readings(self, x: Int, y: Int, color: u8) -> List<Int> {
+  var found = List<Int>()
+  for number, (dx, dy) in offsets {
+    is_covered = 0 <= x - dx < @width and 0 <= y - dy < @height
+    if is_covered and filter_at(@pattern, x - dx, y - dy) == color {
+      found.push(@shots[number][(y - dy) * @width + x - dx])
+    }
+  }
+
+  found
+}
+
+fn Shoot.is_covered(self, x: Int, y: Int) -> Bool {
+  "rgb".bytes.sum(color => @readings(x, y, color).size) == 4
+}
+
+fn Shoot.exceeds(self, x: Int, y: Int, threshold: Int) -> Bool {
+  greens = @readings(x, y, 'g')
+  @is_covered(x, y) and (greens[0] - greens[1]).abs() > threshold
+}
+
+fn square_around(x: Int, y: Int) -> List<(Int, Int)> {
+  List.filled_by(9, n => (x + n % 3 - 1, y + n / 3 - 1))
+}
+
+fn mirror(at: Int, size: Int) -> Int { if at < 0 { 1 } else if at == size { size - 2 } else { at } }
+
+// The first shot's readings of one color that are nearest to a point.
+fn Shoot.nearest(self, x: Int, y: Int, color: u8) -> List<Int> {
+  points: List<(Int, Int)> =
+    if filter_at(@pattern, x, y) == color { [(x, y)] } else { square_around(x, y) }
+  points
+    .filter(((column, row)) => filter_at(@pattern, column, row) == color)
+    .map(((column, row)) => Int(@shots[0][mirror(row, @height) * @width + mirror(column, @width)]))
+}
+
+fn rounded_mean(values: [Int]) -> u16 { u16((2 * values.sum() + values.size) / (2 * values.size)) }
+
+pub fn Shoot.combined(self, threshold: Int) -> Output {
+  var output = Output {}
+  for y in 0..@height {
+    for x in 0..@width {
+      is_near = square_around(x, y).any(((column, row)) => @exceeds(column, row, threshold))
+      gray: u8 = if not @is_covered(x, y) { 128 } else if is_near { 255 } else { 0 }
+      output.map.push(gray)
+      for color in "rgb".bytes {
+        values = if gray == 0 { @readings(x, y, color) } else { @nearest(x, y, color) }
+        output.photo.push(rounded_mean(values))
+      }
+    }
+  }
+
+  output
+}
