@@ -1,0 +1,44 @@
+import system { FakeDisk }
+
+with Fs, Disk, FileInfo, FileControl = FakeDisk.new()
+
+fn read_all(file: [u8]) -> List<u16> {
+  Fs.files["a"] = copy file
+  var shot = open("a"), all = List<u16>()
+  var row = List.filled(shot.header.width, u16(0))
+  for _ in 0..shot.header.height {
+    shot.read_row(edit row)
+    all.extend(row)
+  }
+
+  shot.expect_end()
+  all
+}
+
+fn refusal_of(file: [u8]) -> Text {
+  _ = read_all(file) catch e { return "{e}" }
+  "accepted"
+}
+
+test "samples take one byte or two, by the maximum" {
+  expect read_all("P5 2 2 100 abcd") == [97, 98, 99, 100]
+  expect read_all(concat(["P5 2 2 256 ", [1, 0, 0, 1, 0, 255, 0, 0]])) == [256, 1, 255, 0]
+}
+
+test "a row may be longer than the first fill" {
+  width = first_fill + 1
+  row = List.filled_by(width, x => u8(x % 251))
+  expect read_all(concat(["P5 {width} 2 255 ", row, row])) == (row + row).map(byte => u16(byte))
+}
+
+test "a damaged shot is refused by name" {
+  expect refusal_of("GIF89a") == `"a": it isn't a binary PGM (P5) file`
+  expect refusal_of("P5 2 2 255 abc") == `"a": it ends before its last row`
+  expect refusal_of("P5 2 2 255\r\nabcd") == `"a": it has more data after its last row`
+  expect refusal_of("P5 2 2 99 abcd") == `"a": it has a sample of 100, above its maximum of 99`
+}
+
+test "a huge width in a small file is refused as it's opened" {
+  Fs.files["a"] = copy "P5 2147483647 2147483647 65535 abcd".bytes
+  expect open("a") fails BadShot { reason: "it ends before its last row", .. }
+}
