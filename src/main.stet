@@ -1,14 +1,28 @@
-// sensor-shift --shot X,Y FILE (four times)
+// sensor-shift --shot X,Y FILE (four times) --out PHOTO --map MAP
+//
+// Exits with 2 for a mistake in the command line, and with 1 for a file that can't be used.
 import cli
 import io
+import ./develop
 import ./shifts
+import ./weave
 
 // Weaves four sensor-shifted exposures into one full-color photo.
 data Options {
-  shots: List<(Text, cli.File)>,  // a PGM file and its shift. Give each of 0,0 1,0 0,1 and 1,1 once
+  shots: List<(Text, cli.File)>,   // a shift and its PGM file, for each of 0,0 1,0 0,1 and 1,1
+  out: cli.File,                   // where to write the photo, as PPM
+  map: cli.File,                   // where to write the map of estimated pixels, as PGM
+  pattern: weave.Pattern = :rggb,  // the colors of a shot's top left four pixels
+  threshold: u16?,                 // how far the greens may differ (default: 2% of the maximum)
 }
 
-Options is cli.Cli { shots as "--shot X,Y FILE" }
+Options is cli.Cli {
+  shots as "--shot X,Y FILE"
+  out as "-o --out PHOTO"
+  map as "-m --map MAP"
+  pattern as "-p --pattern"
+  threshold as "-t --threshold"
+}
 
 type UnknownShift { label: Text }
 
@@ -29,6 +43,18 @@ fn report(exit_code: u8, message: Str) -> u8 {
 
 fn main() -> u8 {
   options = cli.read<Options>("sensor-shift") catch e { return cli.report(e) }
-  _ = arrange_files(options.shots) catch e { return report(2, "{e}") }
+  files = arrange_files(options.shots) catch e { return report(2, "{e}") }
+  request = develop.Request {
+    shots: files.map(file => file.path()),
+    photo: options.out.path(),
+    map: options.map.path(),
+    pattern: options.pattern,
+    threshold: options.threshold,
+  }
+
+  summary = develop.run(request) catch e { return report(1, "{e}") }
+  size = "{summary.header.width}x{summary.header.height}"
+  moving = summary.moving.with_noun("pixel", "pixels")
+  Console.print("{size}, threshold {summary.threshold}: {moving} estimated because of movement")
   0
 }

@@ -1,19 +1,135 @@
 // These tests run the real main on a simulated machine.
-import server/scenarios { CommandResult, run_command }
+import random
+import server/scenarios { CommandResult, read_file, read_file_bytes, run_command, write_file }
+import ./model
 
-fn with_tool(scene: fn()) { scenarios.run(main, autostart: false, scene) }
+const shots = "--shot 0,0 a --shot 1,0 b --shot 0,1 c --shot 1,1 d"
+const command = "{shots} --out photo --map map"
 
-fn refusal(exit_code: u8, message: Str) -> CommandResult {
-  CommandResult { exit_code, stderr: "sensor-shift: {message}\n" }
+// The machine starts with a still set of 2x2 shots, and the output of an earlier run.
+fn with_tool(scene: fn()) {
+  scenarios.run(
+    main,
+    autostart: false,
+    files: [
+      ("a", "P5 2 2 255 abcd"),
+      ("b", "P5 # A comment\n2 2 255 efgh"),
+      ("c", "P5 2 2 255 ijkl"),
+      ("d", "P5 2 2 255 mnop"),
+      ("photo", "old photo"),
+      ("map", "old map"),
+    ],
+    scene,
+  )
+}
+
+fn expect_refusal(arguments: Str, exit_code: u8, message: Str) {
+  expect run_command(arguments) == CommandResult { exit_code, stderr: "sensor-shift: {message}\n" }
+  expect read_file("photo") == "old photo" and read_file("map") == "old map"
+}
+
+fn image_file(kind: Str, width: Int, height: Int, max_value: u16, samples: [u16]) -> List<u8> {
+  var file = copy "{kind}\n{width} {height}\n{max_value}\n".bytes
+  for sample in samples {
+    if max_value > 255 { file.push(u8(sample / 256)) }
+    file.push(u8(sample % 256))
+  }
+
+  file
+}
+
+test "a small set, worked by hand" with scenarios {
+  with_tool(() => {
+    expect run_command(command)
+      == CommandResult { stdout: "2x2, threshold 5: 0 pixels estimated because of movement\n" }
+
+    // The last pixel has the red m, the greens g and j, and the blue d. The rest come from "abcd".
+    expect read_file("photo") == "P6\n2 2\n255\nacdabdacdmid"
+    expect read_file_bytes("map") == concat(["P5\n2 2\n255\n", [128, 128, 128, 0]])
+
+    expect run_command("{command} --threshold 2")
+      == CommandResult { stdout: "2x2, threshold 2: 1 pixel estimated because of movement\n" }
+    expect read_file("photo") == "P6\n2 2\n255\nacdabdacdacd"
+    expect read_file_bytes("map") == concat(["P5\n2 2\n255\n", [128, 128, 128, 255]])
+  })
+}
+
+type SmallSide = Int where 2 <= it <= 6
+
+table Depth   | max_value: u16 {
+  one_bit     | 1
+  eight_bits  | 255
+  just_wide   | 256
+  twelve_bits | 4095
+  full        | 65_535
+}
+
+test "the files match the model, with the shots in any order" (
+  width: SmallSide,
+  height: SmallSide,
+  depth: Depth,
+  pattern: weave.Pattern,
+  percent: u8,
+  seed: u32,
+) with scenarios {
+  var rng = random.new(seed)
+  max_value = depth.max_value
+  threshold = Int(max_value) * (percent % 101) / 100
+  shoot =
+    model.shoot(width, height, pattern.name, (_, _, _, _) => u16(rng.below(Int(max_value) + 1)))
+  expected = shoot.combined(threshold)
+
+  var options = shots.split_text("--shot ").list()[1..].map(shot => "--shot {shot.trim()}")
+  rng.shuffle(edit options)
+  with_tool(() => {
+    for number, name in ["a", "b", "c", "d"] {
+      write_file(name, image_file("P5", width, height, max_value, shoot.shots[number]))
+    }
+
+    result = run_command("{options.join(" ")} -o photo -m map -p {pattern.name} -t {threshold}")
+    expect result.exit_code == 0
+    expect result.stdout.contains(": {expected.map.count(gray => gray == 255)} pixel")
+    expect read_file_bytes("photo") == image_file("P6", width, height, max_value, expected.photo)
+    expect read_file_bytes("map") == concat(["P5\n{width} {height}\n255\n", expected.map])
+  })
 }
 
 test "a set with a missing, repeated or unknown shift is refused" with scenarios {
   with_tool(() => {
-    three = "--shot 0,0 a --shot 1,0 b --shot 1,1 d"
-    expect run_command(three) == refusal(2, "shift 0,1 is missing")
-    expect run_command("{three} --shot 1,0 c") == refusal(2, "shift 1,0 is repeated")
-    expect run_command("{three} --shot 0,2 c")
-      == refusal(2, "\"0,2\" isn't a shift: use 0,0 or 1,0 or 0,1 or 1,1")
-    expect run_command("{three} --shot 0,1 c").exit_code == 0
+    three = "--out photo --map map --shot 0,0 a --shot 1,0 b --shot 1,1 d"
+    expect_refusal(three, 2, "shift 0,1 is missing")
+    expect_refusal("{three} --shot 1,0 c", 2, "shift 1,0 is repeated")
+    expect_refusal("{command} --shot 1,1 d", 2, "shift 1,1 is repeated")
+    expect_refusal("{three} --shot 0,2 c", 2, `"0,2" isn't a shift: use 0,0 or 1,0 or 0,1 or 1,1`)
   })
+}
+
+table Damage  | file: Str           | reason: Str {
+  other_size  | "P5 3 2 255 abcdef" | "it's 3x2 with a maximum of 255, but shot 0,0 is 2x2 with a maximum of 255"
+  other_depth | "P5 2 2 200 abcd"   | "it's 2x2 with a maximum of 200, but shot 0,0 is 2x2 with a maximum of 255"
+  short       | "P5 2 2 255 abc"    | "it ends before its last row"
+  long        | "P5 2 2 255 abcde"  | "it has more data after its last row"
+  color       | "P6 2 2 255 abcd"   | "it isn't a binary PGM (P5) file"
+}
+
+test "a bad shot leaves the old photo and map" with scenarios {
+  damage = each(Damage.all)
+  name = each("b", "c", "d")
+  with_tool(() => {
+    write_file(name, damage.file)
+    expect_refusal(command, 1, "\"{name}\": {damage.reason}")
+  })
+}
+
+test "a file that can't be opened is named" with scenarios {
+  with_tool(() => {
+    expect_refusal(command.replace("1,1 d", "1,1 e"), 1, `"e": no such file or folder`)
+    expect_refusal("{shots} -o no/photo -m map", 1, `"no/photo": no such file or folder`)
+    expect_refusal("{shots} -o photo -m no/map", 1, `"no/map": no such file or folder`)
+  })
+}
+
+test "a bad option exits with 2" with scenarios {
+  option = each("-t -1", "-t 65536", "-t 1.5", "-p rgbg", "extra")
+  with_tool(() => { expect run_command("{command} {option}").exit_code == 2 })
 }

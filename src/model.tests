@@ -12,7 +12,12 @@ const offsets = [(0, 0), (1, 0), (0, 1), (1, 1)]
 fn filter_at(pattern: Str, x: Int, y: Int) -> u8 { pattern[2 * y.floor_mod(2) + x.floor_mod(2)] }
 
 // `scene` is given a shot's number, a point, and 0, 1 or 2 for red, green or blue.
-pub fn shoot(width: Size, height: Size, pattern: Str, scene: fn(Int, Int, Int, Int) -> u16) -> Shoot {
+pub fn shoot(
+  width: Size,
+  height: Size,
+  pattern: Str,
+  scene: fn(Int, Int, Int, Int) -> u16,
+) -> Shoot {
   var shots = List<List<u16>>()
   for number, (dx, dy) in offsets {
     var shot = List<u16>()
@@ -55,12 +60,18 @@ fn square_around(x: Int, y: Int) -> List<(Int, Int)> {
   List.filled_by(9, n => (x + n % 3 - 1, y + n / 3 - 1))
 }
 
-fn mirror(at: Int, size: Int) -> Int { if at < 0 { 1 } else if at == size { size - 2 } else { at } }
+fn mirror(at: Int, size: Int) -> Int {
+  if at < 0 { 1 } else if at == size { size - 2 } else { at }
+}
 
 // The first shot's readings of one color that are nearest to a point.
 fn Shoot.nearest(self, x: Int, y: Int, color: u8) -> List<Int> {
-  points: List<(Int, Int)> =
-    if filter_at(@pattern, x, y) == color { [(x, y)] } else { square_around(x, y) }
+  points: List<(Int, Int)> = if filter_at(@pattern, x, y) == color {
+    [(x, y)]
+  } else {
+    square_around(x, y)
+  }
+
   points
     .filter(((column, row)) => filter_at(@pattern, column, row) == color)
     .map(((column, row)) => Int(@shots[0][mirror(row, @height) * @width + mirror(column, @width)]))

@@ -1,0 +1,84 @@
+// Combines four shots' files, and saves the photo and the map.
+
+import file_changes { Writer }
+import ./combine
+import ./fallback
+import ./netpbm { Header }
+import ./samples
+import ./shot_file { BadShot, ShotFile }
+import ./weave { Pattern }
+
+// `shots` are in the order of `Shift.all`.
+pub data Request { shots: List<Path>, photo: Path, map: Path, pattern: Pattern, threshold: u16? }
+  where shots.size == 4
+
+// `moving` counts the pixels that were estimated because of movement.
+pub data Summary { header: Header, threshold: u16, moving: Int }
+
+pub fn run(request: Request) -> Summary {
+  var shots = request.shots.map(path => shot_file.open(path))
+  header = shared_header(shots)
+  threshold = request.threshold else header.max_value / 50
+  job = combine.Job {
+    width: header.width,
+    height: header.height,
+    pattern: request.pattern,
+    threshold,
+  }
+
+  var moving = 0
+  file_changes.save_by_writer(request.map, (edit map) => {
+    file_changes.save_by_writer(request.photo, (edit photo) => {
+      moving = write_images(job, header, edit shots, edit photo, edit map)
+
+      // Both files have to be on the disk before either replaces an old one, or a full disk could
+      // leave a new photo beside an old map.
+      map.sync()
+    })
+  })
+
+  Summary { header, threshold, moving }
+}
+
+fn shared_header(shots: [ShotFile]) -> Header {
+  require shots.size > 0
+
+  header = shots[0].header
+  for shot in shots {
+    if shot.header != header {
+      fail BadShot { name: shot.name(), reason: "it's {shot.header}, but shot 0,0 is {header}" }
+    }
+  }
+
+  header
+}
+
+// Returns how many pixels were estimated because of movement.
+fn write_images(
+  job: combine.Job,
+  header: Header,
+  edit shots: [ShotFile],
+  edit photo: Writer,
+  edit map: Writer,
+) -> Int {
+  photo.add(header.ppm_text())
+  map.add(Header { ..header, max_value: 255 }.pgm_text())
+
+  var pixels = List.filled(3 * header.row_size(), u8(0)), moving = 0
+  combine.run(
+    job,
+    (shift, edit row) => shots[Int(shift)].read_row(edit row),
+    (colors, grays) => {
+      samples.interleave(colors, header.is_wide(), edit pixels)
+      photo.add(pixels)
+      map.add(grays)
+      moving += count_moving(grays)
+    },
+  )
+
+  for edit shot in shots { shot.expect_end() }
+
+  moving
+}
+
+simd fn count_moving(grays: [u8]) -> Int { grays.count(gray => gray == fallback.moving) }
