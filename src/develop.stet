@@ -1,10 +1,12 @@
 // Combines four shots' files, and saves the photo and the map.
 
 import file_changes { Writer }
+import io
 import ./combine
 import ./fallback
 import ./netpbm { Header }
 import ./samples
+import ./shifts { Shift }
 import ./shot_file { BadShot, ShotFile }
 import ./weave { Pattern }
 
@@ -15,7 +17,18 @@ pub data Request { shots: List<Path>, photo: Path, map: Path, pattern: Pattern, 
 // `moving` counts the pixels that were estimated because of movement.
 pub data Summary { header: Header, threshold: u16, moving: Int }
 
+// Two of the names in a request lead to one file.
+pub data SameFile { first: Text, second: Text }
+
+pub SameFile is Shown {
+  fn text(self) -> Text { "{@first} and {@second} are the same file" }
+}
+
+const same_outputs = SameFile { first: "the photo", second: "the map" }
+
 pub fn run(request: Request) -> Summary {
+  check_separate_files(request)
+
   var shots = request.shots.map(path => shot_file.open(path))
   header = shared_header(shots)
   threshold = request.threshold else header.max_value / 50
@@ -35,9 +48,31 @@ pub fn run(request: Request) -> Summary {
       // leave a new photo beside an old map.
       map.sync()
     })
+
+    // A link to a new photo, or its name in another case, can only be recognized now that it
+    // exists.
+    if io.is_same_file(request.photo, request.map) { fail same_outputs }
   })
 
   Summary { header, threshold, moving }
+}
+
+// One file under two shifts is a repeated shot, and an output mustn't replace a shot or the other.
+fn check_separate_files(request: Request) {
+  paths = request.shots + [request.photo, request.map]
+  roles = Shift.all.map(shift => "shot {shift}") + ["the photo", "the map"]
+  for later in 1..paths.size {
+    for earlier in 0..later {
+      if io.is_same_file(paths[earlier], paths[later]) {
+        fail SameFile { first: roles[earlier], second: roles[later] }
+      }
+    }
+  }
+
+  // Unlike `is_same_file`, this sees two names for a file that's yet to be made.
+  if io.is_within(request.photo, request.map) and io.is_within(request.map, request.photo) {
+    fail same_outputs
+  }
 }
 
 fn shared_header(shots: [ShotFile]) -> Header {

@@ -1,6 +1,9 @@
 // These tests run the real main on a simulated machine.
+import file_details
 import random
-import server/scenarios { CommandResult, read_file, read_file_bytes, run_command, write_file }
+import server/scenarios {
+  CommandResult, main_host, read_file, read_file_bytes, run_command, write_file,
+}
 import ./model
 
 const shots = "--shot 0,0 a --shot 1,0 b --shot 0,1 c --shot 1,1 d"
@@ -132,4 +135,54 @@ test "a file that can't be opened is named" with scenarios {
 test "a bad option exits with 2" with scenarios {
   option = each("-t -1", "-t 65536", "-t 1.5", "-p rgbg", "extra")
   with_tool(() => { expect run_command("{command} {option}").exit_code == 2 })
+}
+
+test "one file can't be two shots" with scenarios {
+  with_tool(() => {
+    twice = command.replace("1,1 d", "1,1 ./b")
+    expect_refusal(twice, 1, "shot 1,0 and shot 1,1 are the same file")
+  })
+}
+
+test "an output can't replace a shot or the other output" with scenarios {
+  with_tool(() => {
+    expect_refusal("{shots} -o a -m map", 1, "shot 0,0 and the photo are the same file")
+    expect_refusal("{shots} -o photo -m ./d", 1, "shot 1,1 and the map are the same file")
+    expect_refusal("{shots} -o photo -m photo", 1, "the photo and the map are the same file")
+    expect_refusal("{shots} -o new -m ./new", 1, "the photo and the map are the same file")
+    expect read_file("a") == "P5 2 2 255 abcd" and read_file("d") == "P5 2 2 255 mnop"
+    expect read_file("new") is none
+  })
+}
+
+test "a map that's a link to the new photo doesn't replace it" with scenarios {
+  with_tool(() => {
+    main_host().edit_disk((edit disk) => {
+      with Fs, Disk, FileInfo, FileControl = edit disk { file_details.make_symlink("new", "link") }
+    })
+
+    expect_refusal("{shots} -o new -m link", 1, "the photo and the map are the same file")
+    expect read_file("new") == "P6\n2 2\n255\nacdabdacdmid"
+  })
+}
+
+test "a disk with no room for both outputs replaces neither" with scenarios {
+  room = each(0..38)  // The photo takes 23 bytes, and the map 15.
+  with_tool(() => {
+    main_host().edit_disk((edit disk) => { disk.free_bytes = room })
+    expect run_command(command).exit_code == 1
+    expect read_file("photo") == "old photo" and read_file("map") == "old map"
+  })
+}
+
+test "a kill, a power cut or a failing disk leaves each output whole" with scenarios {
+  with_tool(() => {
+    simulate(() => { _ = run_command(command) })
+
+    is_new = read_file("photo") != "old photo"
+    new_map = concat(["P5\n2 2\n255\n", [128, 128, 128, 0]])
+    expect not is_new or read_file("photo") == "P6\n2 2\n255\nacdabdacdmid"
+    expect read_file("map") == "old map" or (is_new and read_file_bytes("map") == new_map)
+    expect read_file("a") == "P5 2 2 255 abcd"
+  })
 }
