@@ -1,0 +1,50 @@
+#!/usr/bin/env python3
+"""Combines four 61-megapixel shots that arrive through pipes, and checks every still pixel."""
+import os
+import random
+import threading
+import time
+
+from pnm import NAMES, SHIFTS, channel_at, combine, header, pack
+
+WIDTH, HEIGHT, MAX_VALUE = 9504, 6336, 16383
+PERIOD = 14  # The scene repeats after this many rows, so that it's quick to make.
+MOVED_ROW = 5000  # Shot 1,1 sees something bright across this row of the photo.
+
+rng = random.Random(1)
+scene = [[[rng.randrange(8000) for _ in range(3)] for _ in range(WIDTH + 1)] for _ in range(PERIOD)]
+
+
+def send_shot(name, dx, dy):
+    rows = [
+        pack([scene[(y + dy) % PERIOD][x + dx][channel_at("rggb", x, y)] for x in range(WIDTH)], MAX_VALUE)
+        for y in range(PERIOD)
+    ]
+    with open(name, "wb") as pipe:
+        pipe.write(header("P5", WIDTH, HEIGHT, MAX_VALUE))
+        for y in range(HEIGHT):
+            has_moved = (dx, dy) == (1, 1) and y + dy == MOVED_ROW
+            pipe.write(pack([MAX_VALUE] * WIDTH, MAX_VALUE) if has_moved else rows[y % PERIOD])
+
+
+for name, shift in zip(NAMES, SHIFTS):
+    os.mkfifo(name)
+    threading.Thread(target=send_shot, args=(name, *shift), daemon=True).start()
+
+start = time.monotonic()
+printed = combine()
+print(f"combined in {time.monotonic() - start:.2f} s")
+assert printed == f"{WIDTH}x{HEIGHT}, threshold 327: {3 * (WIDTH - 1):,} pixels estimated because of movement\n"
+
+true_rows = [pack([sample for pixel in row[1:WIDTH] for sample in pixel], MAX_VALUE) for row in scene]
+with open("photo.ppm", "rb") as photo, open("map.pgm", "rb") as grays:
+    for file, expected in [(photo, header("P6", WIDTH, HEIGHT, MAX_VALUE)), (grays, header("P5", WIDTH, HEIGHT, 255))]:
+        assert file.read(len(expected)) == expected
+
+    for y in range(HEIGHT):
+        gray = 128 if y == 0 else 255 if abs(y - MOVED_ROW) <= 1 else 0
+        assert grays.read(WIDTH) == bytes([128]) + bytes([gray]) * (WIDTH - 1), y
+        row = photo.read(6 * WIDTH)
+        assert len(row) == 6 * WIDTH and (gray != 0 or row[6:] == true_rows[y % PERIOD]), y
+
+    assert photo.read() == b"" and grays.read() == b""
