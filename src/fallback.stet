@@ -16,9 +16,18 @@ const block_size = 256
 pub data Window<T> { above: [T], here: [T], below: [T] }
   where above.size == here.size and below.size == here.size and here.size >= 2
 
+spec fn is_near_movement(moved: Window<Bool>, x: Int) -> Bool {
+  any column in max(x - 1, 0)..min(x + 2, moved.here.size) {
+    moved.above[column] or moved.here[column] or moved.below[column]
+  }
+}
+
 // Fills in row `y` of the map, given which points' greens differ by more than the threshold.
 pub simd fn mark(y: Size, moved: Window<Bool>, edit map: [u8]) {
   require map.size == moved.here.size
+  claim every x in 0..map.size {
+    map[x] == if x == 0 or y == 0 { 128 } else if is_near_movement(moved, x) { 255 } else { 0 }
+  }
 
   if y == 0 {
     map.fill(uncovered)
@@ -49,6 +58,15 @@ inline fn gray_at(moved: Window<Bool>, left: Size, x: Size, right: Size) -> u8 {
 // Replaces each pixel of row `y` that isn't still in `map` with an estimate from `shot`.
 pub simd fn estimate(pattern: Pattern, y: Size, shot: Window<u16>, map: [u8], edit colors: Colors) {
   require shot.here.size == map.size, colors.red.size == map.size
+
+  // A pixel that's black in the map keeps its measured color.
+  claim every x in 0..map.size {
+    if map[x] == 0 {
+      colors.red[x] == (old colors).red[x]
+        and colors.green[x] == (old colors).green[x]
+        and colors.blue[x] == (old colors).blue[x]
+    }
+  }
 
   last = map.size - 1
   estimate_pixel(pattern, y, shot, 1, 0, 1, map[0], edit colors)

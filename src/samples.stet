@@ -18,8 +18,8 @@ spec fn sample_at(bytes: [u8], is_wide: Bool, index: Int) -> Int {
 // Reads a row of a PGM file into `row`, and returns its largest sample.
 pub simd fn unpack(bytes: [u8], is_wide: Bool, edit row: [u16]) -> u16 {
   require bytes.size == if is_wide { 2 * row.size } else { row.size }
-  tested claim every x in 0..row.size { row[x] == sample_at(bytes, is_wide, x) }
-  tested claim every x in 0..row.size { row[x] <= result }
+  claim every x in 0..row.size { row[x] == sample_at(bytes, is_wide, x) }
+  claim every x in 0..row.size { row[x] <= result }
 
   var largest = u16(0)
   if is_wide {
@@ -40,6 +40,11 @@ pub simd fn unpack(bytes: [u8], is_wide: Bool, edit row: [u16]) -> u16 {
 // Writes `colors` as a row of a PPM file. Unless `is_wide`, each sample has to fit in a byte.
 pub simd fn interleave(colors: Colors, is_wide: Bool, edit bytes: [u8]) {
   require bytes.size == if is_wide { 6 * colors.red.size } else { 3 * colors.red.size }
+  claim every x in 0..colors.red.size {
+    sample_at(bytes, is_wide, 3 * x) == colors.red[x]
+      and sample_at(bytes, is_wide, 3 * x + 1) == colors.green[x]
+      and sample_at(bytes, is_wide, 3 * x + 2) == colors.blue[x]
+  }
 
   Colors { red, green, blue } = colors
   if is_wide {
