@@ -1,7 +1,7 @@
 // Decides which pixels can't be woven, and estimates their color from one shot.
 
 import ./samples { Colors }
-import ./weave { Pattern, average }
+import ./weave { Filter, Pattern, average, filter_at }
 
 // The grays of the map.
 pub const still: u8 = 0
@@ -55,6 +55,22 @@ inline fn gray_at(moved: Window<Bool>, left: Size, x: Size, right: Size) -> u8 {
   if is_near { moving } else { still }
 }
 
+// The pixel's own reading of a color, or else the rounded average of its neighbors' readings of it.
+spec fn bilinear(pattern: Pattern, y: Int, shot: Window<u16>, x: Int, color: Filter) -> Int {
+  left = if x == 0 { x + 1 } else { x - 1 }
+  right = if x + 1 == shot.here.size { x - 1 } else { x + 1 }
+  beside = Int(shot.here[left]) + shot.here[right]
+  upright = Int(shot.above[x]) + shot.below[x]
+  corners = Int(shot.above[left]) + shot.above[right] + shot.below[left] + shot.below[right]
+
+  is_beside = filter_at(pattern, :home, x + 1, y) == color
+  is_upright = filter_at(pattern, :home, x, y + 1) == color
+  if filter_at(pattern, :home, x, y) == color { return shot.here[x] }
+  if is_beside and is_upright { return (beside + upright + 2) / 4 }
+  if is_beside { return (beside + 1) / 2 }
+  if is_upright { (upright + 1) / 2 } else { (corners + 2) / 4 }
+}
+
 // Replaces each pixel of row `y` that isn't still in `map` with an estimate from `shot`.
 pub simd fn estimate(pattern: Pattern, y: Size, shot: Window<u16>, map: [u8], edit colors: Colors) {
   require shot.here.size == map.size, colors.red.size == map.size
@@ -65,6 +81,15 @@ pub simd fn estimate(pattern: Pattern, y: Size, shot: Window<u16>, map: [u8], ed
       colors.red[x] == (old colors).red[x]
         and colors.green[x] == (old colors).green[x]
         and colors.blue[x] == (old colors).blue[x]
+    }
+  }
+
+  // Every other pixel's color comes from the one shot alone.
+  tested claim every x in 0..map.size {
+    if map[x] != 0 {
+      colors.red[x] == bilinear(pattern, y, shot, x, :r)
+        and colors.green[x] == bilinear(pattern, y, shot, x, :g)
+        and colors.blue[x] == bilinear(pattern, y, shot, x, :b)
     }
   }
 

@@ -23,7 +23,7 @@ inline fn parity(n: Int) -> u16 { u16.wrap(n) & 1 }
 pub data RowPair { straight: [u16], shifted: [u16] } where shifted.size == straight.size
 
 // The claims describe the sensor by its pattern's name, and use none of the code's parity tests.
-type Filter = r | g | b
+pub type Filter = r | g | b
 
 spec fn filters(pattern: Pattern) -> [Filter; 4] {
   match pattern {
@@ -35,7 +35,7 @@ spec fn filters(pattern: Pattern) -> [Filter; 4] {
 }
 
 // The color that a shot measures at the photo's point (x, y).
-spec fn filter_at(pattern: Pattern, shift: Shift, x: Int, y: Int) -> Filter {
+pub spec fn filter_at(pattern: Pattern, shift: Shift, x: Int, y: Int) -> Filter {
   filters(pattern)[2 * (y - shift.dy).floor_mod(2) + (x - shift.dx).floor_mod(2)]
 }
 
