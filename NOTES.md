@@ -2,7 +2,7 @@
 
 ## Open questions about the spec
 - **Which files does the camera give?** The spec names no format. Shots are binary PGM files, which raw converters write, and the photo is a binary PPM file.
-- **How is a shot's shift known?** A PGM file doesn't record it, so the user states it. A shot with the wrong label, or a copy of another shot, can't be told from a scene that moved, and shows up in the map.
+- **How is a shot's shift known?** A PGM file doesn't record it, so the user states it. A shot with the wrong label, or a copy of another shot, isn't refused. Where it makes the greens disagree, it's treated as movement.
 - **How far is "around" a pixel that exceeds the threshold?** One pixel, diagonals included. Each point's greens come from only two of the shots, so a change in one shot shows at every other pixel, and one pixel is the least that closes those gaps.
 - **What is the threshold?** The user's choice, in the sensor's counts. The default is 2% of the shots' maximum value.
 
@@ -13,3 +13,13 @@
 4. The map shows exactly the pixels that were estimated.
 5. A set with a missing or repeated shift is refused, and a full set is accepted in any order.
 6. A run never harms my shots, and one that's refused leaves my earlier photo and map as they were.
+
+## Other rules
+- The four shots must agree in width, height and maximum value. A side is from 2 to 2,147,483,647 pixels.
+- A shot is refused if it's cut short, has anything after its last row, or has a sample above its maximum.
+- One file given for two shifts is refused, even through a link. So are outputs that are a shot or each other. If the map's name turns out to lead to a photo that didn't exist before, that photo is kept and no map is written.
+- The default threshold is rounded down.
+- Only greens are compared, so movement that changes just red or blue isn't seen.
+- The top row and the left column are gray in the map even beside movement, and aren't in the printed count.
+- An estimate at a border mirrors the shot across it.
+- The outputs have to be ordinary files. Both are written in full, and then the photo replaces its old file, and then the map. A crash or a disk error between those two steps, or two runs with the same outputs, can leave one run's photo beside another's map.
