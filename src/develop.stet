@@ -1,8 +1,8 @@
 // Combines four shots' files, and saves the photo and the map.
 
-import file_changes { Writer }
 import io
 import ./combine
+import ./draft { Draft, with_draft }
 import ./fallback
 import ./netpbm { Header }
 import ./samples
@@ -24,6 +24,10 @@ pub SameFile is Shown {
   fn text(self) -> Text { "{@first} and {@second} are the same file" }
 }
 
+// Smaller chunks take longer to write, and larger ones only take more memory.
+const photo_chunk = 128 * 1024
+const map_chunk = 64 * 1024
+
 const same_outputs = SameFile { first: "the photo", second: "the map" }
 
 pub fn run(request: Request) -> Summary {
@@ -40,18 +44,20 @@ pub fn run(request: Request) -> Summary {
   }
 
   var moving = 0
-  file_changes.save_by_writer(request.map, (edit map) => {
-    file_changes.save_by_writer(request.photo, (edit photo) => {
-      moving = write_images(job, header, edit shots, edit photo, edit map)
+  with_draft(request.map, map => {
+    with_draft(request.photo, photo => {
+      moving = write_images(job, header, edit shots, photo, map)
 
       // Both files have to be on the disk before either replaces an old one, or a full disk could
       // leave a new photo beside an old map.
       map.sync()
+      photo.commit()
     })
 
     // A link to a new photo, or its name in another case, can only be recognized now that it
     // exists.
     if io.is_same_file(request.photo, request.map) { fail same_outputs }
+    map.commit()
   })
 
   Summary { header, threshold, moving }
@@ -93,19 +99,20 @@ fn write_images(
   job: combine.Job,
   header: Header,
   edit shots: [ShotFile],
-  edit photo: Writer,
-  edit map: Writer,
+  photo_draft: Draft,
+  map_draft: Draft,
 ) -> Int {
+  var photo = photo_draft.section(0, photo_chunk), map = map_draft.section(0, map_chunk)
   photo.add(header.ppm_text())
   map.add(Header { ..header, max_value: 255 }.pgm_text())
 
-  var pixels = List.filled(3 * header.row_size(), u8(0)), moving = 0
+  var moving = 0
   combine.run(
     job,
     (shift, edit row) => shots[Int(shift)].read_row(edit row),
     (colors, grays) => {
-      samples.interleave(colors, header.is_wide(), edit pixels)
-      photo.add(pixels)
+      samples.interleave(colors, header.is_wide(), edit photo.room(3 * header.row_size()))
+      photo.advance(3 * header.row_size())
       map.add(grays)
       moving += count_moving(grays)
     },
@@ -113,6 +120,8 @@ fn write_images(
 
   for edit shot in shots { shot.expect_end() }
 
+  photo.finish()
+  map.finish()
   moving
 }
 

@@ -1,0 +1,95 @@
+// An output that's written out of order, under a hidden name, and then replaces its file whole.
+
+import file_changes { PendingFile, SaveOptions }
+import file_details
+import io
+import system { FileId }
+
+pub type Draft { pending: read PendingFile, path: Path }
+
+type Abandoned {}
+
+// Calls `fill` with an empty draft for `path`, which is dropped unless `fill` commits it. Links,
+// permissions and refusals are those of `io.save_with`.
+pub fn with_draft<E>(path: Path, fill: fn(Draft) fails E | io.Error) {
+  // Only an ordinary save knows all the places that can't be saved to, so begin one and give it up.
+  file_changes.save_by_writer(path, (edit _) => fail Abandoned {}) catch Abandoned(_) {}
+
+  // The user gave this path in full, so its links are the user's own.
+  target = file_details.resolve_link(path)
+  name = target.name() else fail io.error(target, :invalid)
+  file_changes.with_uncommitted_file_in(
+    open_folder_of(target),
+    system.decode_file_name(name.bytes),
+    SaveOptions { mode: 0o666 },
+    pending => fill(Draft { pending, path: target }),
+  )
+}
+
+// The result reaches only the name in `path`, so the program's limits needn't list the folder.
+fn open_folder_of(path: Path) -> io.Folder {
+  text = path.display()
+  name = if text.find_last('/') is some(slash) { text[..slash] } else { "." }
+  match FileInfo.open_parent(path, :manage) {
+    :ok(handle) => file_details.folder_of(io.File.of(handle, name))
+    :failed(reason) => fail io.error(path, reason)
+  }
+}
+
+pub fn Draft.sync(self) {
+  if Disk.sync(@pending.file, true) is :failed(reason) { fail io.error(@path, reason) }
+}
+
+// Syncs the draft, and gives it the file's name.
+pub fn Draft.commit(self) {
+  @pending.commit() catch e { fail io.error(@path, e.reason) }
+}
+
+// Writes one stretch of a draft, in order. It writes whole chunks that start at multiples of their
+// size, which the system caches much faster than pieces that straddle its pages.
+pub type Section {
+  file: FileId,
+  path: Path,
+  chunk_size: ChunkSize,
+  buffer: List<u8>,
+  buffer_at: Size,
+  used: Size = 0,
+}
+
+pub type ChunkSize = Int where 0 < it <= 1 << 30
+
+pub fn Draft.section(self, at: Size, chunk_size: ChunkSize) -> Section {
+  Section { file: @pending.file, path: @path, chunk_size, buffer: [], buffer_at: at }
+}
+
+// Returns the place for the next `size` bytes. They count as written once `advance` is called.
+pub fn Section.room(edit self, size: Size) -> edit [u8] {
+  if @used + size > @buffer.size { @buffer.grow_to(@chunk_size + size, 0) }
+  @buffer[@used..@used + size]
+}
+
+pub fn Section.advance(edit self, size: Size) {
+  @used += size
+  past_boundary = (@buffer_at + @used) % @chunk_size
+  if past_boundary < @used { @write_first(@used - past_boundary) }
+}
+
+pub fn Section.add(edit self, bytes: [u8]) {
+  @room(bytes.size).copy_from(bytes)
+  @advance(bytes.size)
+}
+
+// Writes what's left. Without this, the end of the section is lost.
+pub fn Section.finish(edit self) {
+  if @used > 0 { @write_first(@used) }
+}
+
+fn Section.write_first(edit self, size: Size) {
+  if Disk.write_at(@file, @buffer_at, @buffer[..size]) is :failed(reason) {
+    fail io.error(@path, reason)
+  }
+
+  @buffer.copy_items(size, 0, @used - size)
+  @buffer_at += size
+  @used -= size
+}

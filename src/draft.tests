@@ -1,0 +1,69 @@
+import system { FakeDisk }
+
+with Fs, Disk, FileInfo, FileControl = FakeDisk.new()
+
+fn save(path: Path, bytes: [u8]) {
+  with_draft(path, draft => {
+    var section = draft.section(0, 4)
+    section.add(bytes)
+    section.finish()
+    draft.commit()
+  })
+}
+
+test "sections hold what was added, whatever its pieces and the chunks' size" (
+  pieces: List<List<u8>>,
+  chunk: u8,
+) {
+  with_draft("out", draft => {
+    var later = draft.section(3, chunk % 16 + 1), earlier = draft.section(0, chunk % 16 + 1)
+    for piece in pieces { later.add(piece) }
+    later.finish()
+    earlier.add("abc")
+    earlier.finish()
+    draft.commit()
+  })
+
+  expect io.read("out") == concat(["abc", pieces.flatten()])
+}
+
+test "every write but a section's last ends at a multiple of the chunk size" {
+  with_draft("out", draft => {
+    var section = draft.section(5, 8)
+    for _ in 0..4 { section.add("abcdef") }
+    section.finish()
+  })
+
+  expect Disk.write_at.calls.map(call => call.args.at) == [5, 8, 16, 24]
+}
+
+test "a draft that isn't committed leaves nothing behind" {
+  io.save("out", "old")
+  with_draft("out", draft => draft.section(0, 1).add("new"))
+  expect io.read_text("out") == "old" and io.list_names(".") == ["out"]
+}
+
+test "a link stays, and the file that it leads to keeps its permissions" {
+  io.make_folders("photos")
+  io.save("photos/out", "old")
+  file_details.chmod("photos/out", 0o640)
+  file_details.make_symlink("photos/out", "link")
+
+  save("link", "newer")
+  expect io.read_text("photos/out") == "newer"
+  expect file_details.link_target("link") == "photos/out".bytes
+  expect file_details.metadata("photos/out", false)?.mode == 0o640
+}
+
+test "a new file has the permissions that a save would give it" {
+  save("drafted", "new")
+  io.save("saved", "new")
+  expect file_details.metadata("drafted", false)?.mode
+    == file_details.metadata("saved", false)?.mode
+}
+
+test "a folder's name is refused" {
+  io.make_folders("photos")
+  expect save("photos", "new") fails io.Error { path: "photos", reason: :is_folder, .. }
+  expect save("new/", "new") fails io.Error { path: "new/", reason: :invalid, .. }
+}
