@@ -44,28 +44,50 @@ fn Row.fall_back(edit self, pattern: Pattern, y: Size, above: Row, below: Row, e
   fallback.estimate(pattern, y, shot, map, edit @colors)
 }
 
-// `read_row` fills in a shot's next row, and `write_row` is given each row of the photo and the
-// map.
+// The rows of the photo from `start` up to `end`.
+pub data Band { start: Size, end: Size } where start < end
+
+// Divides the photo into at most `count` bands of about the same height.
+pub fn bands(height: Side, count: Int) -> List<Band> {
+  require count > 0
+
+  rows = height.ceil_div(count)
+  List.filled_by(height.ceil_div(rows), k => Band {
+    start: k * rows,
+    end: min((k + 1) * rows, height),
+  })
+}
+
+// Movement in the row above a band shows in its first row, and finding that takes one more row.
+pub fn Band.first_row_read(self) -> Size { max(@start - 2, 0) }
+
+// `read_row` fills in a shot's next row, beginning with `band.first_row_read()`. `write_row` is
+// given each of the band's rows of the photo and the map.
 pub fn run<E>(
   job: Job,
+  band: Band,
   read_row: fn(Shift, edit [u16]) fails E,
   write_row: fn(Colors, [u8]) fails E,
 ) {
+  require band.end <= job.height
+
   var above = Row.new(job.width), here = Row.new(job.width), below = Row.new(job.width)
   var map = List.filled(job.width, fallback.still)
 
   here.load(read_row)
-  for y in 0..job.height {
+  for y in band.first_row_read()..band.end {
     is_last = y == job.height - 1
     if not is_last {
       below.load(read_row)
       below.weave(job, y + 1, here)
     }
 
-    upper = if y == 0 { below } else { above }
-    lower = if is_last { above } else { below }
-    here.fall_back(job.pattern, y, upper, lower, edit map)
-    write_row(here.colors, map)
+    if y >= band.start {
+      upper = if y == 0 { below } else { above }
+      lower = if is_last { above } else { below }
+      here.fall_back(job.pattern, y, upper, lower, edit map)
+      write_row(here.colors, map)
+    }
 
     // Each row moves up, and the oldest one's memory is used for the next.
     swap(edit above, edit here)

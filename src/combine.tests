@@ -3,25 +3,29 @@ import ./model { Output, Shoot }
 
 type SmallSide = Int where 2 <= it <= 7
 
-fn combined(shoot: Shoot, threshold: u16) -> Output {
+fn combined(shoot: Shoot, threshold: u16, band_count: Int = 1) -> Output {
   pattern = Pattern.from_name(shoot.pattern) else panic("not a pattern")
   job = Job { width: shoot.width, height: shoot.height, pattern, threshold }
-  var output = Output {}, positions = [0; 4]
-  run(
-    job,
-    (shift, edit row) => {
-      edit at = positions[shift.dx + 2 * shift.dy]
-      row.copy_from(shoot.shots[shift.dx + 2 * shift.dy][at..at + row.size])
-      at += row.size
-    },
-    (colors, map) => {
-      for x in 0..map.size {
-        output.photo.extend([colors.red[x], colors.green[x], colors.blue[x]])
-      }
+  var output = Output {}
+  for band in bands(job.height, band_count) {
+    var positions = [band.first_row_read() * job.width; 4]
+    run(
+      job,
+      band,
+      (shift, edit row) => {
+        edit at = positions[shift.dx + 2 * shift.dy]
+        row.copy_from(shoot.shots[shift.dx + 2 * shift.dy][at..at + row.size])
+        at += row.size
+      },
+      (colors, map) => {
+        for x in 0..map.size {
+          output.photo.extend([colors.red[x], colors.green[x], colors.blue[x]])
+        }
 
-      output.map.extend(map)
-    },
-  )
+        output.map.extend(map)
+      },
+    )
+  }
 
   output
 }
@@ -41,6 +45,15 @@ test "any four shots give the model's photo and map" (
   var rng = random.new(seed)
   shoot = model.shoot(width, height, pattern.name, (_, _, _, _) => u16(rng.below(65_536)))
   expect combined(shoot, threshold) == shoot.combined(threshold)
+}
+
+test "a speck shows on both sides of the line between two bands" {
+  (speck_shot, speck_row) = (each(0..4), each(0..7))
+  shoot = model.shoot(4, 7, "rggb", (shot, x, y, channel) => {
+    fabric(x, y, channel) + if shot == speck_shot and y == speck_row { 5000 } else { 0 }
+  })
+
+  expect combined(shoot, 8, band_count: each(2, 3, 7, 8)) == shoot.combined(8)
 }
 
 test "a noisy scene with a few specks gives the model's photo and map" {

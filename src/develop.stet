@@ -1,13 +1,14 @@
 // Combines four shots' files, and saves the photo and the map.
 
+import cores
 import io
-import ./combine
+import ./combine { Band }
 import ./draft { Draft, with_draft }
 import ./fallback
 import ./netpbm { Header }
 import ./samples
 import ./shifts { Shift }
-import ./shot_file { BadShot, ShotFile }
+import ./shot_file { BadShot, ShotFile, StoredShot }
 import ./weave { Pattern }
 
 // `shots` are in the order of `Shift.all`.
@@ -28,9 +29,17 @@ pub SameFile is Shown {
 const photo_chunk = 128 * 1024
 const map_chunk = 64 * 1024
 
+// A file takes one write at a time, and four cores are enough to keep it busy.
+const most_bands = 4
+
+// A smaller band wouldn't pay for starting a core.
+const least_band_pixels = 1 << 19
+
 const same_outputs = SameFile { first: "the photo", second: "the map" }
 
-pub fn run(request: Request) -> Summary {
+pub fn run(request: Request, band_pixels: Int = least_band_pixels) -> Summary {
+  require band_pixels > 0
+
   check_separate_files(request)
 
   var shots = request.shots.map(path => shot_file.open(path))
@@ -43,10 +52,16 @@ pub fn run(request: Request) -> Summary {
     threshold,
   }
 
+  stored = Shift.all.filter_map(shift => shots[Int(shift)].reopen_stored(request.shots[Int(shift)]))
   var moving = 0
   with_draft(request.map, map => {
     with_draft(request.photo, photo => {
-      moving = write_images(job, header, edit shots, photo, map)
+      outputs = Outputs { header, photo, map }
+      moving = if stored.size == shots.size {
+        write_in_bands(job, stored, outputs, band_pixels)
+      } else {
+        write_in_order(job, edit shots, outputs)
+      }
 
       // Both files have to be on the disk before either replaces an old one, or a full disk could
       // leave a new photo beside an old map.
@@ -94,31 +109,105 @@ fn shared_header(shots: [ShotFile]) -> Header {
   header
 }
 
-// Returns how many pixels were estimated because of movement.
-fn write_images(
+// Each core reads, combines and writes a band of its own. Returns how many pixels were estimated
+// because of movement.
+fn write_in_bands(
   job: combine.Job,
-  header: Header,
-  edit shots: [ShotFile],
-  photo_draft: Draft,
-  map_draft: Draft,
+  shots: [StoredShot],
+  outputs: Outputs,
+  band_pixels: Int,
 ) -> Int {
-  var photo = photo_draft.section(0, photo_chunk), map = map_draft.section(0, map_chunk)
-  photo.add(header.ppm_text())
-  map.add(Header { ..header, max_value: 255 }.pgm_text())
+  outputs.photo.reserve(outputs.photo_offset(job.height))
+  outputs.map.reserve(outputs.map_offset(job.height))
+
+  count = min((job.width * job.height).ceil_div(band_pixels), min(cores.count(), most_bands))
+  bands = combine.bands(job.height, count)
+  if bands is [whole] { return write_stored_band(job, whole, shots, outputs) }
+
+  // The runtime starts a draft on its way to the disk as it's written, but only from a core that
+  // has no other task. Otherwise that all waits for the last sync, and a run takes half as long
+  // again. So core 0 takes no band, and a failure is handed back as a value, as cores that may
+  // fail, like those of `cores.map`, each get a task that watches for it.
+  with Outcomes = OutcomeList { outcomes: bands.map(_ => Outcome.written(0)) } {
+    cores.each(bands.size + 1, core => {
+      if core == 0 { return }
+      outcome = Outcome.written(write_stored_band(job, bands[core - 1], shots, outputs)) catch e {
+        match e {
+          BadShot(refusal) => Outcome.refused(refusal)
+          io.Error(error) => Outcome.failed(error)
+        }
+      }
+
+      Outcomes.set(core - 1, outcome)
+    })
+
+    // Going from the top gives the failure that reading in order would have met first.
+    Outcomes.all().sum(outcome => match outcome {
+      :written(moving) => moving
+      :refused(refusal) => fail refusal
+      :failed(error) => fail error
+    })
+  }
+}
+
+// How a band ended.
+type Outcome = written(moving: Int) | refused(BadShot) | failed(io.Error)
+type OutcomeList { outcomes: List<Outcome> }
+
+locked port Outcomes = OutcomeList { set, all }
+
+fn OutcomeList.set(edit self, band: Size, take outcome: Outcome) { @outcomes[band] = outcome }
+fn OutcomeList.all(self) -> List<Outcome> { @outcomes }
+
+fn write_stored_band(job: combine.Job, band: Band, shots: [StoredShot], outputs: Outputs) -> Int {
+  var cursors = shots.map(shot => shot.cursor_at(band.first_row_read()))
+  write_band(job, band, outputs, (shift, edit row) => {
+    shots[Int(shift)].read_row(edit cursors[Int(shift)], edit row)
+  })
+}
+
+// For shots that can only be read from the top, and may not be as long as they should.
+fn write_in_order(job: combine.Job, edit shots: [ShotFile], outputs: Outputs) -> Int {
+  whole = Band { start: 0, end: job.height }
+  moving =
+    write_band(job, whole, outputs, (shift, edit row) => shots[Int(shift)].read_row(edit row))
+  for edit shot in shots { shot.expect_end() }
+  moving
+}
+
+type Outputs { header: Header, photo: read Draft, map: read Draft }
+
+fn Outputs.map_header(self) -> Text { Header { ..@header, max_value: 255 }.pgm_text() }
+fn Outputs.map_offset(self, y: Size) -> Size { @map_header().size + y * @header.width }
+
+fn Outputs.photo_offset(self, y: Size) -> Size {
+  @header.ppm_text().size + 3 * y * @header.row_size()
+}
+
+fn write_band<E>(
+  job: combine.Job,
+  band: Band,
+  outputs: Outputs,
+  read_row: fn(Shift, edit [u16]) fails E | io.Error,
+) -> Int {
+  header = outputs.header
+  is_first = band.start == 0
+  var photo =
+    outputs.photo.section(if is_first { 0 } else { outputs.photo_offset(band.start) }, photo_chunk)
+  var map =
+    outputs.map.section(if is_first { 0 } else { outputs.map_offset(band.start) }, map_chunk)
+  if is_first {
+    photo.add(header.ppm_text())
+    map.add(outputs.map_header())
+  }
 
   var moving = 0
-  combine.run(
-    job,
-    (shift, edit row) => shots[Int(shift)].read_row(edit row),
-    (colors, grays) => {
-      samples.interleave(colors, header.is_wide(), edit photo.room(3 * header.row_size()))
-      photo.advance(3 * header.row_size())
-      map.add(grays)
-      moving += count_moving(grays)
-    },
-  )
-
-  for edit shot in shots { shot.expect_end() }
+  combine.run(job, band, read_row, (colors, grays) => {
+    samples.interleave(colors, header.is_wide(), edit photo.room(3 * header.row_size()))
+    photo.advance(3 * header.row_size())
+    map.add(grays)
+    moving += count_moving(grays)
+  })
 
   photo.finish()
   map.finish()

@@ -36,6 +36,14 @@ fn open_folder_of(path: Path) -> io.Folder {
   }
 }
 
+// Sets aside the disk space, which makes the writes quicker. It's only an optimization: on a disk
+// that can't do it they still work, and on one that's full they fail.
+pub fn Draft.reserve(self, size: Size) {
+  require size > 0
+
+  _ = Disk.reserve(@pending.file, 0, size)
+}
+
 pub fn Draft.sync(self) {
   if Disk.sync(@pending.file, true) is :failed(reason) { fail io.error(@path, reason) }
 }

@@ -4,7 +4,7 @@ import random
 import server/scenarios {
   CommandResult, main_host, read_file, read_file_bytes, run_command, write_file,
 }
-import ./model
+import ./model { image_file }
 
 const shots = "--shot 0,0 a --shot 1,0 b --shot 0,1 c --shot 1,1 d"
 const command = "{shots} --out photo --map map"
@@ -29,16 +29,6 @@ fn with_tool(scene: fn()) {
 fn expect_refusal(arguments: Str, exit_code: u8, message: Str) {
   expect run_command(arguments) == CommandResult { exit_code, stderr: "sensor-shift: {message}\n" }
   expect read_file("photo") == "old photo" and read_file("map") == "old map"
-}
-
-fn image_file(kind: Str, width: Int, height: Int, max_value: u16, samples: [u16]) -> List<u8> {
-  var file = copy "{kind}\n{width} {height}\n{max_value}\n".bytes
-  for sample in samples {
-    if max_value > 255 { file.push(u8(sample / 256)) }
-    file.push(u8(sample % 256))
-  }
-
-  file
 }
 
 test "a small set, worked by hand" with scenarios {

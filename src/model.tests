@@ -95,3 +95,14 @@ pub fn Shoot.combined(self, threshold: Int) -> Output {
 
   output
 }
+
+// `kind` is P5 or P6.
+pub fn image_file(kind: Str, width: Int, height: Int, max_value: u16, samples: [u16]) -> List<u8> {
+  var file = copy "{kind}\n{width} {height}\n{max_value}\n".bytes
+  for sample in samples {
+    if max_value > 255 { file.push(u8(sample / 256)) }
+    file.push(u8(sample % 256))
+  }
+
+  file
+}

@@ -1,4 +1,5 @@
-// Reads a shot from a PGM file or a pipe, a row at a time.
+// Reads a shot from a PGM file or a pipe, a row at a time. Any shot can be read in order, and one
+// that's stored whole in a file can also be read from any row, by several cores at once.
 
 import io
 import ./netpbm { Header }
@@ -7,7 +8,16 @@ import ./samples
 // The most that's asked of the reader before any of it has arrived.
 const first_fill = 1 << 16
 
+// Short rows are read from a stored shot several at a time, in up to this many bytes.
+const batch_size = 1 << 15
+
 pub type ShotFile { reader: io.Reader, pub readonly header: Header }
+
+// A shot in an ordinary file that has exactly the rows that its header promises.
+pub type StoredShot { file: io.File, header: Header, first_row_at: Size }
+
+// One core's place in a stored shot. The rows in `batch[unread..]` come before `next_at`.
+pub type Cursor { next_at: Size, batch: List<u8> = [], unread: Size = 0 }
 
 pub data BadShot { name: Text, reason: Text }
 
@@ -16,15 +26,36 @@ pub BadShot is Shown {
 }
 
 pub fn open(path: Path) -> ShotFile {
-  var reader = io.reader(path)
+  var shot = read_header(io.reader(path))
+
+  // A damaged header can give any width, so see one whole row before anyone allocates for it.
+  if not shot.is_stored_whole() { shot.buffer_row() }
+  shot
+}
+
+fn read_header(take reader: io.Reader) -> ShotFile {
   header = netpbm.read_header(() => next_byte(edit reader)) catch netpbm.BadHeader(problem) {
     fail BadShot { name: reader.name, reason: problem.message }
   }
 
-  // A damaged header can give any width, so see one whole row before anyone allocates for it.
-  var shot = ShotFile { reader, header }
-  shot.buffer_row()
-  shot
+  ShotFile { reader, header }
+}
+
+fn ShotFile.is_stored_whole(self) -> Bool {
+  @reader.size() is some(size) and size - @reader.position() == @header.height * @header.row_size()
+}
+
+// Opens the shot again, to read it from any row. Call this before reading a row. Returns none for a
+// pipe, or a file of the wrong length, where only reading in order finds the first thing that's
+// wrong.
+pub fn ShotFile.reopen_stored(self, path: Path) -> StoredShot? {
+  if not @is_stored_whole() { return none }
+
+  // Another file may have taken the name since.
+  file = io.open(path)
+  again = read_header(file.reader())
+  if again.header != @header or not again.is_stored_whole() { return none }
+  StoredShot { file, header: @header, first_row_at: again.reader.position() }
 }
 
 fn next_byte(edit reader: io.Reader) -> u8? {
@@ -41,12 +72,16 @@ pub fn ShotFile.read_row(edit self, edit row: [u16]) {
 
   size = @header.row_size()
   @buffer_row()
-  largest = samples.unpack(@reader.buffered()[..size], @header.is_wide(), edit row)
-  if largest > @header.max_value {
-    fail @refusal("it has a sample of {largest}, above its maximum of {@header.max_value}")
-  }
-
+  unpack_checked(@name(), @header, @reader.buffered()[..size], edit row)
   @reader.skip(size)
+}
+
+fn unpack_checked(name: Str, header: Header, bytes: [u8], edit row: [u16]) {
+  largest = samples.unpack(bytes, header.is_wide(), edit row)
+  if largest > header.max_value {
+    reason = "it has a sample of {largest}, above its maximum of {header.max_value}"
+    fail BadShot { name, reason }
+  }
 }
 
 // Call this after the last row. Bytes to spare mean that the header doesn't describe the samples.
@@ -64,3 +99,26 @@ fn ShotFile.buffer_row(edit self) {
 }
 
 fn ShotFile.refusal(self, reason: Str) -> BadShot { BadShot { name: @name(), reason } }
+
+pub fn StoredShot.cursor_at(self, y: Size) -> Cursor { Cursor { next_at: @offset_of(y) } }
+
+fn StoredShot.offset_of(self, y: Size) -> Size { @first_row_at + y * @header.row_size() }
+
+pub fn StoredShot.read_row(self, edit cursor: Cursor, edit row: [u16]) {
+  require row.size == @header.width
+
+  size = @header.row_size()
+  if cursor.unread == cursor.batch.size {
+    wanted = min(max(batch_size / size, 1) * size, @offset_of(@header.height) - cursor.next_at)
+    cursor.batch.grow_to(wanted, 0)
+    cursor.batch.truncate(wanted)
+
+    // The file was long enough when it was opened, so someone has cut it since.
+    if @file.read_at(cursor.next_at, edit cursor.batch) < wanted { fail @file.error(:busy) }
+    cursor.next_at += wanted
+    cursor.unread = 0
+  }
+
+  unpack_checked(@file.name, @header, cursor.batch[cursor.unread..cursor.unread + size], edit row)
+  cursor.unread += size
+}

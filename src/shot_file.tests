@@ -42,3 +42,39 @@ test "a huge width in a small file is refused as it's opened" {
   Fs.files["a"] = copy "P5 2147483647 2147483647 65535 abcd".bytes
   expect open("a") fails BadShot { reason: "it ends before its last row", .. }
 }
+
+fn stored(file: [u8]) -> StoredShot? {
+  Fs.files["a"] = copy file
+  open("a").reopen_stored("a")
+}
+
+test "a stored shot is read from any row, however many rows a batch holds" {
+  width = each(2, batch_size / 2, batch_size + 1)
+  bytes = List.filled_by(5 * width, at => u8(at % 251))
+  shot = stored(concat(["P5 {width} 5 255 ", bytes])) else panic("it's whole")
+
+  first = each(0, 3, 4)
+  var cursor = shot.cursor_at(first), row = List.filled(width, u16(0))
+  for y in first..5 {
+    shot.read_row(edit cursor, edit row)
+    expect row == bytes[y * width..(y + 1) * width].map(byte => u16(byte))
+  }
+}
+
+test "a file of the wrong length has to be read in order" {
+  expect stored(each("P5 2 2 255 abc", "P5 2 2 255 abcde")) is none
+}
+
+test "so does one whose name has gone to another file" {
+  Fs.files["a"] = copy "P5 2 2 255 abcd".bytes
+  shot = open("a")
+  io.save("a", "P5 2 3 255 abcdef")
+  expect shot.reopen_stored("a") is none
+}
+
+test "a stored shot that's cut short as it's read is refused" {
+  shot = stored("P5 2 2 255 abcd") else panic("it's whole")
+  io.open_to_write("a").resize(13)
+  var cursor = shot.cursor_at(0), row = [u16(0); 2]
+  expect shot.read_row(edit cursor, edit row) fails io.Error { path: "a", reason: :busy, .. }
+}

@@ -1,5 +1,9 @@
 #!/usr/bin/env python3
-"""Combines four 61-megapixel shots that arrive through pipes, and checks every still pixel."""
+"""Combines four 151-megapixel shots that arrive through pipes, and checks every still pixel.
+
+The same shots in files, which are shared among the cores, have to give the same photo and map.
+"""
+import hashlib
 import os
 import random
 import threading
@@ -7,9 +11,9 @@ import time
 
 from pnm import NAMES, SHIFTS, channel_at, combine, header, pack
 
-WIDTH, HEIGHT, MAX_VALUE = 9504, 6336, 16383
+WIDTH, HEIGHT, MAX_VALUE = 14204, 10652, 16383
 PERIOD = 14  # The scene repeats after this many rows, so that it's quick to make.
-MOVED_ROW = 5000  # Shot 1,1 sees something bright across this row of the photo.
+MOVED_ROW = HEIGHT // 2  # Shot 1,1 sees something bright across this row, where two bands meet.
 
 rng = random.Random(1)
 scene = [[[rng.randrange(8000) for _ in range(3)] for _ in range(WIDTH + 1)] for _ in range(PERIOD)]
@@ -48,3 +52,20 @@ with open("photo.ppm", "rb") as photo, open("map.pgm", "rb") as grays:
         assert len(row) == 6 * WIDTH and (gray != 0 or row[6:] == true_rows[y % PERIOD]), y
 
     assert photo.read() == b"" and grays.read() == b""
+
+
+def take_digest(name):
+    digest = hashlib.sha1()
+    with open(name, "rb") as file:
+        while chunk := file.read(1 << 20):
+            digest.update(chunk)
+    os.remove(name)
+    return digest.digest()
+
+
+from_pipes = printed, take_digest("photo.ppm"), take_digest("map.pgm")
+for name, shift in zip(NAMES, SHIFTS):
+    os.remove(name)
+    send_shot(name, *shift)
+
+assert (combine(), take_digest("photo.ppm"), take_digest("map.pgm")) == from_pipes
