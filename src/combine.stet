@@ -1,48 +1,13 @@
-// Streams four shots into a photo and a map. It holds three rows at a time, so its memory depends
-// only on the width, and the rows stay in the processor's cache from one loop to the next.
+// Streams four shots into a photo and a map. It holds only the last two or three rows of each, so
+// its memory depends only on the width, and they stay in the processor's cache between loops.
 
 import ./fallback { Window }
-import ./netpbm { Side }
-import ./samples { Colors }
+import ./netpbm { Header, Side }
+import ./samples { BlockNumber, Colors, Mask, Row, block_size }
 import ./shifts { Shift }
-import ./weave { Pattern, RowPair }
+import ./weave { Pattern, Readings, RowPair }
 
-pub data Job { width: Side, height: Side, pattern: Pattern, threshold: u16 }
-
-// One row of each shot, and what was woven for the photo's row of the same number.
-type Row { shots: List<List<u16>>, colors: Colors, moved: List<Bool> }
-
-fn Row.new(width: Side) -> Row {
-  Row {
-    shots: Shift.all.map(_ => List.filled(width, u16(0))),
-    colors: Colors.black(width),
-    moved: List.filled(width, false),
-  }
-}
-
-fn Row.shot(self, shift: Shift) -> [u16] { @shots[Int(shift)] }
-
-fn Row.load<E>(edit self, read_row: fn(Shift, edit [u16]) fails E) {
-  for shift in Shift.all { read_row(shift, edit @shots[Int(shift)]) }
-}
-
-// The shots that were moved down saw this row of the photo with their previous row of pixels.
-fn Row.weave(edit self, job: Job, y: Size, previous: Row) {
-  level = RowPair { straight: @shots[Int(Shift.home)], shifted: @shots[Int(Shift.right)] }
-  lowered = RowPair { straight: previous.shot(:down), shifted: previous.shot(:diagonal) }
-  weave.separate(job.pattern, y, level, lowered, job.threshold, edit @colors, edit @moved)
-}
-
-fn Row.fall_back(edit self, pattern: Pattern, y: Size, above: Row, below: Row, edit map: [u8]) {
-  fallback.mark(y, Window { above: above.moved, here: @moved, below: below.moved }, edit map)
-  shot = Window {
-    above: above.shot(:home),
-    here: @shots[Int(Shift.home)],
-    below: below.shot(:home),
-  }
-
-  fallback.estimate(pattern, y, shot, map, edit @colors)
-}
+pub data Job { header: Header, pattern: Pattern, threshold: u16 }
 
 // The rows of the photo from `start` up to `end`.
 pub data Band { start: Size, end: Size } where start < end
@@ -61,36 +26,111 @@ pub fn bands(height: Side, count: Int) -> List<Band> {
 // Movement in the row above a band shows in its first row, and finding that takes one more row.
 pub fn Band.first_row_read(self) -> Size { max(@start - 2, 0) }
 
-// `read_row` fills in a shot's next row, beginning with `band.first_row_read()`. `write_row` is
-// given each of the band's rows of the photo and the map.
+// A row of the photo that's ready to be written. Nothing has been copied or computed for it except
+// which pixels to estimate, so that its colors can go from the shots' bytes straight to the
+// photo's.
+pub type PhotoRow { readings: Readings, home: Window<Row>, estimated: [Mask] }
+
+// Writes the pixels of whole blocks, from `first` on, as a PPM file has them.
+pub simd fn PhotoRow.paint(self, first: BlockNumber, count: BlockNumber, edit bytes: [u8]) {
+  is_wide = @home.here.is_wide
+  size = 3 * block_size * samples.sample_size(is_wide)
+  for k in 0..count {
+    samples.interleave(@colors(first + k), is_wide, edit bytes[k * size..(k + 1) * size])
+  }
+}
+
+inline fn PhotoRow.colors(self, number: BlockNumber) -> Colors {
+  require number < @estimated.size
+
+  // A pixel that's black in the map keeps its measured color.
+  tested claim every k in 0..block_size {
+    if not samples.has_pixel(@estimated[number], k) {
+      result.red[k] == @readings.colors(number).red[k]
+        and result.green[k] == @readings.colors(number).green[k]
+        and result.blue[k] == @readings.colors(number).blue[k]
+    }
+  }
+
+  measured = @readings.colors(number)
+  if @estimated[number] == 0 { return measured }
+
+  estimate = fallback.estimate(@readings.pattern, @readings.y, @home, number)
+  fallback.replace(measured, @estimated[number], estimate)
+}
+
+// Writes the map's row, in whole blocks. Returns how many pixels are estimated because of movement.
+pub fn PhotoRow.mark(self, edit grays: [u8]) -> Int {
+  fallback.mark(@readings.y, @estimated, edit grays)
+}
+
+// The latest rows of each shot. Each new row takes the oldest one's place.
+type Recent { home: [Row; 3], others: [[Row; 2]; 3] }
+
+fn Recent.new(header: Header) -> Recent {
+  row = Row.new(header.width, header.is_wide())
+  Recent { home: [row; 3], others: [[row; 2]; 3] }
+}
+
+fn Recent.row(self, shift: Shift, y: Int) -> edit Row {
+  if shift == :home { @home[y.floor_mod(3)] } else { @others[Int(shift) - 1][y.floor_mod(2)] }
+}
+
+fn Recent.load<E>(edit self, shifts: [Shift], y: Size, read_row: fn(Shift, edit [u8]) fails E) {
+  for shift in shifts {
+    @row(shift, y).load((edit bytes) => read_row(shift, edit bytes))
+  }
+}
+
+// The shots that were moved down saw a row of the photo with their previous row of pixels.
+fn Recent.readings(self, pattern: Pattern, y: Size) -> Readings {
+  Readings {
+    pattern,
+    y,
+    level: RowPair { straight: @row(:home, y), shifted: @row(:right, y) },
+    lowered: RowPair { straight: @row(:down, y - 1), shifted: @row(:diagonal, y - 1) },
+  }
+}
+
+// `read_row` fills in the bytes of a shot's next row, beginning with `band.first_row_read()`. It's
+// asked for one row of each shot in turn. `write_row` is given each of the band's rows.
 pub fn run<E>(
   job: Job,
   band: Band,
-  read_row: fn(Shift, edit [u16]) fails E,
-  write_row: fn(Colors, [u8]) fails E,
+  read_row: fn(Shift, edit [u8]) fails E,
+  write_row: fn(PhotoRow) fails E,
 ) {
-  require band.end <= job.height
+  require band.end <= job.header.height
 
-  var above = Row.new(job.width), here = Row.new(job.width), below = Row.new(job.width)
-  var map = List.filled(job.width, fallback.still)
+  Job { header, pattern, threshold } = job
+  var recent = Recent.new(header)
+  var estimated = List.filled(samples.block_count(header.width), u32(0))
+  var moved = [estimated; 3]
 
-  here.load(read_row)
+  recent.load(Shift.all, band.first_row_read(), read_row)
   for y in band.first_row_read()..band.end {
-    is_last = y == job.height - 1
+    is_last = y == header.height - 1
     if not is_last {
-      below.load(read_row)
-      below.weave(job, y + 1, here)
+      recent.load([:home, :right], y + 1, read_row)
+      recent.readings(pattern, y + 1).find_movement(threshold, edit moved[(y + 1) % 3])
     }
 
     if y >= band.start {
-      upper = if y == 0 { below } else { above }
-      lower = if is_last { above } else { below }
-      here.fall_back(job.pattern, y, upper, lower, edit map)
-      write_row(here.colors, map)
+      upper = if y == 0 { y + 1 } else { y - 1 }
+      lower = if is_last { y - 1 } else { y + 1 }
+      masks = Window { above: moved[upper % 3], here: moved[y % 3], below: moved[lower % 3] }
+      fallback.choose(y, header.width, masks, edit estimated)
+
+      home = Window {
+        above: recent.row(:home, upper),
+        here: recent.row(:home, y),
+        below: recent.row(:home, lower),
+      }
+
+      write_row(PhotoRow { readings: recent.readings(pattern, y), home, estimated })
     }
 
-    // Each row moves up, and the oldest one's memory is used for the next.
-    swap(edit above, edit here)
-    swap(edit here, edit below)
+    // These replace the rows that were just used.
+    if not is_last { recent.load([:down, :diagonal], y + 1, read_row) }
   }
 }

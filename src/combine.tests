@@ -4,25 +4,29 @@ import ./model { Output, Shoot }
 type SmallSide = Int where 2 <= it <= 7
 
 fn combined(shoot: Shoot, threshold: u16, band_count: Int = 1) -> Output {
+  Shoot { width, height, .. } = shoot
   pattern = Pattern.from_name(shoot.pattern) else panic("not a pattern")
-  job = Job { width: shoot.width, height: shoot.height, pattern, threshold }
+  job = Job { header: Header { width, height, max_value: 65_535 }, pattern, threshold }
+  blocks = samples.block_count(width)
+
   var output = Output {}
-  for band in bands(job.height, band_count) {
-    var positions = [band.first_row_read() * job.width; 4]
+  var pixels = List.filled(6 * block_size * blocks, u8(9))
+  var grays = List.filled(block_size * blocks, u8(9))
+  for band in bands(height, band_count) {
+    var positions = [band.first_row_read() * width; 4]
     run(
       job,
       band,
       (shift, edit row) => {
         edit at = positions[shift.dx + 2 * shift.dy]
-        row.copy_from(shoot.shots[shift.dx + 2 * shift.dy][at..at + row.size])
-        at += row.size
+        row.copy_from(model.packed(shoot.shots[shift.dx + 2 * shift.dy][at..at + width], true))
+        at += width
       },
-      (colors, map) => {
-        for x in 0..map.size {
-          output.photo.extend([colors.red[x], colors.green[x], colors.blue[x]])
-        }
-
-        output.map.extend(map)
+      row => {
+        row.paint(0, blocks, edit pixels)
+        output.photo.append(List.filled_by(3 * width, at => pixels.load_be16(2 * at)))
+        expect row.mark(edit grays) == grays[..width].count(gray => gray == 255)
+        output.map.extend(grays[..width])
       },
     )
   }
@@ -54,6 +58,15 @@ test "a speck shows on both sides of the line between two bands" {
   })
 
   expect combined(shoot, 8, band_count: each(2, 3, 7, 8)) == shoot.combined(8)
+}
+
+test "a lone speck is found wherever it is in a block" {
+  (width, speck_column) = (each(64, 65), each(0, 1, 30, 31, 32, 33, 62, 63, 64))
+  shoot = model.shoot(width, 3, "grbg", (shot, x, y, channel) => {
+    fabric(x, y, channel) + if shot >= 2 and x == speck_column and y == 1 { 5000 } else { 0 }
+  })
+
+  expect combined(shoot, 8) == shoot.combined(8)
 }
 
 test "a noisy scene with a few specks gives the model's photo and map" {

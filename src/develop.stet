@@ -4,9 +4,8 @@ import cores
 import io
 import ./combine { Band }
 import ./draft { Draft, with_draft }
-import ./fallback
 import ./netpbm { Header }
-import ./samples
+import ./samples { block_size }
 import ./shifts { Shift }
 import ./shot_file { BadShot, ShotFile, StoredShot }
 import ./weave { Pattern }
@@ -29,6 +28,9 @@ pub SameFile is Shown {
 const photo_chunk = 128 * 1024
 const map_chunk = 64 * 1024
 
+// A row is painted this many blocks at a time, so that little has to be held beyond a chunk.
+const span_blocks = 32
+
 // A file takes one write at a time, and four cores are enough to keep it busy.
 const most_bands = 4
 
@@ -45,12 +47,7 @@ pub fn run(request: Request, band_pixels: Int = least_band_pixels) -> Summary {
   var shots = request.shots.map(path => shot_file.open(path))
   header = shared_header(shots)
   threshold = request.threshold else header.max_value / 50
-  job = combine.Job {
-    width: header.width,
-    height: header.height,
-    pattern: request.pattern,
-    threshold,
-  }
+  job = combine.Job { header, pattern: request.pattern, threshold }
 
   stored = Shift.all.filter_map(shift => shots[Int(shift)].reopen_stored(request.shots[Int(shift)]))
   var moving = 0
@@ -117,11 +114,14 @@ fn write_in_bands(
   outputs: Outputs,
   band_pixels: Int,
 ) -> Int {
-  outputs.photo.reserve(outputs.photo_offset(job.height))
-  outputs.map.reserve(outputs.map_offset(job.height))
+  outputs.photo.reserve(outputs.photo_offset(job.header.height))
+  outputs.map.reserve(outputs.map_offset(job.header.height))
 
-  count = min((job.width * job.height).ceil_div(band_pixels), min(cores.count(), most_bands))
-  bands = combine.bands(job.height, count)
+  count = min(
+    (job.header.width * job.header.height).ceil_div(band_pixels),
+    min(cores.count(), most_bands),
+  )
+  bands = combine.bands(job.header.height, count)
   if bands is [whole] { return write_stored_band(job, whole, shots, outputs) }
 
   // The runtime starts a draft on its way to the disk as it's written, but only from a core that
@@ -168,7 +168,7 @@ fn write_stored_band(job: combine.Job, band: Band, shots: [StoredShot], outputs:
 
 // For shots that can only be read from the top, and may not be as long as they should.
 fn write_in_order(job: combine.Job, edit shots: [ShotFile], outputs: Outputs) -> Int {
-  whole = Band { start: 0, end: job.height }
+  whole = Band { start: 0, end: job.header.height }
   moving =
     write_band(job, whole, outputs, (shift, edit row) => shots[Int(shift)].read_row(edit row))
   for edit shot in shots { shot.expect_end() }
@@ -188,7 +188,7 @@ fn write_band<E>(
   job: combine.Job,
   band: Band,
   outputs: Outputs,
-  read_row: fn(Shift, edit [u16]) fails E | io.Error,
+  read_row: fn(Shift, edit [u8]) fails E | io.Error,
 ) -> Int {
   header = outputs.header
   is_first = band.start == 0
@@ -201,17 +201,22 @@ fn write_band<E>(
     map.add(outputs.map_header())
   }
 
+  blocks = samples.block_count(header.width)
+  pixel_size = 3 * samples.sample_size(header.is_wide())
   var moving = 0
-  combine.run(job, band, read_row, (colors, grays) => {
-    samples.interleave(colors, header.is_wide(), edit photo.room(3 * header.row_size()))
-    photo.advance(3 * header.row_size())
-    map.add(grays)
-    moving += count_moving(grays)
+  combine.run(job, band, read_row, row => {
+    // Whatever a row's last block has past its end is overwritten by the next row.
+    for first in 0..blocks by span_blocks {
+      count = min(span_blocks, blocks - first)
+      row.paint(first, count, edit photo.room(count * block_size * pixel_size))
+      photo.advance(min(count * block_size, header.width - first * block_size) * pixel_size)
+    }
+
+    moving += row.mark(edit map.room(blocks * block_size))
+    map.advance(header.width)
   })
 
   photo.finish()
   map.finish()
   moving
 }
-
-simd fn count_moving(grays: [u8]) -> Int { grays.count(gray => gray == fallback.moving) }

@@ -1,152 +1,179 @@
 // Decides which pixels can't be woven, and estimates their color from one shot.
 
-import ./samples { Colors }
+import ./netpbm { Side }
+import ./samples { Block, BlockNumber, Colors, Mask, Row, block_size, has_column, has_pixel }
 import ./weave { Filter, Pattern, average, filter_at }
 
 // The grays of the map.
-pub const still: u8 = 0
-pub const uncovered: u8 = 128
-pub const moving: u8 = 255
-
-// Estimating skips any run of this many pixels that are all still.
-const block_size = 256
+const still: u8 = 0
+const uncovered: u8 = 128
+const moving: u8 = 255
 
 // A row and its neighbors. Where one would be outside the image, the other stands in for it, since
 // it has the same colors. The same goes for columns.
-pub data Window<T> { above: [T], here: [T], below: [T] }
-  where above.size == here.size and below.size == here.size and here.size >= 2
+pub data Window<T> { above: read T, here: read T, below: read T }
 
-spec fn is_near_movement(moved: Window<Bool>, x: Int) -> Bool {
-  any column in max(x - 1, 0)..min(x + 2, moved.here.size) {
-    moved.above[column] or moved.here[column] or moved.below[column]
+spec fn is_near_movement(moved: Window<List<Mask>>, x: Int) -> Bool {
+  any column in x - 1..x + 2 {
+    has_column(moved.above, column)
+      or has_column(moved.here, column)
+      or has_column(moved.below, column)
   }
 }
 
-// Fills in row `y` of the map, given which points' greens differ by more than the threshold.
-pub simd fn mark(y: Size, moved: Window<Bool>, edit map: [u8]) {
-  require map.size == moved.here.size
-  claim every x in 0..map.size {
-    map[x] == if x == 0 or y == 0 { 128 } else if is_near_movement(moved, x) { 255 } else { 0 }
+// Fills in a mask for each block of row `y`, of the pixels to estimate. Those are the uncovered
+// ones, and those at or beside a point in `moved`.
+pub fn choose(y: Size, width: Side, moved: Window<List<Mask>>, edit estimated: [Mask]) {
+  require estimated.size == samples.block_count(width), moved.here.size == estimated.size
+  require moved.above.size == estimated.size, moved.below.size == estimated.size
+  tested claim every x in 0..block_size * estimated.size {
+    has_column(estimated, x) == (x < width and (x == 0 or y == 0 or is_near_movement(moved, x)))
+  }
+
+  last = estimated.size - 1
+  if y == 0 {
+    estimated.fill(u32.max_value())
+  } else {
+    var left: Mask = 0, middle = in_any_row(moved, 0)
+    for number in 0..=last {
+      right = if number < last { in_any_row(moved, number + 1) } else { 0 }
+      estimated[number] = widened(left, middle, right)
+      (left, middle) = (middle, right)
+    }
+  }
+
+  estimated[0] |= 1
+  estimated[last] &= samples.last_block_mask(width)
+}
+
+inline fn in_any_row(moved: Window<List<Mask>>, number: Size) -> Mask {
+  moved.above[number] | moved.here[number] | moved.below[number]
+}
+
+// The pixels of the middle block that are in a mask, or beside one that is.
+inline fn widened(left: Mask, middle: Mask, right: Mask) -> Mask {
+  (left >> 31) | (middle <<% 1) | middle | (middle >> 1) | (right <<% 31)
+}
+
+// Fills in row `y` of the map, in whole blocks. Returns how many of its pixels are white.
+pub simd fn mark(y: Size, estimated: [Mask], edit map: [u8]) -> Int {
+  require estimated.size > 0, map.size == block_size * estimated.size
+  tested claim every x in 0..map.size {
+    map[x] == if x == 0 or y == 0 { 128 } else if has_column(estimated, x) { 255 } else { 0 }
   }
 
   if y == 0 {
     map.fill(uncovered)
-    return
+    return 0
   }
 
-  last = map.size - 1
+  var count = 0
+  for number in 0..estimated.size {
+    mask = estimated[number]
+    for k in 0..block_size {
+      map[block_size * number + k] = if has_pixel(mask, k) { moving } else { still }
+    }
+
+    count += mask.count_ones()
+  }
+
   map[0] = uncovered
-  for x in 1..last { map[x] = gray_at(moved, x - 1, x, x + 1) }
-  map[last] = gray_at(moved, last - 1, last, last - 1)
+  count - Int(has_pixel(estimated[0], 0))
 }
 
-inline fn gray_at(moved: Window<Bool>, left: Size, x: Size, right: Size) -> u8 {
-  require left < moved.here.size, x < moved.here.size, right < moved.here.size
+// Takes the pixels in `mask` from `estimate`, and the rest from `measured`.
+pub inline fn replace(measured: Colors, mask: Mask, estimate: Colors) -> Colors {
+  tested claim every k in 0..block_size {
+    source = if has_pixel(mask, k) { estimate } else { measured }
+    result.red[k] == source.red[k]
+      and result.green[k] == source.green[k]
+      and result.blue[k] == source.blue[k]
+  }
 
-  is_near = moved.above[left]
-    | moved.above[x]
-    | moved.above[right]
-    | moved.here[left]
-    | moved.here[x]
-    | moved.here[right]
-    | moved.below[left]
-    | moved.below[x]
-    | moved.below[right]
-  if is_near { moving } else { still }
+  Colors {
+    red: blend(measured.red, mask, estimate.red),
+    green: blend(measured.green, mask, estimate.green),
+    blue: blend(measured.blue, mask, estimate.blue),
+  }
+}
+
+inline fn blend(measured: Block, mask: Mask, estimate: Block) -> Block {
+  var block = measured
+  for k in 0..block_size {
+    block[k] = if has_pixel(mask, k) { estimate[k] } else { measured[k] }
+  }
+
+  block
 }
 
 // The pixel's own reading of a color, or else the rounded average of its neighbors' readings of it.
-spec fn bilinear(pattern: Pattern, y: Int, shot: Window<u16>, x: Int, color: Filter) -> Int {
-  left = if x == 0 { x + 1 } else { x - 1 }
-  right = if x + 1 == shot.here.size { x - 1 } else { x + 1 }
-  beside = Int(shot.here[left]) + shot.here[right]
-  upright = Int(shot.above[x]) + shot.below[x]
-  corners = Int(shot.above[left]) + shot.above[right] + shot.below[left] + shot.below[right]
+spec fn bilinear(pattern: Pattern, y: Int, shot: Window<Row>, x: Int, color: Filter) -> Int {
+  beside = shot.here.at(x - 1) + shot.here.at(x + 1)
+  upright = shot.above.at(x) + shot.below.at(x)
+  corners =
+    shot.above.at(x - 1) + shot.above.at(x + 1) + shot.below.at(x - 1) + shot.below.at(x + 1)
 
   is_beside = filter_at(pattern, :home, x + 1, y) == color
   is_upright = filter_at(pattern, :home, x, y + 1) == color
-  if filter_at(pattern, :home, x, y) == color { return shot.here[x] }
+  if filter_at(pattern, :home, x, y) == color { return shot.here.at(x) }
   if is_beside and is_upright { return (beside + upright + 2) / 4 }
   if is_beside { return (beside + 1) / 2 }
   if is_upright { (upright + 1) / 2 } else { (corners + 2) / 4 }
 }
 
-// Replaces each pixel of row `y` that isn't still in `map` with an estimate from `shot`.
-pub simd fn estimate(pattern: Pattern, y: Size, shot: Window<u16>, map: [u8], edit colors: Colors) {
-  require shot.here.size == map.size, colors.red.size == map.size
-
-  // A pixel that's black in the map keeps its measured color.
-  claim every x in 0..map.size {
-    if map[x] == 0 {
-      colors.red[x] == (old colors).red[x]
-        and colors.green[x] == (old colors).green[x]
-        and colors.blue[x] == (old colors).blue[x]
-    }
-  }
-
-  // Every other pixel's color comes from the one shot alone.
-  tested claim every x in 0..map.size {
-    if map[x] != 0 {
-      colors.red[x] == bilinear(pattern, y, shot, x, :r)
-        and colors.green[x] == bilinear(pattern, y, shot, x, :g)
-        and colors.blue[x] == bilinear(pattern, y, shot, x, :b)
-    }
-  }
-
-  last = map.size - 1
-  estimate_pixel(pattern, y, shot, 1, 0, 1, map[0], edit colors)
-  for start in 1..last by block_size {
-    end = min(start + block_size, last)
-    if is_all_still(map[start..end]) { continue }
-    for x in start..end {
-      estimate_pixel(pattern, y, shot, x - 1, x, x + 1, map[x], edit colors)
-    }
-  }
-
-  estimate_pixel(pattern, y, shot, last - 1, last, last - 1, map[last], edit colors)
-}
-
-inline fn is_all_still(grays: [u8]) -> Bool {
-  var lightest = still
-  for gray in grays { lightest = max(lightest, gray) }
-  lightest == still
-}
-
-// Bilinear interpolation: a color that the pixel didn't measure is the average of the neighbors
-// that did. It chooses between values and never branches, so that a loop of it is vectorized.
-inline fn estimate_pixel(
+// Bilinear interpolation, for a block of row `y`: a color that a pixel didn't measure is the
+// average of the neighbors that did.
+pub inline fn estimate(
   pattern: Pattern,
   y: Size,
-  shot: Window<u16>,
-  left: Size,
-  x: Size,
-  right: Size,
-  gray: u8,
-  edit colors: Colors,
-) {
-  require left < shot.here.size, x < shot.here.size, right < shot.here.size
-  require colors.red.size == shot.here.size
+  shot: Window<Row>,
+  number: BlockNumber,
+) -> Colors {
+  tested claim every k in 0..block_size {
+    x = block_size * number + k
+    result.red[k] == bilinear(pattern, y, shot, x, :r)
+      and result.green[k] == bilinear(pattern, y, shot, x, :g)
+      and result.blue[k] == bilinear(pattern, y, shot, x, :b)
+  }
 
-  Window { above, here, below } = shot
-  horizontal = average(here[left], here[right])
-  vertical = average(above[x], below[x])
-  sides = average_of_four(here[left], here[right], above[x], below[x])
-  corners = average_of_four(above[left], above[right], below[left], below[right])
+  (left, here, right) =
+    (shot.here.block(number, -1), shot.here.block(number, 0), shot.here.block(number, 1))
+  (above, below) = (shot.above.block(number, 0), shot.below.block(number, 0))
+  sides = average_of_four(left, right, above, below)
+  corners = average_of_four(
+    shot.above.block(number, -1),
+    shot.above.block(number, 1),
+    shot.below.block(number, -1),
+    shot.below.block(number, 1),
+  )
 
   is_red_row = pattern.has_red_in_row(y)
-  is_green = is_red_row != pattern.has_red_in_column(x)
-  green = if is_green { here[x] } else { sides }
-  row_color = if is_green { horizontal } else { here[x] }
-  other_color = if is_green { vertical } else { corners }
-  red = if is_red_row { row_color } else { other_color }
-  blue = if is_red_row { other_color } else { row_color }
+  var green = here, row_color = here, other_color = here
+  for k in 0..block_size {
+    is_green = is_red_row != pattern.has_red_in_column(k)
+    green[k] = if is_green { here[k] } else { sides[k] }
+    row_color[k] = if is_green { average(left[k], right[k]) } else { here[k] }
+    other_color[k] = if is_green { average(above[k], below[k]) } else { corners[k] }
+  }
 
-  colors.red[x] = if gray == still { colors.red[x] } else { red }
-  colors.green[x] = if gray == still { colors.green[x] } else { green }
-  colors.blue[x] = if gray == still { colors.blue[x] } else { blue }
+  if is_red_row {
+    Colors { red: row_color, green, blue: other_color }
+  } else {
+    Colors { red: other_color, green, blue: row_color }
+  }
 }
 
-// A half is rounded up.
-inline fn average_of_four(a: u16, b: u16, c: u16, d: u16) -> u16 {
-  u16((u32(a) + u32(b) + u32(c) + u32(d) + 2) >> 2)
+inline fn average_of_four(a: Block, b: Block, c: Block, d: Block) -> Block {
+  var block = a
+  for k in 0..block_size { block[k] = quarter_of_sum(a[k], b[k], c[k], d[k]) }
+  block
+}
+
+// This is (a + b + c + d + 2) / 4, without the wider lanes that the sum would need. Averaging two
+// averages rounds up twice, which is once too often if either of them and the last were inexact.
+inline fn quarter_of_sum(a: u16, b: u16, c: u16, d: u16) -> u16 {
+  tested claim result == (Int(a) + b + c + d + 2) / 4
+
+  (first, second) = (average(a, b), average(c, d))
+  average(first, second) - (((a ^ b) | (c ^ d)) & (first ^ second) & 1)
 }

@@ -96,13 +96,18 @@ pub fn Shoot.combined(self, threshold: Int) -> Output {
   output
 }
 
-// `kind` is P5 or P6.
-pub fn image_file(kind: Str, width: Int, height: Int, max_value: u16, samples: [u16]) -> List<u8> {
-  var file = copy "{kind}\n{width} {height}\n{max_value}\n".bytes
+// The samples as a PGM or PPM file has them.
+pub fn packed(samples: [u16], is_wide: Bool) -> List<u8> {
+  var bytes = List<u8>()
   for sample in samples {
-    if max_value > 255 { file.push(u8(sample / 256)) }
-    file.push(u8(sample % 256))
+    if is_wide { bytes.push(u8(sample / 256)) }
+    bytes.push(u8(sample % 256))
   }
 
-  file
+  bytes
+}
+
+// `kind` is P5 or P6.
+pub fn image_file(kind: Str, width: Int, height: Int, max_value: u16, samples: [u16]) -> List<u8> {
+  concat(["{kind}\n{width} {height}\n{max_value}\n", packed(samples, max_value > 255)])
 }

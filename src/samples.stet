@@ -1,63 +1,128 @@
-// Vector loops between a file's rows of bytes and rows of 16-bit samples.
+// Moves samples between a file's bytes and the blocks that vector instructions work on.
 
-// One row of the photo, with its colors apart.
-pub data Colors { red: List<u16>, green: List<u16>, blue: List<u16> }
-  where green.size == red.size and blue.size == red.size
+import ./netpbm { Side }
 
-pub fn Colors.black(width: Size) -> Colors {
-  require width < 1 << 31
+// A row is worked on this many pixels at a time.
+pub const block_size = 32
 
-  row = List.filled(width, u16(0))
-  Colors { red: row, green: row, blue: row }
+pub type Block = [u16; block_size]
+
+// Counts the blocks of a row, from 0 at its left.
+pub type BlockNumber = Int where 0 <= it < 1 << 26
+
+// One block of the photo, with its colors apart.
+pub data Colors { red: Block, green: Block, blue: Block }
+
+// One bit for each pixel of a block, with the lowest for the pixel on the left.
+pub type Mask = u32
+
+pub inline fn has_pixel(mask: Mask, k: Int) -> Bool {
+  require 0 <= k < block_size
+
+  mask & (u32(1) << k) != 0
 }
 
-spec fn sample_at(bytes: [u8], is_wide: Bool, index: Int) -> Int {
+// Whether column `x` is in a row's masks.
+pub spec fn has_column(masks: [Mask], x: Int) -> Bool {
+  0 <= x < block_size * masks.size and has_pixel(masks[x / block_size], x % block_size)
+}
+
+// The last of a row's blocks may reach past its end.
+pub fn block_count(width: Side) -> Size { width.ceil_div(block_size) }
+
+// The pixels of a row's last block that are inside the row.
+pub fn last_block_mask(width: Side) -> Mask {
+  u32.max_value() >> (block_size - 1 - (width - 1) % block_size)
+}
+
+// One row of a shot, as its file has it. A margin of a block on each side lets every block be
+// loaded whole, even from one column to the left or right.
+pub type Row { pub readonly width: Side, pub readonly is_wide: Bool, bytes: List<u8> }
+
+pub fn Row.new(width: Side, is_wide: Bool) -> Row {
+  size = (block_count(width) + 2) * block_size * sample_size(is_wide)
+  Row { width, is_wide, bytes: List.filled(size, u8(0)) }
+}
+
+pub inline fn sample_size(is_wide: Bool) -> Int {
+  if is_wide { 2 } else { 1 }
+}
+
+inline fn Row.offset_of(self, x: Int) -> Int { (x + block_size) * sample_size(@is_wide) }
+
+pub spec fn sample_at(bytes: [u8], is_wide: Bool, index: Int) -> Int {
   if is_wide { 256 * Int(bytes[2 * index]) + bytes[2 * index + 1] } else { bytes[index] }
 }
 
-// Reads a row of a PGM file into `row`, and returns its largest sample.
-pub simd fn unpack(bytes: [u8], is_wide: Bool, edit row: [u16]) -> u16 {
-  require bytes.size == if is_wide { 2 * row.size } else { row.size }
-  claim every x in 0..row.size { row[x] == sample_at(bytes, is_wide, x) }
-  claim every x in 0..row.size { row[x] <= result }
+// The sample in column `x`, which may be in a margin.
+pub spec fn Row.at(self, x: Int) -> Int { sample_at(@bytes, @is_wide, x + block_size) }
 
-  var largest = u16(0)
-  if is_wide {
-    for x in 0..row.size {
-      row[x] = bytes.load_be16(2 * x)
-      largest = max(largest, row[x])
-    }
-  } else {
-    for x in 0..row.size {
-      row[x] = bytes[x]
-      largest = max(largest, row[x])
-    }
-  }
+// `read_bytes` is given the place for the row's bytes. The columns just outside it then mirror the
+// row.
+pub fn Row.load<E>(edit self, read_bytes: fn(edit [u8]) fails E) {
+  tested claim if succeeds { @at(-1) == @at(1) and @at(@width) == @at(@width - 2) }
 
-  largest
+  read_bytes(edit @bytes[@offset_of(0)..@offset_of(@width)])
+  @bytes.copy_items(@offset_of(1), @offset_of(-1), sample_size(@is_wide))
+  @bytes.copy_items(@offset_of(@width - 2), @offset_of(@width), sample_size(@is_wide))
 }
 
-// Writes `colors` as a row of a PPM file. Unless `is_wide`, each sample has to fit in a byte.
-pub simd fn interleave(colors: Colors, is_wide: Bool, edit bytes: [u8]) {
-  require bytes.size == if is_wide { 6 * colors.red.size } else { 3 * colors.red.size }
-  claim every x in 0..colors.red.size {
-    sample_at(bytes, is_wide, 3 * x) == colors.red[x]
-      and sample_at(bytes, is_wide, 3 * x + 1) == colors.green[x]
-      and sample_at(bytes, is_wide, 3 * x + 2) == colors.blue[x]
+// Returns a block's samples, taken from `dx` columns to the right of its own.
+pub inline fn Row.block(self, number: BlockNumber, dx: Int) -> Block {
+  require -1 <= dx <= 1
+  tested claim every k in 0..block_size { result[k] == @at(block_size * number + k + dx) }
+
+  first = block_size * (number + 1) + dx
+  var block = [u16(0); block_size]
+  if @is_wide {
+    bytes = @bytes[2 * first..2 * (first + block_size)]
+    for k in 0..block_size { block[k] = bytes.load_be16(2 * k) }
+  } else {
+    bytes = @bytes[first..first + block_size]
+    for k in 0..block_size { block[k] = bytes[k] }
+  }
+
+  block
+}
+
+// Returns the largest sample in some bytes of a PGM file.
+pub simd fn largest(bytes: [u8], is_wide: Bool) -> u16 {
+  tested claim every x in 0..bytes.size / sample_size(is_wide) {
+    sample_at(bytes, is_wide, x) <= result
+  }
+
+  if is_wide {
+    var found = u16(0)
+    for x in 0..bytes.size / 2 { found = max(found, bytes.load_be16(2 * x)) }
+    found
+  } else {
+    var found = u8(0)
+    for x in 0..bytes.size { found = max(found, bytes[x]) }
+    found
+  }
+}
+
+// Writes `colors` as a PPM file has them. Unless `is_wide`, each sample has to fit in a byte.
+pub inline fn interleave(colors: Colors, is_wide: Bool, edit bytes: [u8]) {
+  require bytes.size == 3 * block_size * sample_size(is_wide)
+  tested claim every k in 0..block_size {
+    sample_at(bytes, is_wide, 3 * k) == colors.red[k]
+      and sample_at(bytes, is_wide, 3 * k + 1) == colors.green[k]
+      and sample_at(bytes, is_wide, 3 * k + 2) == colors.blue[k]
   }
 
   Colors { red, green, blue } = colors
   if is_wide {
-    for x in 0..red.size {
-      bytes.store_be16(6 * x, red[x])
-      bytes.store_be16(6 * x + 2, green[x])
-      bytes.store_be16(6 * x + 4, blue[x])
+    for k in 0..block_size {
+      bytes.store_be16(6 * k, red[k])
+      bytes.store_be16(6 * k + 2, green[k])
+      bytes.store_be16(6 * k + 4, blue[k])
     }
   } else {
-    for x in 0..red.size {
-      bytes[3 * x] = u8(red[x])
-      bytes[3 * x + 1] = u8(green[x])
-      bytes[3 * x + 2] = u8(blue[x])
+    for k in 0..block_size {
+      bytes[3 * k] = u8(red[k])
+      bytes[3 * k + 1] = u8(green[k])
+      bytes[3 * k + 2] = u8(blue[k])
     }
   }
 }

@@ -67,17 +67,17 @@ fn next_byte(edit reader: io.Reader) -> u8? {
 
 pub fn ShotFile.name(self) -> Str { @reader.name }
 
-pub fn ShotFile.read_row(edit self, edit row: [u16]) {
-  require row.size == @header.width
+pub fn ShotFile.read_row(edit self, edit row: [u8]) {
+  require row.size == @header.row_size()
 
-  size = @header.row_size()
   @buffer_row()
-  unpack_checked(@name(), @header, @reader.buffered()[..size], edit row)
-  @reader.skip(size)
+  row.copy_from(@reader.buffered()[..row.size])
+  @reader.skip(row.size)
+  check_samples(@name(), @header, row)
 }
 
-fn unpack_checked(name: Str, header: Header, bytes: [u8], edit row: [u16]) {
-  largest = samples.unpack(bytes, header.is_wide(), edit row)
+fn check_samples(name: Str, header: Header, row: [u8]) {
+  largest = samples.largest(row, header.is_wide())
   if largest > header.max_value {
     reason = "it has a sample of {largest}, above its maximum of {header.max_value}"
     fail BadShot { name, reason }
@@ -104,21 +104,29 @@ pub fn StoredShot.cursor_at(self, y: Size) -> Cursor { Cursor { next_at: @offset
 
 fn StoredShot.offset_of(self, y: Size) -> Size { @first_row_at + y * @header.row_size() }
 
-pub fn StoredShot.read_row(self, edit cursor: Cursor, edit row: [u16]) {
-  require row.size == @header.width
+pub fn StoredShot.read_row(self, edit cursor: Cursor, edit row: [u8]) {
+  require row.size == @header.row_size()
 
-  size = @header.row_size()
-  if cursor.unread == cursor.batch.size {
-    wanted = min(max(batch_size / size, 1) * size, @offset_of(@header.height) - cursor.next_at)
-    cursor.batch.grow_to(wanted, 0)
-    cursor.batch.truncate(wanted)
+  if 2 * row.size > batch_size {
+    @read_next(edit cursor.next_at, edit row)
+  } else {
+    if cursor.unread == cursor.batch.size {
+      size = min(batch_size / row.size * row.size, @offset_of(@header.height) - cursor.next_at)
+      cursor.batch.grow_to(size, 0)
+      cursor.batch.truncate(size)
+      @read_next(edit cursor.next_at, edit cursor.batch)
+      cursor.unread = 0
+    }
 
-    // The file was long enough when it was opened, so someone has cut it since.
-    if @file.read_at(cursor.next_at, edit cursor.batch) < wanted { fail @file.error(:busy) }
-    cursor.next_at += wanted
-    cursor.unread = 0
+    row.copy_from(cursor.batch[cursor.unread..cursor.unread + row.size])
+    cursor.unread += row.size
   }
 
-  unpack_checked(@file.name, @header, cursor.batch[cursor.unread..cursor.unread + size], edit row)
-  cursor.unread += size
+  check_samples(@file.name, @header, row)
+}
+
+fn StoredShot.read_next(self, edit at: Size, edit bytes: [u8]) {
+  // The file was long enough when it was opened, so someone has cut it since.
+  if @file.read_at(at, edit bytes) < bytes.size { fail @file.error(:busy) }
+  at += bytes.size
 }

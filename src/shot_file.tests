@@ -2,10 +2,10 @@ import system { FakeDisk }
 
 with Fs, Disk, FileInfo, FileControl = FakeDisk.new()
 
-fn read_all(file: [u8]) -> List<u16> {
+fn read_all(file: [u8]) -> List<u8> {
   Fs.files["a"] = copy file
-  var shot = open("a"), all = List<u16>()
-  var row = List.filled(shot.header.width, u16(0))
+  var shot = open("a"), all = List<u8>()
+  var row = List.filled(shot.header.row_size(), u8(0))
   for _ in 0..shot.header.height {
     shot.read_row(edit row)
     all.extend(row)
@@ -22,19 +22,21 @@ fn refusal_of(file: [u8]) -> Text {
 
 test "samples take one byte or two, by the maximum" {
   expect read_all("P5 2 2 100 abcd") == [97, 98, 99, 100]
-  expect read_all(concat(["P5 2 2 256 ", [1, 0, 0, 1, 0, 255, 0, 0]])) == [256, 1, 255, 0]
+  expect read_all(concat(["P5 2 2 256 ", [1, 0, 0, 1, 0, 255, 0, 0]])) == [1, 0, 0, 1, 0, 255, 0, 0]
 }
 
 test "a row may be longer than the first fill" {
   width = first_fill + 1
   row = List.filled_by(width, x => u8(x % 251))
-  expect read_all(concat(["P5 {width} 2 255 ", row, row])) == (row + row).map(byte => u16(byte))
+  expect read_all(concat(["P5 {width} 2 255 ", row, row])) == row + row
 }
 
 test "a damaged shot is refused by name" {
   expect refusal_of("GIF89a") == `"a": it isn't a binary PGM (P5) file`
   expect refusal_of("P5 2 2 255 abc") == `"a": it ends before its last row`
   expect refusal_of("P5 2 2 255\r\nabcd") == `"a": it has more data after its last row`
+  expect refusal_of(concat(["P5 2 2 256 ", [1, 0, 0, 2, 1, 1, 0, 0]]))
+    == `"a": it has a sample of 257, above its maximum of 256`
   expect refusal_of("P5 2 2 99 abcd") == `"a": it has a sample of 100, above its maximum of 99`
 }
 
@@ -54,10 +56,10 @@ test "a stored shot is read from any row, however many rows a batch holds" {
   shot = stored(concat(["P5 {width} 5 255 ", bytes])) else panic("it's whole")
 
   first = each(0, 3, 4)
-  var cursor = shot.cursor_at(first), row = List.filled(width, u16(0))
+  var cursor = shot.cursor_at(first), row = List.filled(width, u8(0))
   for y in first..5 {
     shot.read_row(edit cursor, edit row)
-    expect row == bytes[y * width..(y + 1) * width].map(byte => u16(byte))
+    expect row == bytes[y * width..(y + 1) * width]
   }
 }
 
@@ -75,6 +77,6 @@ test "so does one whose name has gone to another file" {
 test "a stored shot that's cut short as it's read is refused" {
   shot = stored("P5 2 2 255 abcd") else panic("it's whole")
   io.open_to_write("a").resize(13)
-  var cursor = shot.cursor_at(0), row = [u16(0); 2]
+  var cursor = shot.cursor_at(0), row = [u8(0); 2]
   expect shot.read_row(edit cursor, edit row) fails io.Error { path: "a", reason: :busy, .. }
 }

@@ -1,6 +1,6 @@
 // Aligns one row of the four shots, and separates their color patterns.
 
-import ./samples { Colors }
+import ./samples { Block, BlockNumber, Colors, Mask, Row, block_size, has_column, has_pixel }
 import ./shifts { Shift }
 
 // The colors of the sensor's top left four pixels, in reading order.
@@ -20,7 +20,11 @@ pub inline fn Pattern.has_red_in_column(self, x: Int) -> Bool { parity(x) == @re
 inline fn parity(n: Int) -> u16 { u16.wrap(n) & 1 }
 
 // What two shots read along one row of the photo. `shifted` was taken one pixel to the right.
-pub data RowPair { straight: [u16], shifted: [u16] } where shifted.size == straight.size
+pub data RowPair { straight: read Row, shifted: read Row }
+
+// What all four read along the photo's row `y`. `level` is row y of the shots 0,0 and 1,0, and
+// `lowered` is row y - 1 of the shots 0,1 and 1,1.
+pub data Readings { pattern: Pattern, y: Size, level: RowPair, lowered: RowPair }
 
 // The claims describe the sensor by its pattern's name, and use none of the code's parity tests.
 pub type Filter = r | g | b
@@ -39,74 +43,121 @@ pub spec fn filter_at(pattern: Pattern, shift: Shift, x: Int, y: Int) -> Filter 
   filters(pattern)[2 * (y - shift.dy).floor_mod(2) + (x - shift.dx).floor_mod(2)]
 }
 
+spec fn Readings.filter(self, shift: Shift, x: Int) -> Filter { filter_at(@pattern, shift, x, @y) }
+
 // What a shot read at the photo's column `x`.
-spec fn reading(level: RowPair, lowered: RowPair, shift: Shift, x: Int) -> Int {
+spec fn Readings.reading(self, shift: Shift, x: Int) -> Int {
   match shift {
-    :home => level.straight[x]
-    :right => level.shifted[x - 1]
-    :down => lowered.straight[x]
-    :diagonal => lowered.shifted[x - 1]
+    :home => @level.straight.at(x)
+    :right => @level.shifted.at(x - 1)
+    :down => @lowered.straight.at(x)
+    :diagonal => @lowered.shifted.at(x - 1)
   }
 }
 
-// So the claims of `separate` say something about every color of every point.
+// Whether two different shots both measure green at column `x`.
+spec fn Readings.are_greens(self, a: Shift, b: Shift, x: Int) -> Bool {
+  a != b and @filter(a, x) == :g and @filter(b, x) == :g
+}
+
+spec fn Readings.greens_differ(self, x: Int, threshold: Int) -> Bool {
+  any a: Shift {
+    any b: Shift {
+      @are_greens(a, b, x) and @reading(a, x) - @reading(b, x) > threshold
+    }
+  }
+}
+
+// So the claims below say something about every color of every point.
 pub proof fn each_point_has_a_red_a_blue_and_two_greens(pattern: Pattern, x: Int, y: Int) {
   claim Shift.all.count(shift => filter_at(pattern, shift, x, y) == :r) == 1
   claim Shift.all.count(shift => filter_at(pattern, shift, x, y) == :g) == 2
   claim Shift.all.count(shift => filter_at(pattern, shift, x, y) == :b) == 1
 }
 
-// Works out the photo's row `y`, and whether each point's greens differ by more than `threshold`.
-// `level` is row y of the shots 0,0 and 1,0, and `lowered` is row y - 1 of the shots 0,1 and 1,1.
-// Column 0 is left alone, as the shifted shots don't cover it.
-pub simd fn separate(
-  pattern: Pattern,
-  y: Size,
-  level: RowPair,
-  lowered: RowPair,
-  threshold: u16,
-  edit colors: Colors,
-  edit moved: [Bool],
-) {
-  require level.straight.size == moved.size, lowered.straight.size == moved.size
-  require colors.red.size == moved.size
+data Separated { red: Block, first_green: Block, second_green: Block, blue: Block }
 
+inline fn Readings.separate(self, number: BlockNumber) -> Separated {
+  reds = if @pattern.has_red_in_row(@y) { @level } else { @lowered }
+  blues = if @pattern.has_red_in_row(@y) { @lowered } else { @level }
+  (red, first_green) =
+    untangle(@pattern, reds.straight.block(number, 0), reds.shifted.block(number, -1))
+  (second_green, blue) =
+    untangle(@pattern, blues.straight.block(number, 0), blues.shifted.block(number, -1))
+  Separated { red, first_green, second_green, blue }
+}
+
+// Exchanges the two blocks' samples in the columns where the sensor has no red.
+inline fn untangle(pattern: Pattern, straight: Block, shifted: Block) -> (Block, Block) {
+  var first = straight, second = shifted
+  for k in 0..block_size {
+    first[k] = if pattern.has_red_in_column(k) { straight[k] } else { shifted[k] }
+    second[k] = if pattern.has_red_in_column(k) { shifted[k] } else { straight[k] }
+  }
+
+  (first, second)
+}
+
+// Returns a block's measured colors. They mean nothing where a shot doesn't cover the point.
+pub inline fn Readings.colors(self, number: BlockNumber) -> Colors {
   // Red and blue are exactly what was measured.
-  claim every x in 1..moved.size {
+  tested claim every k in 0..block_size {
     every shift: Shift {
-      match filter_at(pattern, shift, x, y) {
-        :r => colors.red[x] == reading(level, lowered, shift, x)
+      x = block_size * number + k
+      match @filter(shift, x) {
+        :r => result.red[k] == @reading(shift, x)
         :g => true
-        :b => colors.blue[x] == reading(level, lowered, shift, x)
+        :b => result.blue[k] == @reading(shift, x)
       }
     }
   }
 
-  // Green is its two readings' rounded average, and they alone decide whether the point moved.
-  claim every x in 1..moved.size {
+  // Green is its two readings' rounded average.
+  tested claim every k in 0..block_size {
     every a: Shift {
       every b: Shift {
-        if a != b and filter_at(pattern, a, x, y) == :g and filter_at(pattern, b, x, y) == :g {
-          first = reading(level, lowered, a, x)
-          second = reading(level, lowered, b, x)
-          0 <= 2 * Int(colors.green[x]) - (first + second) <= 1
-            and moved[x] == ((first - second).abs() > threshold)
+        x = block_size * number + k
+        if @are_greens(a, b, x) {
+          0 <= 2 * Int(result.green[k]) - (@reading(a, x) + @reading(b, x)) <= 1
         }
       }
     }
   }
 
-  reds = if pattern.has_red_in_row(y) { level } else { lowered }
-  blues = if pattern.has_red_in_row(y) { lowered } else { level }
-  for x in 1..moved.size {
-    is_red_column = pattern.has_red_in_column(x)
-    first_green = if is_red_column { reds.shifted[x - 1] } else { reds.straight[x] }
-    second_green = if is_red_column { blues.straight[x] } else { blues.shifted[x - 1] }
-    colors.red[x] = if is_red_column { reds.straight[x] } else { reds.shifted[x - 1] }
-    colors.green[x] = average(first_green, second_green)
-    colors.blue[x] = if is_red_column { blues.shifted[x - 1] } else { blues.straight[x] }
-    moved[x] = max(first_green, second_green) - min(first_green, second_green) > threshold
+  Separated { red, first_green, second_green, blue } = @separate(number)
+  var green = first_green
+  for k in 0..block_size { green[k] = average(first_green[k], second_green[k]) }
+  Colors { red, green, blue }
+}
+
+// Returns the points of a block whose greens differ by more than `threshold`.
+inline fn Readings.differing(self, number: BlockNumber, threshold: u16) -> Mask {
+  tested claim every k in 0..block_size {
+    has_pixel(result, k) == @greens_differ(block_size * number + k, threshold)
   }
+
+  Separated { first_green, second_green, .. } = @separate(number)
+  var found: Mask = 0
+  for k in 0..block_size {
+    difference = max(first_green[k], second_green[k]) - min(first_green[k], second_green[k])
+    found |= if difference > threshold { u32(1) << k } else { 0 }
+  }
+
+  found
+}
+
+// Fills in a mask for each block, of the points that moved. Column 0 never counts, as the shifted
+// shots don't cover it, and nor does anything past the end of the row.
+pub simd fn Readings.find_movement(self, threshold: u16, edit moved: [Mask]) {
+  require moved.size == samples.block_count(@level.straight.width)
+  tested claim every x in 0..block_size * moved.size {
+    has_column(moved, x) == (1 <= x < @level.straight.width and @greens_differ(x, threshold))
+  }
+
+  for number in 0..moved.size { moved[number] = @differing(number, threshold) }
+
+  moved[0] &= ~u32(1)
+  moved[moved.size - 1] &= samples.last_block_mask(@level.straight.width)
 }
 
 // A half is rounded up.

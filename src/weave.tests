@@ -1,30 +1,33 @@
+import ./rows { columns, row_of }
+
 expect average(1, 2) == 2
 expect average(65_535, 65_535) == 65_535
 expect average(0, 65_535) == 32_768
 
-// Each reading's tens are its shot, and its units are its column.
-fn separate_sample(pattern: Pattern, y: Size, threshold: u16) -> (Colors, List<Bool>) {
-  var colors = Colors.black(3), moved = List.filled(3, false)
-  level = RowPair { straight: [10, 11, 12], shifted: [20, 21, 22] }
-  lowered = RowPair { straight: [30, 31, 32], shifted: [40, 41, 42] }
-  separate(pattern, y, level, lowered, threshold, edit colors, edit moved)
-  (colors, moved)
+// Returns the colors of columns 1 and 2, and the points that moved. Each reading's tens are its
+// shot, and its units are its column.
+fn weave_sample(pattern: Pattern, y: Size, threshold: u16) -> (List<List<u16>>, Mask) {
+  shots = [10, 20, 30, 40].map(tens => row_of([u16(tens), u16(tens + 1), u16(tens + 2)]))
+  level = RowPair { straight: shots[0], shifted: shots[1] }
+  lowered = RowPair { straight: shots[2], shifted: shots[3] }
+  readings = Readings { pattern, y, level, lowered }
+
+  var moved = [u32(9)]
+  readings.find_movement(threshold, edit moved)
+  (columns(readings.colors(0), 1, 3), moved[0])
 }
 
 test "each color comes from the shot that measured it" {
-  expect separate_sample(:rggb, 2, 0).0
-    == Colors { red: [0, 20, 12], green: [0, 26, 27], blue: [0, 31, 41] }
-  expect separate_sample(:rggb, 1, 0).0
-    == Colors { red: [0, 40, 32], green: [0, 26, 27], blue: [0, 11, 21] }
-  expect separate_sample(:grbg, 2, 0).0
-    == Colors { red: [0, 11, 21], green: [0, 26, 27], blue: [0, 40, 32] }
-  expect separate_sample(:gbrg, 1, 0) == separate_sample(:rggb, 2, 0)
-  expect separate_sample(:bggr, 1, 0) == separate_sample(:grbg, 2, 0)
+  expect weave_sample(:rggb, 2, 0).0 == [[20, 12], [26, 27], [31, 41]]
+  expect weave_sample(:rggb, 1, 0).0 == [[40, 32], [26, 27], [11, 21]]
+  expect weave_sample(:grbg, 2, 0).0 == [[11, 21], [26, 27], [40, 32]]
+  expect weave_sample(:gbrg, 1, 0) == weave_sample(:rggb, 2, 0)
+  expect weave_sample(:bggr, 1, 0) == weave_sample(:grbg, 2, 0)
 }
 
 test "greens that differ by exactly the threshold are still" {
   // The greens are 11 and 40 in column 1, and 21 and 32 in column 2.
-  expect separate_sample(:rggb, 2, 10).1 == [false, true, true]
-  expect separate_sample(:rggb, 2, 11).1 == [false, true, false]
-  expect separate_sample(:rggb, 2, 29).1 == [false, false, false]
+  expect weave_sample(:rggb, 2, 10).1 == 0b110
+  expect weave_sample(:rggb, 2, 11).1 == 0b010
+  expect weave_sample(:rggb, 2, 29).1 == 0b000
 }
