@@ -65,11 +65,14 @@ pub fn PhotoRow.mark(self, edit grays: [u8]) -> Int {
 }
 
 // The latest rows of each shot. Each new row takes the oldest one's place.
-type Recent { home: [Row; 3], others: [[Row; 2]; 3] }
+type Recent { home: List<Row>, others: List<List<Row>> }
 
 fn Recent.new(header: Header) -> Recent {
-  row = Row.new(header.width, header.is_wide())
-  Recent { home: [row; 3], others: [[row; 2]; 3] }
+  Recent { home: blank_rows(3, header), others: List.filled_by(3, _ => blank_rows(2, header)) }
+}
+
+fn blank_rows(count: Size, header: Header) -> List<Row> {
+  List.filled_by(count, _ => Row.new(header.width, header.is_wide()))
 }
 
 fn Recent.row(self, shift: Shift, y: Int) -> edit Row {

@@ -26,7 +26,7 @@ pub SameFile is Shown {
 
 // Smaller chunks take longer to write, and larger ones only take more memory.
 const photo_chunk = 128 * 1024
-const map_chunk = 64 * 1024
+const map_chunk = 32 * 1024
 
 // A row is painted this many blocks at a time, so that little has to be held beyond a chunk.
 const span_blocks = 32
@@ -54,6 +54,8 @@ pub fn run(request: Request, band_pixels: Int = least_band_pixels) -> Summary {
   with_draft(request.map, map => {
     with_draft(request.photo, photo => {
       outputs = Outputs { header, photo, map }
+      photo.write_at(0, header.ppm_text())
+      map.write_at(0, outputs.map_header())
       moving = if stored.size == shots.size {
         write_in_bands(job, stored, outputs, band_pixels)
       } else {
@@ -191,18 +193,12 @@ fn write_band<E>(
   read_row: fn(Shift, edit [u8]) fails E | io.Error,
 ) -> Int {
   header = outputs.header
-  is_first = band.start == 0
-  var photo =
-    outputs.photo.section(if is_first { 0 } else { outputs.photo_offset(band.start) }, photo_chunk)
-  var map =
-    outputs.map.section(if is_first { 0 } else { outputs.map_offset(band.start) }, map_chunk)
-  if is_first {
-    photo.add(header.ppm_text())
-    map.add(outputs.map_header())
-  }
-
   blocks = samples.block_count(header.width)
   pixel_size = 3 * samples.sample_size(header.is_wide())
+  span_size = span_blocks * block_size * pixel_size
+  var photo = outputs.photo.section(outputs.photo_offset(band.start), photo_chunk, span_size)
+  var map = outputs.map.section(outputs.map_offset(band.start), map_chunk, blocks * block_size)
+
   var moving = 0
   combine.run(job, band, read_row, row => {
     // Whatever a row's last block has past its end is overwritten by the next row.

@@ -29,7 +29,7 @@ test "bands that are written at the same time give the model's files" {
     expect run_in_bands(700).moving == expected.map.count(gray => gray == 255)
   })
 
-  expect Disk.write_at.calls.count(call => call.args.at > 0) >= 2
+  expect Disk.write_at.calls.size >= 6  // Each file has a header and two or more bands.
   expect io.read("photo") == image_file("P6", 3, 9, 1000, expected.photo)
   expect io.read("map") == concat(["P5\n3 9\n255\n", expected.map])
 }

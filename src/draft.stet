@@ -3,7 +3,7 @@
 import file_changes { PendingFile, SaveOptions }
 import file_details
 import io
-import system { FileId }
+import system
 
 pub type Draft { pending: read PendingFile, path: Path }
 
@@ -44,6 +44,10 @@ pub fn Draft.reserve(self, size: Size) {
   _ = Disk.reserve(@pending.file, 0, size)
 }
 
+pub fn Draft.write_at(self, at: Size, bytes: [u8]) {
+  if Disk.write_at(@pending.file, at, bytes) is :failed(reason) { fail io.error(@path, reason) }
+}
+
 pub fn Draft.sync(self) {
   if Disk.sync(@pending.file, true) is :failed(reason) { fail io.error(@path, reason) }
 }
@@ -56,8 +60,7 @@ pub fn Draft.commit(self) {
 // Writes one stretch of a draft, in order. It writes whole chunks that start at multiples of their
 // size, which the system caches much faster than pieces that straddle its pages.
 pub type Section {
-  file: FileId,
-  path: Path,
+  draft: read Draft,
   chunk_size: ChunkSize,
   buffer: List<u8>,
   buffer_at: Size,
@@ -66,25 +69,19 @@ pub type Section {
 
 pub type ChunkSize = Int where 0 < it <= 1 << 30
 
-pub fn Draft.section(self, at: Size, chunk_size: ChunkSize) -> Section {
-  Section { file: @pending.file, path: @path, chunk_size, buffer: [], buffer_at: at }
+// `largest_piece` is the most room that will be asked for.
+pub fn Draft.section(self, at: Size, chunk_size: ChunkSize, largest_piece: Size) -> Section {
+  buffer = List.filled(chunk_size + largest_piece, u8(0))
+  Section { draft: self, chunk_size, buffer, buffer_at: at }
 }
 
 // Returns the place for the next `size` bytes. They count as written once `advance` is called.
-pub fn Section.room(edit self, size: Size) -> edit [u8] {
-  if @used + size > @buffer.size { @buffer.grow_to(@chunk_size + size, 0) }
-  @buffer[@used..@used + size]
-}
+pub fn Section.room(edit self, size: Size) -> edit [u8] { @buffer[@used..@used + size] }
 
 pub fn Section.advance(edit self, size: Size) {
   @used += size
   past_boundary = (@buffer_at + @used) % @chunk_size
   if past_boundary < @used { @write_first(@used - past_boundary) }
-}
-
-pub fn Section.add(edit self, bytes: [u8]) {
-  @room(bytes.size).copy_from(bytes)
-  @advance(bytes.size)
 }
 
 // Writes what's left. Without this, the end of the section is lost.
@@ -93,10 +90,7 @@ pub fn Section.finish(edit self) {
 }
 
 fn Section.write_first(edit self, size: Size) {
-  if Disk.write_at(@file, @buffer_at, @buffer[..size]) is :failed(reason) {
-    fail io.error(@path, reason)
-  }
-
+  @draft.write_at(@buffer_at, @buffer[..size])
   @buffer.copy_items(size, 0, @used - size)
   @buffer_at += size
   @used -= size

@@ -2,9 +2,14 @@ import system { FakeDisk }
 
 with Fs, Disk, FileInfo, FileControl = FakeDisk.new()
 
+fn Section.add(edit self, bytes: [u8]) {
+  @room(bytes.size).copy_from(bytes)
+  @advance(bytes.size)
+}
+
 fn save(path: Path, bytes: [u8]) {
   with_draft(path, draft => {
-    var section = draft.section(0, 4)
+    var section = draft.section(0, 4, bytes.size)
     section.add(bytes)
     section.finish()
     draft.commit()
@@ -16,7 +21,8 @@ test "sections hold what was added, whatever its pieces and the chunks' size" (
   chunk: u8,
 ) {
   with_draft("out", draft => {
-    var later = draft.section(3, chunk % 16 + 1), earlier = draft.section(0, chunk % 16 + 1)
+    var later = draft.section(3, chunk % 16 + 1, pieces.map(piece => piece.size).max() else 0)
+    var earlier = draft.section(0, chunk % 16 + 1, 3)
     for piece in pieces { later.add(piece) }
     later.finish()
     earlier.add("abc")
@@ -29,7 +35,7 @@ test "sections hold what was added, whatever its pieces and the chunks' size" (
 
 test "every write but a section's last ends at a multiple of the chunk size" {
   with_draft("out", draft => {
-    var section = draft.section(5, 8)
+    var section = draft.section(5, 8, 6)
     for _ in 0..4 { section.add("abcdef") }
     section.finish()
   })
@@ -39,7 +45,7 @@ test "every write but a section's last ends at a multiple of the chunk size" {
 
 test "a draft that isn't committed leaves nothing behind" {
   io.save("out", "old")
-  with_draft("out", draft => draft.section(0, 1).add("new"))
+  with_draft("out", draft => draft.write_at(0, "new"))
   expect io.read_text("out") == "old" and io.list_names(".") == ["out"]
 }
 
