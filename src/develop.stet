@@ -1,13 +1,12 @@
 // Combines four shots' files, and saves the photo and the map.
 
-import cores
 import io
-import ./combine { Band }
-import ./draft { Draft, with_draft }
+import ./combine
+import ./draft { with_draft }
+import ./images { Images }
 import ./netpbm { Header }
-import ./samples { block_size }
 import ./shifts { Shift }
-import ./shot_file { BadShot, ShotFile, StoredShot }
+import ./shot_file { BadShot, ShotFile }
 import ./weave { Pattern }
 
 // `shots` are in the order of `Shift.all`.
@@ -23,16 +22,6 @@ pub data SameFile { first: Text, second: Text }
 pub SameFile is Shown {
   fn text(self) -> Text { "{@first} and {@second} are the same file" }
 }
-
-// Smaller chunks take longer to write, and larger ones only take more memory.
-const photo_chunk = 128 * 1024
-const map_chunk = 32 * 1024
-
-// A row is painted this many blocks at a time, so that little has to be held beyond a chunk.
-const span_blocks = 32
-
-// A file takes one write at a time, and four cores are enough to keep it busy.
-const most_bands = 4
 
 // A smaller band wouldn't pay for starting a core.
 const least_band_pixels = 1 << 19
@@ -53,13 +42,11 @@ pub fn run(request: Request, band_pixels: Int = least_band_pixels) -> Summary {
   var moving = 0
   with_draft(request.map, map => {
     with_draft(request.photo, photo => {
-      outputs = Outputs { header, photo, map }
-      photo.write_at(0, header.ppm_text())
-      map.write_at(0, outputs.map_header())
+      output = Images.begin(job, photo, map)
       moving = if stored.size == shots.size {
-        write_in_bands(job, stored, outputs, band_pixels)
+        output.write_in_bands(stored, band_pixels)
       } else {
-        write_in_order(job, edit shots, outputs)
+        output.write_in_order(edit shots)
       }
 
       // Both files have to be on the disk before either replaces an old one, or a full disk could
@@ -106,113 +93,4 @@ fn shared_header(shots: [ShotFile]) -> Header {
   }
 
   header
-}
-
-// Each core reads, combines and writes a band of its own. Returns how many pixels were estimated
-// because of movement.
-fn write_in_bands(
-  job: combine.Job,
-  shots: [StoredShot],
-  outputs: Outputs,
-  band_pixels: Int,
-) -> Int {
-  outputs.photo.reserve(outputs.photo_offset(job.header.height))
-  outputs.map.reserve(outputs.map_offset(job.header.height))
-
-  count = min(
-    (job.header.width * job.header.height).ceil_div(band_pixels),
-    min(cores.count(), most_bands),
-  )
-  bands = combine.bands(job.header.height, count)
-  if bands is [whole] { return write_stored_band(job, whole, shots, outputs) }
-
-  // The runtime starts a draft on its way to the disk as it's written, but only from a core that
-  // has no other task. Otherwise that all waits for the last sync, and a run takes half as long
-  // again. So core 0 takes no band, and a failure is handed back as a value, as cores that may
-  // fail, like those of `cores.map`, each get a task that watches for it.
-  with Outcomes = OutcomeList { outcomes: bands.map(_ => Outcome.written(0)) } {
-    cores.each(bands.size + 1, core => {
-      if core == 0 { return }
-      outcome = Outcome.written(write_stored_band(job, bands[core - 1], shots, outputs)) catch e {
-        match e {
-          BadShot(refusal) => Outcome.refused(refusal)
-          io.Error(error) => Outcome.failed(error)
-        }
-      }
-
-      Outcomes.set(core - 1, outcome)
-    })
-
-    // Going from the top gives the failure that reading in order would have met first.
-    Outcomes.all().sum(outcome => match outcome {
-      :written(moving) => moving
-      :refused(refusal) => fail refusal
-      :failed(error) => fail error
-    })
-  }
-}
-
-// How a band ended.
-type Outcome = written(moving: Int) | refused(BadShot) | failed(io.Error)
-type OutcomeList { outcomes: List<Outcome> }
-
-locked port Outcomes = OutcomeList { set, all }
-
-fn OutcomeList.set(edit self, band: Size, take outcome: Outcome) { @outcomes[band] = outcome }
-fn OutcomeList.all(self) -> List<Outcome> { @outcomes }
-
-fn write_stored_band(job: combine.Job, band: Band, shots: [StoredShot], outputs: Outputs) -> Int {
-  var cursors = shots.map(shot => shot.cursor_at(band.first_row_read()))
-  write_band(job, band, outputs, (shift, edit row) => {
-    shots[Int(shift)].read_row(edit cursors[Int(shift)], edit row)
-  })
-}
-
-// For shots that can only be read from the top, and may not be as long as they should.
-fn write_in_order(job: combine.Job, edit shots: [ShotFile], outputs: Outputs) -> Int {
-  whole = Band { start: 0, end: job.header.height }
-  moving =
-    write_band(job, whole, outputs, (shift, edit row) => shots[Int(shift)].read_row(edit row))
-  for edit shot in shots { shot.expect_end() }
-  moving
-}
-
-type Outputs { header: Header, photo: read Draft, map: read Draft }
-
-fn Outputs.map_header(self) -> Text { Header { ..@header, max_value: 255 }.pgm_text() }
-fn Outputs.map_offset(self, y: Size) -> Size { @map_header().size + y * @header.width }
-
-fn Outputs.photo_offset(self, y: Size) -> Size {
-  @header.ppm_text().size + 3 * y * @header.row_size()
-}
-
-fn write_band<E>(
-  job: combine.Job,
-  band: Band,
-  outputs: Outputs,
-  read_row: fn(Shift, edit [u8]) fails E | io.Error,
-) -> Int {
-  header = outputs.header
-  blocks = samples.block_count(header.width)
-  pixel_size = 3 * samples.sample_size(header.is_wide())
-  span_size = span_blocks * block_size * pixel_size
-  var photo = outputs.photo.section(outputs.photo_offset(band.start), photo_chunk, span_size)
-  var map = outputs.map.section(outputs.map_offset(band.start), map_chunk, blocks * block_size)
-
-  var moving = 0
-  combine.run(job, band, read_row, row => {
-    // Whatever a row's last block has past its end is overwritten by the next row.
-    for first in 0..blocks by span_blocks {
-      count = min(span_blocks, blocks - first)
-      row.paint(first, count, edit photo.room(count * block_size * pixel_size))
-      photo.advance(min(count * block_size, header.width - first * block_size) * pixel_size)
-    }
-
-    moving += row.mark(edit map.room(blocks * block_size))
-    map.advance(header.width)
-  })
-
-  photo.finish()
-  map.finish()
-  moving
 }

@@ -52,7 +52,7 @@ def plain_combine(shots, width, pattern, threshold):
 
 
 rng = random.Random(1)
-widths = [2, 3, *(size + extra for size in (8, 16, 32, 64, 128, 256, 512) for extra in range(-1, 4))]
+widths = [2, 3, *(size + extra for size in (8, 16, 32, 64, 128, 256, 512, 1024) for extra in range(-1, 4))]
 for width, max_value, pattern in itertools.product(widths, [255, 65535], ["rggb", "grbg", "gbrg", "bggr"]):
     # On uniform noise, these put nearly all, about half and hardly any pixels near movement.
     threshold = int(max_value * rng.choice([0.3, 0.75, 0.97]))
