@@ -44,7 +44,7 @@ inline fn PhotoRow.colors(self, number: BlockNumber) -> Colors {
   require number < @estimated.size
 
   // A pixel that's black in the map keeps its measured color.
-  tested claim every k in 0..block_size {
+  claim every k in 0..block_size {
     if not samples.has_pixel(@estimated[number], k) {
       result.red[k] == @readings.colors(number).red[k]
         and result.green[k] == @readings.colors(number).green[k]

@@ -58,7 +58,7 @@ inline fn widened(left: Mask, middle: Mask, right: Mask) -> Mask {
 // Fills in row `y` of the map, in whole blocks. Returns how many of its pixels are white.
 pub simd fn mark(y: Size, estimated: [Mask], edit map: [u8]) -> Int {
   require estimated.size > 0, map.size == block_size * estimated.size
-  tested claim every x in 0..map.size {
+  claim every x in 0..map.size {
     map[x] == if x == 0 or y == 0 { 128 } else if has_column(estimated, x) { 255 } else { 0 }
   }
 
@@ -83,7 +83,7 @@ pub simd fn mark(y: Size, estimated: [Mask], edit map: [u8]) -> Int {
 
 // Takes the pixels in `mask` from `estimate`, and the rest from `measured`.
 pub inline fn replace(measured: Colors, mask: Mask, estimate: Colors) -> Colors {
-  tested claim every k in 0..block_size {
+  claim every k in 0..block_size {
     source = if has_pixel(mask, k) { estimate } else { measured }
     result.red[k] == source.red[k]
       and result.green[k] == source.green[k]
@@ -172,7 +172,7 @@ inline fn average_of_four(a: Block, b: Block, c: Block, d: Block) -> Block {
 // This is (a + b + c + d + 2) / 4, without the wider lanes that the sum would need. Averaging two
 // averages rounds up twice, which is once too often if either of them and the last were inexact.
 inline fn quarter_of_sum(a: u16, b: u16, c: u16, d: u16) -> u16 {
-  tested claim result == (Int(a) + b + c + d + 2) / 4
+  claim result == (Int(a) + b + c + d + 2) / 4
 
   (first, second) = (average(a, b), average(c, d))
   average(first, second) - (((a ^ b) | (c ^ d)) & (first ^ second) & 1)

@@ -60,7 +60,7 @@ pub spec fn Row.at(self, x: Int) -> Int { sample_at(@bytes, @is_wide, x + block_
 // `read_bytes` is given the place for the row's bytes. The columns just outside it then mirror the
 // row.
 pub fn Row.load<E>(edit self, read_bytes: fn(edit [u8]) fails E) {
-  tested claim if succeeds { @at(-1) == @at(1) and @at(@width) == @at(@width - 2) }
+  claim if succeeds { @at(-1) == @at(1) and @at(@width) == @at(@width - 2) }
 
   read_bytes(edit @bytes[@offset_of(0)..@offset_of(@width)])
   @bytes.copy_items(@offset_of(1), @offset_of(-1), sample_size(@is_wide))
@@ -70,7 +70,7 @@ pub fn Row.load<E>(edit self, read_bytes: fn(edit [u8]) fails E) {
 // Returns a block's samples, taken from `dx` columns to the right of its own.
 pub inline fn Row.block(self, number: BlockNumber, dx: Int) -> Block {
   require -1 <= dx <= 1
-  tested claim every k in 0..block_size { result[k] == @at(block_size * number + k + dx) }
+  claim every k in 0..block_size { result[k] == @at(block_size * number + k + dx) }
 
   first = block_size * (number + 1) + dx
   var block = [u16(0); block_size]
@@ -87,9 +87,7 @@ pub inline fn Row.block(self, number: BlockNumber, dx: Int) -> Block {
 
 // Returns the largest sample in some bytes of a PGM file.
 pub simd fn largest(bytes: [u8], is_wide: Bool) -> u16 {
-  tested claim every x in 0..bytes.size / sample_size(is_wide) {
-    sample_at(bytes, is_wide, x) <= result
-  }
+  claim every x in 0..bytes.size / sample_size(is_wide) { sample_at(bytes, is_wide, x) <= result }
 
   if is_wide {
     var found = u16(0)
@@ -105,7 +103,7 @@ pub simd fn largest(bytes: [u8], is_wide: Bool) -> u16 {
 // Writes `colors` as a PPM file has them. Unless `is_wide`, each sample has to fit in a byte.
 pub inline fn interleave(colors: Colors, is_wide: Bool, edit bytes: [u8]) {
   require bytes.size == 3 * block_size * sample_size(is_wide)
-  tested claim every k in 0..block_size {
+  claim every k in 0..block_size {
     sample_at(bytes, is_wide, 3 * k) == colors.red[k]
       and sample_at(bytes, is_wide, 3 * k + 1) == colors.green[k]
       and sample_at(bytes, is_wide, 3 * k + 2) == colors.blue[k]

@@ -101,7 +101,7 @@ inline fn untangle(pattern: Pattern, straight: Block, shifted: Block) -> (Block,
 // Returns a block's measured colors. They mean nothing where a shot doesn't cover the point.
 pub inline fn Readings.colors(self, number: BlockNumber) -> Colors {
   // Red and blue are exactly what was measured.
-  tested claim every k in 0..block_size {
+  claim every k in 0..block_size {
     every shift: Shift {
       x = block_size * number + k
       match @filter(shift, x) {
@@ -113,7 +113,7 @@ pub inline fn Readings.colors(self, number: BlockNumber) -> Colors {
   }
 
   // Green is its two readings' rounded average.
-  tested claim every k in 0..block_size {
+  claim every k in 0..block_size {
     every a: Shift {
       every b: Shift {
         x = block_size * number + k
