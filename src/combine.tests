@@ -2,6 +2,7 @@ import random
 import ./model { Output, Shoot }
 
 type SmallSide = Int where 2 <= it <= 7
+type BlocksWide = Int where 2 <= it <= 2 * block_size + 2
 
 fn combined(shoot: Shoot, threshold: u16, band_count: Int = 1) -> Output {
   Shoot { width, height, .. } = shoot
@@ -49,6 +50,19 @@ test "any four shots give the model's photo and map" (
   var rng = random.new(seed)
   shoot = model.shoot(width, height, pattern.name, (_, _, _, _) => u16(rng.below(65_536)))
   expect combined(shoot, threshold) == shoot.combined(threshold)
+}
+
+test "so do rows of several blocks, in any number of bands" (
+  width: BlocksWide,
+  height: SmallSide,
+  band_count: SmallSide,
+  pattern: Pattern,
+  seed: u32,
+) {
+  // At this threshold, about half of the pixels are near movement.
+  var rng = random.new(seed)
+  shoot = model.shoot(width, height, pattern.name, (_, _, _, _) => u16(rng.below(65_536)))
+  expect combined(shoot, 48_000, band_count) == shoot.combined(48_000)
 }
 
 test "a speck shows on both sides of the line between two bands" {
