@@ -17,9 +17,11 @@
 ## Other rules
 - The four shots must agree in width, height and maximum value. A side is from 2 to 2,147,483,647 pixels.
 - A shot is refused if it's cut short, has anything after its last row, or has a sample above its maximum.
+- Of several faults in the shots' rows, the one nearest the top is reported, however many cores are used.
 - One file given for two shifts is refused, even through a link. So are outputs that are a shot or each other. If the map's name turns out to lead to a photo that didn't exist before, that photo is kept and no map is written.
 - The default threshold is rounded down.
 - Only greens are compared, so movement that changes just red or blue isn't seen.
 - The top row and the left column are gray in the map even beside movement, and aren't in the printed count.
 - An estimate at a border mirrors the shot across it.
 - The outputs have to be ordinary files. Both are written in full, and then the photo replaces its old file, and then the map. A crash or a disk error between those two steps, or two runs with the same outputs, can leave one run's photo beside another's map.
+- An output is written under a hidden name beside its file. When the shots are ordinary files, that takes its full size on the disk from the start. A run that's killed leaves it there until the next run with that output.
