@@ -1,7 +1,7 @@
 // Streams four shots into a photo and a map. It holds only the last two or three rows of each, so
 // its memory depends only on the width, and they stay in the processor's cache between loops.
 
-import ./fallback { Window }
+import ./fallback { Movement, Window }
 import ./netpbm { Header, Side }
 import ./samples { BlockNumber, Colors, Mask, Row, block_size }
 import ./shifts { Shift }
@@ -29,7 +29,7 @@ pub fn Band.first_row_read(self) -> Size { max(@start - 2, 0) }
 // A row of the photo that's ready to be written. Nothing has been copied or computed for it except
 // which pixels to estimate, so that its colors can go from the shots' bytes straight to the
 // photo's.
-pub type PhotoRow { readings: Readings, home: Window<Row>, estimated: [Mask] }
+pub type PhotoRow { readings: Readings, home: Window, estimated: [Mask] }
 
 // Writes the pixels of whole blocks, from `first` on, as a PPM file has them.
 pub simd fn PhotoRow.paint(self, first: BlockNumber, count: BlockNumber, edit bytes: [u8]) {
@@ -121,7 +121,7 @@ pub fn run<E>(
     if y >= band.start {
       upper = if y == 0 { y + 1 } else { y - 1 }
       lower = if is_last { y - 1 } else { y + 1 }
-      masks = Window { above: moved[upper % 3], here: moved[y % 3], below: moved[lower % 3] }
+      masks = Movement { above: moved[upper % 3], here: moved[y % 3], below: moved[lower % 3] }
       fallback.choose(y, header.width, masks, edit estimated)
 
       home = Window {

@@ -11,9 +11,14 @@ const moving: u8 = 255
 
 // A row and its neighbors. Where one would be outside the image, the other stands in for it, since
 // it has the same colors. The same goes for columns.
-pub data Window<T> { above: read T, here: read T, below: read T }
+pub data Window { above: read Row, here: read Row, below: read Row }
+  where above.is_like(here) and below.is_like(here)
 
-spec fn is_near_movement(moved: Window<List<Mask>>, x: Int) -> Bool {
+// The points that moved in a row and its neighbors.
+pub data Movement { above: [Mask], here: [Mask], below: [Mask] }
+  where above.size == here.size and below.size == here.size
+
+spec fn is_near_movement(moved: Movement, x: Int) -> Bool {
   any column in x - 1..x + 2 {
     has_column(moved.above, column)
       or has_column(moved.here, column)
@@ -23,9 +28,8 @@ spec fn is_near_movement(moved: Window<List<Mask>>, x: Int) -> Bool {
 
 // Fills in a mask for each block of row `y`, of the pixels to estimate. Those are the uncovered
 // ones, and those at or beside a point in `moved`.
-pub fn choose(y: Size, width: Side, moved: Window<List<Mask>>, edit estimated: [Mask]) {
+pub fn choose(y: Size, width: Side, moved: Movement, edit estimated: [Mask]) {
   require estimated.size == samples.block_count(width), moved.here.size == estimated.size
-  require moved.above.size == estimated.size, moved.below.size == estimated.size
   tested claim every x in 0..block_size * estimated.size {
     has_column(estimated, x) == (x < width and (x == 0 or y == 0 or is_near_movement(moved, x)))
   }
@@ -46,7 +50,7 @@ pub fn choose(y: Size, width: Side, moved: Window<List<Mask>>, edit estimated: [
   estimated[last] &= samples.last_block_mask(width)
 }
 
-inline fn in_any_row(moved: Window<List<Mask>>, number: Size) -> Mask {
+inline fn in_any_row(moved: Movement, number: Size) -> Mask {
   moved.above[number] | moved.here[number] | moved.below[number]
 }
 
@@ -107,7 +111,7 @@ inline fn blend(measured: Block, mask: Mask, estimate: Block) -> Block {
 }
 
 // The pixel's own reading of a color, or else the rounded average of its neighbors' readings of it.
-spec fn bilinear(pattern: Pattern, y: Int, shot: Window<Row>, x: Int, color: Filter) -> Int {
+spec fn bilinear(pattern: Pattern, y: Int, shot: Window, x: Int, color: Filter) -> Int {
   beside = shot.here.at(x - 1) + shot.here.at(x + 1)
   upright = shot.above.at(x) + shot.below.at(x)
   corners =
@@ -123,12 +127,7 @@ spec fn bilinear(pattern: Pattern, y: Int, shot: Window<Row>, x: Int, color: Fil
 
 // Bilinear interpolation, for a block of row `y`: a color that a pixel didn't measure is the
 // average of the neighbors that did.
-pub inline fn estimate(
-  pattern: Pattern,
-  y: Size,
-  shot: Window<Row>,
-  number: BlockNumber,
-) -> Colors {
+pub inline fn estimate(pattern: Pattern, y: Size, shot: Window, number: BlockNumber) -> Colors {
   tested claim every k in 0..block_size {
     x = block_size * number + k
     result.red[k] == bilinear(pattern, y, shot, x, :r)

@@ -12,7 +12,12 @@ fn marks(y: Size, above: Str, here: Str, below: Str) -> List<u8> {
 
   var estimated = List.filled(masks[0].size, u32(9))
   var map = List.filled(block_size * estimated.size, u8(9))
-  choose(y, here.size, Window { above: masks[0], here: masks[1], below: masks[2] }, edit estimated)
+  choose(
+    y,
+    here.size,
+    Movement { above: masks[0], here: masks[1], below: masks[2] },
+    edit estimated,
+  )
   expect mark(y, estimated, edit map) == map[..here.size].count(gray => gray == 255)
   copy map[..here.size]
 }

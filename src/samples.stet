@@ -38,10 +38,15 @@ pub fn last_block_mask(width: Side) -> Mask {
 // One row of a shot, as its file has it. A margin of a block on each side lets every block be
 // loaded whole, even from one column to the left or right.
 pub type Row { pub readonly width: Side, pub readonly is_wide: Bool, bytes: List<u8> }
+  claim @bytes.size == (block_count(@width) + 2) * block_size * sample_size(@is_wide)
 
 pub fn Row.new(width: Side, is_wide: Bool) -> Row {
   size = (block_count(width) + 2) * block_size * sample_size(is_wide)
   Row { width, is_wide, bytes: List.filled(size, u8(0)) }
+}
+
+pub inline fn Row.is_like(self, other: Row) -> Bool {
+  @width == other.width and @is_wide == other.is_wide
 }
 
 pub inline fn sample_size(is_wide: Bool) -> Int {

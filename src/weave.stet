@@ -20,11 +20,12 @@ pub inline fn Pattern.has_red_in_column(self, x: Int) -> Bool { parity(x) == @re
 inline fn parity(n: Int) -> u16 { u16.wrap(n) & 1 }
 
 // What two shots read along one row of the photo. `shifted` was taken one pixel to the right.
-pub data RowPair { straight: read Row, shifted: read Row }
+pub data RowPair { straight: read Row, shifted: read Row } where shifted.is_like(straight)
 
 // What all four read along the photo's row `y`. `level` is row y of the shots 0,0 and 1,0, and
 // `lowered` is row y - 1 of the shots 0,1 and 1,1.
 pub data Readings { pattern: Pattern, y: Size, level: RowPair, lowered: RowPair }
+  where lowered.straight.is_like(level.straight)
 
 // The claims describe the sensor by its pattern's name, and use none of the code's parity tests.
 pub type Filter = r | g | b
