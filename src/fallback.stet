@@ -19,18 +19,18 @@ pub data Movement { above: [Mask], here: [Mask], below: [Mask] }
   where above.size == here.size and below.size == here.size
 
 spec fn is_near_movement(moved: Movement, x: Int) -> Bool {
-  any column in x - 1..x + 2 {
-    has_column(moved.above, column)
-      or has_column(moved.here, column)
-      or has_column(moved.below, column)
-  }
+  has_moved(moved, x - 1) or has_moved(moved, x) or has_moved(moved, x + 1)
+}
+
+spec fn has_moved(moved: Movement, x: Int) -> Bool {
+  has_column(moved.above, x) or has_column(moved.here, x) or has_column(moved.below, x)
 }
 
 // Fills in a mask for each block of row `y`, of the pixels to estimate. Those are the uncovered
 // ones, and those at or beside a point in `moved`.
 pub fn choose(y: Size, width: Side, moved: Movement, edit estimated: [Mask]) {
   require estimated.size == samples.block_count(width), moved.here.size == estimated.size
-  tested claim every x in 0..block_size * estimated.size {
+  claim every x in 0..block_size * estimated.size {
     has_column(estimated, x) == (x < width and (x == 0 or y == 0 or is_near_movement(moved, x)))
   }
 
@@ -39,9 +39,19 @@ pub fn choose(y: Size, width: Side, moved: Movement, edit estimated: [Mask]) {
     estimated.fill(u32.max_value())
   } else {
     var left: Mask = 0, middle = in_any_row(moved, 0)
-    for number in 0..=last {
+    for number in 0..estimated.size {
+      invariant is_block_of(left, moved, number - 1), is_block_of(middle, moved, number)
+      invariant every x in 0..block_size * number {
+        has_column(estimated, x) == is_near_movement(moved, x)
+      }
+
       right = if number < last { in_any_row(moved, number + 1) } else { 0 }
+      prove is_block_of(right, moved, number + 1)
       estimated[number] = widened(left, middle, right)
+      prove every k in 0..block_size {
+        has_pixel(estimated[number], k) == is_near_movement(moved, block_size * number + k)
+      }
+
       (left, middle) = (middle, right)
     }
   }
@@ -50,12 +60,27 @@ pub fn choose(y: Size, width: Side, moved: Movement, edit estimated: [Mask]) {
   estimated[last] &= samples.last_block_mask(width)
 }
 
+spec fn is_block_of(mask: Mask, moved: Movement, number: Int) -> Bool {
+  every k in 0..block_size {
+    has_pixel(mask, k) == has_moved(moved, block_size * number + k)
+  }
+}
+
 inline fn in_any_row(moved: Movement, number: Size) -> Mask {
+  require number < moved.here.size
+  claim is_block_of(result, moved, number)
+
   moved.above[number] | moved.here[number] | moved.below[number]
 }
 
 // The pixels of the middle block that are in a mask, or beside one that is.
 inline fn widened(left: Mask, middle: Mask, right: Mask) -> Mask {
+  claim every k in 0..block_size {
+    on_left = if k == 0 { has_pixel(left, block_size - 1) } else { has_pixel(middle, k - 1) }
+    on_right = if k == block_size - 1 { has_pixel(right, 0) } else { has_pixel(middle, k + 1) }
+    has_pixel(result, k) == (on_left or has_pixel(middle, k) or on_right)
+  }
+
   (left >> 31) | (middle <<% 1) | middle | (middle >> 1) | (right <<% 31)
 }
 

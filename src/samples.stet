@@ -22,6 +22,15 @@ pub inline fn has_pixel(mask: Mask, k: Int) -> Bool {
   mask & (u32(1) << k) != 0
 }
 
+pub inline fn with_pixel_if(mask: Mask, k: Int, is_added: Bool) -> Mask {
+  require 0 <= k < block_size
+  claim every j in 0..block_size {
+    has_pixel(result, j) == (has_pixel(mask, j) or (is_added and j == k))
+  }
+
+  mask | if is_added { u32(1) << k } else { 0 }
+}
+
 // Whether column `x` is in a row's masks.
 pub spec fn has_column(masks: [Mask], x: Int) -> Bool {
   0 <= x < block_size * masks.size and has_pixel(masks[x / block_size], x % block_size)
@@ -32,6 +41,8 @@ pub fn block_count(width: Side) -> Size { width.ceil_div(block_size) }
 
 // The pixels of a row's last block that are inside the row.
 pub fn last_block_mask(width: Side) -> Mask {
+  claim every k in 0..block_size { has_pixel(result, k) == (k <= (width - 1) % block_size) }
+
   u32.max_value() >> (block_size - 1 - (width - 1) % block_size)
 }
 
@@ -56,6 +67,7 @@ pub inline fn sample_size(is_wide: Bool) -> Int {
 inline fn Row.offset_of(self, x: Int) -> Int { (x + block_size) * sample_size(@is_wide) }
 
 pub spec fn sample_at(bytes: [u8], is_wide: Bool, index: Int) -> Int {
+  if index < 0 or (index + 1) * sample_size(is_wide) > bytes.size { return 0 }
   if is_wide { 256 * Int(bytes[2 * index]) + bytes[2 * index + 1] } else { bytes[index] }
 }
 

@@ -133,15 +133,27 @@ pub inline fn Readings.colors(self, number: BlockNumber) -> Colors {
 
 // Returns the points of a block whose greens differ by more than `threshold`.
 inline fn Readings.differing(self, number: BlockNumber, threshold: u16) -> Mask {
-  tested claim every k in 0..block_size {
+  claim every k in 0..block_size {
     has_pixel(result, k) == @greens_differ(block_size * number + k, threshold)
   }
 
   Separated { first_green, second_green, .. } = @separate(number)
+  far_apart(first_green, second_green, threshold)
+}
+
+inline fn far_apart(a: Block, b: Block, threshold: u16) -> Mask {
+  claim every k in 0..block_size {
+    has_pixel(result, k) == ((Int(a[k]) - b[k]).abs() > threshold)
+  }
+
   var found: Mask = 0
   for k in 0..block_size {
-    difference = max(first_green[k], second_green[k]) - min(first_green[k], second_green[k])
-    found |= if difference > threshold { u32(1) << k } else { 0 }
+    invariant every j in 0..block_size {
+      has_pixel(found, j) == (j < k and (Int(a[j]) - b[j]).abs() > threshold)
+    }
+
+    difference = max(a[k], b[k]) - min(a[k], b[k])
+    found = samples.with_pixel_if(found, k, difference > threshold)
   }
 
   found
@@ -151,11 +163,17 @@ inline fn Readings.differing(self, number: BlockNumber, threshold: u16) -> Mask 
 // shots don't cover it, and nor does anything past the end of the row.
 pub simd fn Readings.find_movement(self, threshold: u16, edit moved: [Mask]) {
   require moved.size == samples.block_count(@level.straight.width)
-  tested claim every x in 0..block_size * moved.size {
+  claim every x in 0..block_size * moved.size {
     has_column(moved, x) == (1 <= x < @level.straight.width and @greens_differ(x, threshold))
   }
 
-  for number in 0..moved.size { moved[number] = @differing(number, threshold) }
+  for number in 0..moved.size {
+    invariant every x in 0..block_size * number {
+      has_column(moved, x) == @greens_differ(x, threshold)
+    }
+
+    moved[number] = @differing(number, threshold)
+  }
 
   moved[0] &= ~u32(1)
   moved[moved.size - 1] &= samples.last_block_mask(@level.straight.width)
