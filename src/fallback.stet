@@ -91,6 +91,8 @@ pub simd fn mark(y: Size, estimated: [Mask], edit map: [u8]) -> Int {
     map[x] == if x == 0 or y == 0 { 128 } else if has_column(estimated, x) { 255 } else { 0 }
   }
 
+  claim result == map.count_of(255)
+
   if y == 0 {
     map.fill(uncovered)
     return 0
@@ -98,16 +100,31 @@ pub simd fn mark(y: Size, estimated: [Mask], edit map: [u8]) -> Int {
 
   var count = 0
   for number in 0..estimated.size {
-    mask = estimated[number]
-    for k in 0..block_size {
-      map[block_size * number + k] = if has_pixel(mask, k) { moving } else { still }
-    }
+    invariant count == map[..block_size * number].count_of(moving)
 
-    count += mask.count_ones()
+    count += mark_block(estimated[number], edit map[block_size * number..block_size * (number + 1)])
   }
 
   map[0] = uncovered
   count - Int(has_pixel(estimated[0], 0))
+}
+
+inline fn mark_block(mask: Mask, edit grays: [u8]) -> Int {
+  require grays.size == block_size
+  claim every k in 0..block_size {
+    grays[k] == if has_pixel(mask, k) { moving } else { still }
+  }
+
+  claim result == grays.count_of(moving)
+
+  for k in 0..block_size {
+    invariant grays[..k].count_of(moving) == samples.pixels_before(mask, k)
+
+    grays[k] = if has_pixel(mask, k) { moving } else { still }
+  }
+
+  proof samples.ones_are_pixels(mask)
+  mask.count_ones()
 }
 
 // Takes the pixels in `mask` from `estimate`, and the rest from `measured`.
@@ -153,7 +170,7 @@ spec fn bilinear(pattern: Pattern, y: Int, shot: Window, x: Int, color: Filter) 
 // Bilinear interpolation, for a block of row `y`: a color that a pixel didn't measure is the
 // average of the neighbors that did.
 pub inline fn estimate(pattern: Pattern, y: Size, shot: Window, number: BlockNumber) -> Colors {
-  tested claim every k in 0..block_size {
+  claim every k in 0..block_size {
     x = block_size * number + k
     result.red[k] == bilinear(pattern, y, shot, x, :r)
       and result.green[k] == bilinear(pattern, y, shot, x, :g)
@@ -188,6 +205,8 @@ pub inline fn estimate(pattern: Pattern, y: Size, shot: Window, number: BlockNum
 }
 
 inline fn average_of_four(a: Block, b: Block, c: Block, d: Block) -> Block {
+  claim every k in 0..block_size { result[k] == (Int(a[k]) + b[k] + c[k] + d[k] + 2) / 4 }
+
   var block = a
   for k in 0..block_size { block[k] = quarter_of_sum(a[k], b[k], c[k], d[k]) }
   block

@@ -31,6 +31,18 @@ pub inline fn with_pixel_if(mask: Mask, k: Int, is_added: Bool) -> Mask {
   mask | if is_added { u32(1) << k } else { 0 }
 }
 
+pub spec fn pixels_before(mask: Mask, k: Int) -> Int {
+  require k <= block_size
+
+  if k <= 0 { 0 } else { pixels_before(mask, k - 1) + Int(has_pixel(mask, k - 1)) }
+}
+
+pub proof fn ones_are_pixels(mask: Mask) {
+  claim mask.count_ones() == pixels_before(mask, block_size) by {
+    unfold pixels_before(mask, block_size) 33
+  }
+}
+
 // Whether column `x` is in a row's masks.
 pub spec fn has_column(masks: [Mask], x: Int) -> Bool {
   0 <= x < block_size * masks.size and has_pixel(masks[x / block_size], x % block_size)
