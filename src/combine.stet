@@ -5,7 +5,7 @@ import ./fallback { Movement, Window }
 import ./netpbm { Header, Side }
 import ./samples { BlockNumber, Colors, Mask, Row, block_size }
 import ./shifts { Shift }
-import ./weave { Pattern, Readings, RowPair }
+import ./weave { Filter, Pattern, Readings, RowPair }
 
 pub data Job { header: Header, pattern: Pattern, threshold: u16 }
 
@@ -31,25 +31,47 @@ pub fn Band.first_row_read(self) -> Size { max(@start - 2, 0) }
 // photo's.
 pub type PhotoRow { readings: Readings, home: Window, estimated: [Mask] }
 
+// A pixel that's black in the map has its measured color, and any other has the estimate.
+spec fn PhotoRow.sample(self, x: Int, color: Filter) -> Int {
+  opaque
+  if samples.has_column(@estimated, x) {
+    fallback.bilinear(@readings.pattern, @readings.y, @home, x, color)
+  } else {
+    @readings.measured(x, color)
+  }
+}
+
+// Whether `bytes` begin with `count` pixels of the row, from column `from` on.
+spec fn PhotoRow.is_painted(self, bytes: [u8], from: Int, count: Int) -> Bool {
+  is_wide = @home.here.is_wide
+  every k in 0..count {
+    samples.sample_at(bytes, is_wide, 3 * k) == @sample(from + k, :r)
+      and samples.sample_at(bytes, is_wide, 3 * k + 1) == @sample(from + k, :g)
+      and samples.sample_at(bytes, is_wide, 3 * k + 2) == @sample(from + k, :b)
+  }
+}
+
 // Writes the pixels of whole blocks, from `first` on, as a PPM file has them.
 pub simd fn PhotoRow.paint(self, first: BlockNumber, count: BlockNumber, edit bytes: [u8]) {
+  claim @is_painted(bytes, block_size * first, block_size * count)
+
   is_wide = @home.here.is_wide
   size = 3 * block_size * samples.sample_size(is_wide)
   for k in 0..count {
+    invariant k * size <= bytes.size
+    invariant @is_painted(bytes, block_size * first, block_size * k)
+
     samples.interleave(@colors(first + k), is_wide, edit bytes[k * size..(k + 1) * size])
   }
 }
 
 inline fn PhotoRow.colors(self, number: BlockNumber) -> Colors {
   require number < @estimated.size
-
-  // A pixel that's black in the map keeps its measured color.
   claim every k in 0..block_size {
-    if not samples.has_pixel(@estimated[number], k) {
-      result.red[k] == @readings.colors(number).red[k]
-        and result.green[k] == @readings.colors(number).green[k]
-        and result.blue[k] == @readings.colors(number).blue[k]
-    }
+    x = block_size * number + k
+    result.red[k] == @sample(x, :r)
+      and result.green[k] == @sample(x, :g)
+      and result.blue[k] == @sample(x, :b)
   }
 
   measured = @readings.colors(number)

@@ -153,7 +153,7 @@ inline fn blend(measured: Block, mask: Mask, estimate: Block) -> Block {
 }
 
 // The pixel's own reading of a color, or else the rounded average of its neighbors' readings of it.
-spec fn bilinear(pattern: Pattern, y: Int, shot: Window, x: Int, color: Filter) -> Int {
+pub spec fn bilinear(pattern: Pattern, y: Int, shot: Window, x: Int, color: Filter) -> Int {
   beside = shot.here.at(x - 1) + shot.here.at(x + 1)
   upright = shot.above.at(x) + shot.below.at(x)
   corners =

@@ -56,6 +56,12 @@ spec fn Readings.reading(self, shift: Shift, x: Int) -> Int {
   }
 }
 
+// The one reading of red or blue at column `x`, or the rounded average of the two of green.
+pub spec fn Readings.measured(self, x: Int, color: Filter) -> Int {
+  total = Shift.all.sum(shift => if @filter(shift, x) == color { @reading(shift, x) } else { 0 })
+  if color == :g { (total + 1) / 2 } else { total }
+}
+
 // Whether two different shots both measure green at column `x`.
 spec fn Readings.are_greens(self, a: Shift, b: Shift, x: Int) -> Bool {
   a != b and @filter(a, x) == :g and @filter(b, x) == :g
@@ -123,6 +129,13 @@ pub inline fn Readings.colors(self, number: BlockNumber) -> Colors {
         }
       }
     }
+  }
+
+  claim every k in 0..block_size {
+    x = block_size * number + k
+    result.red[k] == @measured(x, :r)
+      and result.green[k] == @measured(x, :g)
+      and result.blue[k] == @measured(x, :b)
   }
 
   Separated { red, first_green, second_green, blue } = @separate(number)
