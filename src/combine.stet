@@ -30,6 +30,7 @@ pub fn Band.first_row_read(self) -> Size { max(@start - 2, 0) }
 // which pixels to estimate, so that its colors can go from the shots' bytes straight to the
 // photo's.
 pub type PhotoRow { readings: Readings, home: Window, estimated: [Mask] }
+  where home.here.is_like(readings.level.straight)
 
 // A pixel that's black in the map has its measured color, and any other has the estimate.
 spec fn PhotoRow.sample(self, x: Int, color: Filter) -> Int {
@@ -73,6 +74,8 @@ inline fn PhotoRow.colors(self, number: BlockNumber) -> Colors {
       and result.green[k] == @sample(x, :g)
       and result.blue[k] == @sample(x, :b)
   }
+
+  claim @home.here.is_wide or samples.fits_in_bytes(result)
 
   measured = @readings.colors(number)
   if @estimated[number] == 0 { return measured }

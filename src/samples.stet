@@ -84,7 +84,13 @@ pub spec fn sample_at(bytes: [u8], is_wide: Bool, index: Int) -> Int {
 }
 
 // The sample in column `x`, which may be in a margin.
-pub spec fn Row.at(self, x: Int) -> Int { sample_at(@bytes, @is_wide, x + block_size) }
+pub spec fn Row.at(self, x: Int) -> Int {
+  opaque
+
+  claim 0 <= result <= if @is_wide { 65_535 } else { 255 }
+
+  sample_at(@bytes, @is_wide, x + block_size)
+}
 
 // `read_bytes` is given the place for the row's bytes. The columns just outside it then mirror the
 // row.
@@ -129,9 +135,16 @@ pub simd fn largest(bytes: [u8], is_wide: Bool) -> u16 {
   }
 }
 
-// Writes `colors` as a PPM file has them. Unless `is_wide`, each sample has to fit in a byte.
+pub spec fn fits_in_bytes(colors: Colors) -> Bool {
+  every k in 0..block_size {
+    colors.red[k] <= 255 and colors.green[k] <= 255 and colors.blue[k] <= 255
+  }
+}
+
+// Writes `colors` as a PPM file has them.
 pub inline fn interleave(colors: Colors, is_wide: Bool, edit bytes: [u8]) {
   require bytes.size == 3 * block_size * sample_size(is_wide)
+  proved require is_wide or fits_in_bytes(colors)
   claim every k in 0..block_size {
     sample_at(bytes, is_wide, 3 * k) == colors.red[k]
       and sample_at(bytes, is_wide, 3 * k + 1) == colors.green[k]
