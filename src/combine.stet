@@ -15,12 +15,34 @@ pub data Band { start: Size, end: Size } where start < end
 // Divides the photo into at most `count` bands of about the same height.
 pub fn bands(height: Side, count: Int) -> List<Band> {
   require count > 0
+  claim 1 <= result.size <= count
+
+  // Each band begins where the one above it ends.
+  claim result[0].start == 0 and result[result.size - 1].end == height
+  claim every k in 1..result.size { result[k].start == result[k - 1].end }
+
+  // No row is left out or given to two bands, and no band reaches below the photo.
+  claim every y in 0..height {
+    any band in result { band.start <= y < band.end }
+  }
+
+  claim every later in 0..result.size {
+    every earlier in 0..later { result[earlier].end <= result[later].start }
+  }
+
+  claim every band in result { band.end <= height }
 
   rows = height.ceil_div(count)
-  List.filled_by(height.ceil_div(rows), k => Band {
+  found = List.filled_by(height.ceil_div(rows), k => Band {
     start: k * rows,
     end: min((k + 1) * rows, height),
   })
+
+  prove every y in 0..height {
+    y / rows < found.size and found[y / rows].start <= y < found[y / rows].end
+  }
+
+  found
 }
 
 // Movement in the row above a band shows in its first row, and finding that takes one more row.

@@ -40,6 +40,11 @@ fn fabric(x: Int, y: Int, channel: Int) -> u16 {
   u16((x * 7919 + y * 104_729 + channel * 20_011) % 60_000)
 }
 
+expect bands(7, 3)
+  == [Band { start: 0, end: 3 }, Band { start: 3, end: 6 }, Band { start: 6, end: 7 }]
+
+expect bands(2, 4) == [Band { start: 0, end: 1 }, Band { start: 1, end: 2 }]
+
 test "any four shots give the model's photo and map" (
   width: SmallSide,
   height: SmallSide,
