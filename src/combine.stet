@@ -46,7 +46,7 @@ pub fn bands(height: Side, count: Int) -> List<Band> {
 }
 
 // Movement in the row above a band shows in its first row, and finding that takes one more row.
-pub fn Band.first_row_read(self) -> Size { max(@start - 2, 0) }
+fn Band.first_row_read(self) -> Size { max(@start - 2, 0) }
 
 // A row of the photo that's ready to be written. Nothing has been copied or computed for it except
 // which pixels to estimate, so that its colors can go from the shots' bytes straight to the
@@ -126,9 +126,14 @@ fn Recent.row(self, shift: Shift, y: Int) -> edit Row {
   if shift == :home { @home[y.floor_mod(3)] } else { @others[Int(shift) - 1][y.floor_mod(2)] }
 }
 
-fn Recent.load<E>(edit self, shifts: [Shift], y: Size, read_row: fn(Shift, edit [u8]) fails E) {
+fn Recent.load<E>(
+  edit self,
+  shifts: [Shift],
+  y: Size,
+  read_row: fn(Shift, Size, edit [u8]) fails E,
+) {
   for shift in shifts {
-    @row(shift, y).load((edit bytes) => read_row(shift, edit bytes))
+    @row(shift, y).load((edit bytes) => read_row(shift, y, edit bytes))
   }
 }
 
@@ -142,12 +147,12 @@ fn Recent.readings(self, pattern: Pattern, y: Size) -> Readings {
   }
 }
 
-// `read_row` fills in the bytes of a shot's next row, beginning with `band.first_row_read()`. It's
-// asked for one row of each shot in turn. `write_row` is given each of the band's rows.
+// `read_row` fills in the bytes of one row of a shot. It's asked for a row of each shot in turn,
+// going down. `write_row` is given each of the band's rows.
 pub fn run<E>(
   job: Job,
   band: Band,
-  read_row: fn(Shift, edit [u8]) fails E,
+  read_row: fn(Shift, Size, edit [u8]) fails E,
   write_row: fn(PhotoRow) fails E,
 ) {
   require band.end <= job.header.height

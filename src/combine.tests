@@ -14,14 +14,12 @@ fn combined(shoot: Shoot, threshold: u16, band_count: Int = 1) -> Output {
   var pixels = List.filled(6 * block_size * blocks, u8(9))
   var grays = List.filled(block_size * blocks, u8(9))
   for band in bands(height, band_count) {
-    var positions = [band.first_row_read() * width; 4]
     run(
       job,
       band,
-      (shift, edit row) => {
-        edit at = positions[shift.dx + 2 * shift.dy]
+      (shift, y, edit row) => {
+        at = y * width
         row.copy_from(model.packed(shoot.shots[shift.dx + 2 * shift.dy][at..at + width], true))
-        at += width
       },
       row => {
         row.paint(0, blocks, edit pixels)

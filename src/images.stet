@@ -77,9 +77,9 @@ fn OutcomeList.set(edit self, band: Size, take outcome: Outcome) { @outcomes[ban
 fn OutcomeList.all(self) -> List<Outcome?> { @outcomes }
 
 fn Images.write_stored_band(self, band: Band, shots: [StoredShot]) -> Int {
-  var cursors = shots.map(shot => shot.cursor_at(band.first_row_read()))
-  @write_band(band, (shift, edit row) => {
-    shots[Int(shift)].read_row(edit cursors[Int(shift)], edit row)
+  var batches = shots.map(_ => shot_file.Batch())
+  @write_band(band, (shift, y, edit row) => {
+    shots[Int(shift)].read_row(y, edit batches[Int(shift)], edit row)
   })
 }
 
@@ -87,7 +87,7 @@ fn Images.write_stored_band(self, band: Band, shots: [StoredShot]) -> Int {
 // they should.
 pub fn Images.write_in_order(self, edit shots: [ShotFile]) -> Int {
   whole = Band { start: 0, end: @job.header.height }
-  moving = @write_band(whole, (shift, edit row) => shots[Int(shift)].read_row(edit row))
+  moving = @write_band(whole, (shift, y, edit row) => shots[Int(shift)].read_row(y, edit row))
   for edit shot in shots { shot.expect_end() }
   moving
 }
@@ -95,7 +95,7 @@ pub fn Images.write_in_order(self, edit shots: [ShotFile]) -> Int {
 fn Images.write_band<E>(
   self,
   band: Band,
-  read_row: fn(Shift, edit [u8]) fails E | io.Error,
+  read_row: fn(Shift, Size, edit [u8]) fails E | io.Error,
 ) -> Int {
   header = @job.header
   blocks = samples.block_count(header.width)

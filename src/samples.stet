@@ -1,6 +1,6 @@
 // Moves samples between a file's bytes and the blocks that vector instructions work on.
 
-import ./netpbm { Side }
+import ./netpbm { Header, Side }
 
 // A row is worked on this many pixels at a time.
 pub const block_size = 32
@@ -120,9 +120,18 @@ pub inline fn Row.block(self, number: BlockNumber, dx: Int) -> Block {
   block
 }
 
+// Whether no sample in `bytes` is above the header's maximum.
+pub spec fn are_at_most(bytes: [u8], header: Header) -> Bool {
+  every x in 0..bytes.size / sample_size(header.is_wide()) {
+    sample_at(bytes, header.is_wide(), x) <= header.max_value
+  }
+}
+
 // Returns the largest sample in some bytes of a PGM file.
 pub simd fn largest(bytes: [u8], is_wide: Bool) -> u16 {
   claim every x in 0..bytes.size / sample_size(is_wide) { sample_at(bytes, is_wide, x) <= result }
+  claim result == 0
+    or any x in 0..bytes.size / sample_size(is_wide) { sample_at(bytes, is_wide, x) == result }
 
   if is_wide {
     var found = u16(0)

@@ -11,13 +11,17 @@ const first_fill = 1 << 16
 // Short rows are read from a stored shot several at a time, in up to this many bytes.
 const batch_size = 1 << 15
 
-pub type ShotFile { reader: io.Reader, pub readonly header: Header }
+pub type ShotFile { reader: io.Reader, pub readonly header: Header, rows_read: Size = 0 }
 
 // A shot in an ordinary file that has exactly the rows that its header promises.
 pub type StoredShot { file: io.File, header: Header, first_row_at: Size }
 
-// One core's place in a stored shot. The rows in `batch[unread..]` come before `next_at`.
-pub type Cursor { next_at: Size, batch: List<u8> = [], unread: Size = 0 }
+// The short rows that one core last read from a stored shot, and where they are in its file.
+pub type Batch { at: Size = 0, bytes: List<u8> = [] }
+
+pub fn Batch.new() -> Batch { Batch {} }
+
+pub spec fn Batch.is_from(self, contents: [u8]) -> Bool { appears_at(contents, @bytes, @at) }
 
 pub data BadShot { name: Text, reason: Text }
 
@@ -67,16 +71,20 @@ fn next_byte(edit reader: io.Reader) -> u8? {
 
 pub fn ShotFile.name(self) -> Str { @reader.name }
 
-pub fn ShotFile.read_row(edit self, edit row: [u8]) {
-  require row.size == @header.row_size()
+pub fn ShotFile.read_row(edit self, y: Size, edit row: [u8]) {
+  require y == @rows_read, row.size == @header.row_size()
+  claim if succeeds { samples.are_at_most(row, @header) }
 
   @buffer_row()
   row.copy_from(@reader.buffered()[..row.size])
   @reader.skip(row.size)
+  @rows_read += 1
   check_samples(@name(), @header, row)
 }
 
 fn check_samples(name: Str, header: Header, row: [u8]) {
+  claim succeeds == samples.are_at_most(row, header)
+
   largest = samples.largest(row, header.is_wide())
   if largest > header.max_value {
     reason = "it has a sample of {largest}, above its maximum of {header.max_value}"
@@ -100,33 +108,39 @@ fn ShotFile.buffer_row(edit self) {
 
 fn ShotFile.refusal(self, reason: Str) -> BadShot { BadShot { name: @name(), reason } }
 
-pub fn StoredShot.cursor_at(self, y: Size) -> Cursor { Cursor { next_at: @offset_of(y) } }
-
 fn StoredShot.offset_of(self, y: Size) -> Size { @first_row_at + y * @header.row_size() }
 
-pub fn StoredShot.read_row(self, edit cursor: Cursor, edit row: [u8]) {
-  require row.size == @header.row_size()
+pub fn StoredShot.read_row(self, y: Size, edit batch: Batch, edit row: [u8]) {
+  require y < @header.height, row.size == @header.row_size()
+  claim never uses files except [files.read]
+  claim if succeeds { samples.are_at_most(row, @header) }
 
+  // It's the file's row `y`, unless someone changes the file meanwhile.
+  claim every contents: List<u8> {
+    if succeeds and io.holds(@file.name, contents) and (old batch).is_from(contents) {
+      appears_at(contents, row, @first_row_at + y * row.size) and batch.is_from(contents)
+    }
+  }
+
+  at = @offset_of(y)
   if 2 * row.size > batch_size {
-    @read_next(edit cursor.next_at, edit row)
+    @read_at(at, edit row)
   } else {
-    if cursor.unread == cursor.batch.size {
-      size = min(batch_size / row.size * row.size, @offset_of(@header.height) - cursor.next_at)
-      cursor.batch.grow_to(size, 0)
-      cursor.batch.truncate(size)
-      @read_next(edit cursor.next_at, edit cursor.batch)
-      cursor.unread = 0
+    if at < batch.at or at + row.size > batch.at + batch.bytes.size {
+      size = min(batch_size / row.size * row.size, @offset_of(@header.height) - at)
+      batch.bytes.grow_to(size, 0)
+      batch.bytes.truncate(size)
+      @read_at(at, edit batch.bytes)
+      batch.at = at
     }
 
-    row.copy_from(cursor.batch[cursor.unread..cursor.unread + row.size])
-    cursor.unread += row.size
+    row.copy_from(batch.bytes[at - batch.at..at - batch.at + row.size])
   }
 
   check_samples(@file.name, @header, row)
 }
 
-fn StoredShot.read_next(self, edit at: Size, edit bytes: [u8]) {
+fn StoredShot.read_at(self, at: Size, edit bytes: [u8]) {
   // The file was long enough when it was opened, so someone has cut it since.
   if @file.read_at(at, edit bytes) < bytes.size { fail @file.error(:busy) }
-  at += bytes.size
 }

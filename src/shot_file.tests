@@ -6,8 +6,8 @@ fn read_all(file: [u8]) -> List<u8> {
   Fs.files["a"] = copy file
   var shot = open("a"), all = List<u8>()
   var row = List.filled(shot.header.row_size(), u8(0))
-  for _ in 0..shot.header.height {
-    shot.read_row(edit row)
+  for y in 0..shot.header.height {
+    shot.read_row(y, edit row)
     all.extend(row)
   }
 
@@ -56,9 +56,10 @@ test "a stored shot is read from any row, however many rows a batch holds" {
   shot = stored(concat(["P5 {width} 5 255 ", bytes])) else panic("it's whole")
 
   first = each(0, 3, 4)
-  var cursor = shot.cursor_at(first), row = List.filled(width, u8(0))
-  for y in first..5 {
-    shot.read_row(edit cursor, edit row)
+  var batch = Batch(), row = List.filled(width, u8(0))
+  for step in 0..5 {
+    y = (first + step) % 5
+    shot.read_row(y, edit batch, edit row)
     expect row == bytes[y * width..(y + 1) * width]
   }
 }
@@ -77,6 +78,6 @@ test "so does one whose name has gone to another file" {
 test "a stored shot that's cut short as it's read is refused" {
   shot = stored("P5 2 2 255 abcd") else panic("it's whole")
   io.open_to_write("a").resize(13)
-  var cursor = shot.cursor_at(0), row = [u8(0); 2]
-  expect shot.read_row(edit cursor, edit row) fails io.Error { path: "a", reason: :busy, .. }
+  var batch = Batch(), row = [u8(0); 2]
+  expect shot.read_row(0, edit batch, edit row) fails io.Error { path: "a", reason: :busy, .. }
 }
