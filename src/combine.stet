@@ -45,9 +45,6 @@ pub fn bands(height: Side, count: Int) -> List<Band> {
   found
 }
 
-// Movement in the row above a band shows in its first row, and finding that takes one more row.
-fn Band.first_row_read(self) -> Size { max(@start - 2, 0) }
-
 // A row of the photo that's ready to be written. Nothing has been copied or computed for it except
 // which pixels to estimate, so that its colors can go from the shots' bytes straight to the
 // photo's.
@@ -147,45 +144,79 @@ fn Recent.readings(self, pattern: Pattern, y: Size) -> Readings {
   }
 }
 
-// `read_row` fills in the bytes of one row of a shot. It's asked for a row of each shot in turn,
-// going down. `write_row` is given each of the band's rows.
-pub fn run<E>(
+// Works down the photo, a row at a time. Its methods take `read_row`, which fills in the
+// bytes of one row of a shot. That's asked for a row of each shot in turn, going down.
+pub type Combiner {
   job: Job,
-  band: Band,
+  next: Size,
+  recent: Recent,
+  moved: [List<Mask>; 3],
+  estimated: List<Mask>,
+}
+
+// Reads what's needed of the rows above `start`.
+pub fn Combiner.new<E>(
+  job: Job,
+  start: Size,
   read_row: fn(Shift, Size, edit [u8]) fails E,
-  write_row: fn(PhotoRow) fails E,
-) {
-  require band.end <= job.header.height
+) -> Combiner {
+  require start < job.header.height
 
-  Job { header, pattern, threshold } = job
-  var recent = Recent.new(header)
-  var estimated = List.filled(samples.block_count(header.width), u32(0))
-  var moved = [estimated; 3]
-
-  recent.load(Shift.all, band.first_row_read(), read_row)
-  for y in band.first_row_read()..band.end {
-    is_last = y == header.height - 1
-    if not is_last {
-      recent.load([:home, :right], y + 1, read_row)
-      recent.readings(pattern, y + 1).find_movement(threshold, edit moved[(y + 1) % 3])
-    }
-
-    if y >= band.start {
-      upper = if y == 0 { y + 1 } else { y - 1 }
-      lower = if is_last { y - 1 } else { y + 1 }
-      masks = Movement { above: moved[upper % 3], here: moved[y % 3], below: moved[lower % 3] }
-      fallback.choose(y, header.width, masks, edit estimated)
-
-      home = Window {
-        above: recent.row(:home, upper),
-        here: recent.row(:home, y),
-        below: recent.row(:home, lower),
-      }
-
-      write_row(PhotoRow { readings: recent.readings(pattern, y), home, estimated })
-    }
-
-    // These replace the rows that were just used.
-    if not is_last { recent.load([:down, :diagonal], y + 1, read_row) }
+  // Movement in the row above shows in the first row, and finding that takes one more row.
+  first = max(start - 2, 0)
+  calm = List.filled(samples.block_count(job.header.width), u32(0))
+  var combiner = Combiner {
+    job,
+    next: first,
+    recent: Recent.new(job.header),
+    moved: [calm; 3],
+    estimated: calm,
   }
+
+  combiner.recent.load([:home, :right], first, read_row)
+  while combiner.next < start { combiner.step(read_row) }
+  combiner
+}
+
+// Reads the rest of what row `next` depends on, finds the movement in the row below, and goes on to
+// that.
+fn Combiner.step<E>(edit self, read_row: fn(Shift, Size, edit [u8]) fails E) {
+  @recent.load([:down, :diagonal], @next, read_row)
+  @next += 1
+  if @next < @job.header.height {
+    @recent.load([:home, :right], @next, read_row)
+    @recent.readings(@job.pattern, @next).find_movement(@job.threshold, edit @moved[@next % 3])
+  }
+}
+
+// Gets the next row ready.
+pub fn Combiner.advance<E>(edit self, read_row: fn(Shift, Size, edit [u8]) fails E) {
+  require @next < @job.header.height
+
+  y = @next
+  @step(read_row)
+
+  (upper, lower) = neighbors(y, @job.header.height)
+  moved = Movement { above: @moved[upper % 3], here: @moved[y % 3], below: @moved[lower % 3] }
+  fallback.choose(y, @job.header.width, moved, edit @estimated)
+}
+
+// The row that `advance` last got ready.
+pub fn Combiner.row(self) -> PhotoRow {
+  require @next > 0
+
+  y = @next - 1
+  (upper, lower) = neighbors(y, @job.header.height)
+  home = Window {
+    above: @recent.row(:home, upper),
+    here: @recent.row(:home, y),
+    below: @recent.row(:home, lower),
+  }
+
+  PhotoRow { readings: @recent.readings(@job.pattern, y), home, estimated: @estimated }
+}
+
+// The rows above and below `y`. At the top and the bottom, one stands in for the other.
+inline fn neighbors(y: Size, height: Side) -> (Size, Size) {
+  (if y == 0 { y + 1 } else { y - 1 }, if y == height - 1 { y - 1 } else { y + 1 })
 }

@@ -4,6 +4,11 @@ import ./model { Output, Shoot }
 type SmallSide = Int where 2 <= it <= 7
 type BlocksWide = Int where 2 <= it <= 2 * block_size + 2
 
+fn read_row(shoot: Shoot, shift: Shift, y: Size, edit bytes: [u8]) {
+  shot = shoot.shots[shift.dx + 2 * shift.dy]
+  bytes.copy_from(model.packed(shot[y * shoot.width..(y + 1) * shoot.width], true))
+}
+
 fn combined(shoot: Shoot, threshold: u16, band_count: Int = 1) -> Output {
   Shoot { width, height, .. } = shoot
   pattern = Pattern.from_name(shoot.pattern) else panic("not a pattern")
@@ -14,20 +19,16 @@ fn combined(shoot: Shoot, threshold: u16, band_count: Int = 1) -> Output {
   var pixels = List.filled(6 * block_size * blocks, u8(9))
   var grays = List.filled(block_size * blocks, u8(9))
   for band in bands(height, band_count) {
-    run(
-      job,
-      band,
-      (shift, y, edit row) => {
-        at = y * width
-        row.copy_from(model.packed(shoot.shots[shift.dx + 2 * shift.dy][at..at + width], true))
-      },
-      row => {
-        row.paint(0, blocks, edit pixels)
-        output.photo.append(List.filled_by(3 * width, at => pixels.load_be16(2 * at)))
-        expect row.mark(edit grays) == grays[..width].count(gray => gray == 255)
-        output.map.extend(grays[..width])
-      },
-    )
+    var combiner =
+      Combiner(job, band.start, (shift, y, edit bytes) => read_row(shoot, shift, y, edit bytes))
+    for _ in band.start..band.end {
+      combiner.advance((shift, y, edit bytes) => read_row(shoot, shift, y, edit bytes))
+      row = combiner.row()
+      row.paint(0, blocks, edit pixels)
+      output.photo.append(List.filled_by(3 * width, at => pixels.load_be16(2 * at)))
+      expect row.mark(edit grays) == grays[..width].count(gray => gray == 255)
+      output.map.extend(grays[..width])
+    }
   }
 
   output

@@ -2,7 +2,7 @@
 
 import cores
 import io
-import ./combine { Band, Job }
+import ./combine { Band, Combiner, Job }
 import ./draft { Draft }
 import ./netpbm { Header }
 import ./samples { block_size }
@@ -104,8 +104,11 @@ fn Images.write_band<E>(
   var photo = @photo.section(@photo_offset(band.start), photo_chunk, span_size)
   var map = @map.section(@map_offset(band.start), map_chunk, blocks * block_size)
 
-  var moving = 0
-  combine.run(@job, band, read_row, row => {
+  var combiner = Combiner(@job, band.start, read_row), moving = 0
+  for _ in band.start..band.end {
+    combiner.advance(read_row)
+    row = combiner.row()
+
     // Whatever a row's last block has past its end is overwritten by the next row.
     for first in 0..blocks by span_blocks {
       count = min(span_blocks, blocks - first)
@@ -115,7 +118,7 @@ fn Images.write_band<E>(
 
     moving += row.mark(edit map.room(blocks * block_size))
     map.advance(header.width)
-  })
+  }
 
   photo.finish()
   map.finish()
