@@ -1,11 +1,15 @@
 // Streams four shots into a photo and a map. It holds only the last two or three rows of each, so
 // its memory depends only on the width, and they stay in the processor's cache between loops.
 
+part proofs/combine
+
 import ./fallback { Movement, Window }
 import ./netpbm { Header, Side }
-import ./samples { BlockNumber, Colors, Mask, Row, block_size }
+import ./recent { Recent, were_read }
+import ./rules { Shots }
+import ./samples { BlockNumber, Colors, Mask, block_size, has_column }
 import ./shifts { Shift }
-import ./weave { Filter, Pattern, Readings, RowPair }
+import ./weave { Filter, Pattern, Readings }
 
 pub data Job { header: Header, pattern: Pattern, threshold: u16 }
 
@@ -54,11 +58,37 @@ pub type PhotoRow { readings: Readings, home: Window, estimated: [Mask] }
 // A pixel that's black in the map has its measured color, and any other has the estimate.
 spec fn PhotoRow.sample(self, x: Int, color: Filter) -> Int {
   opaque
-  if samples.has_column(@estimated, x) {
+  if has_column(@estimated, x) {
     fallback.bilinear(@readings.pattern, @readings.y, @home, x, color)
   } else {
     @readings.measured(x, color)
   }
+}
+
+// Whether this is row `y` of the photo and the map that the rules give for `shots`.
+pub spec fn PhotoRow.shows(self, shots: Shots, y: Int) -> Bool {
+  header = shots.job.header
+  @readings.y == y
+    and y < header.height
+    and @home.here.is_wide == header.is_wide()
+    and is_choice_for(@estimated, shots, y)
+    and every x in 0..header.width {
+      every color: Filter { @sample(x, color) == shots.photo(x, y, color) }
+    }
+}
+
+spec fn is_choice_for(estimated: [Mask], shots: Shots, y: Int) -> Bool {
+  opaque
+  width = shots.job.header.width
+  estimated.size == samples.block_count(width) and every x in 0..block_size * estimated.size {
+    has_column(estimated, x) == (x < width and shots.gray(x, y) != 0)
+  }
+}
+
+spec fn is_movement_in(moved: [Mask], shots: Shots, y: Int) -> Bool {
+  opaque
+  moved.size == samples.block_count(shots.job.header.width)
+    and every x in 0..block_size * moved.size { has_column(moved, x) == shots.has_moved(x, y) }
 }
 
 // Whether `bytes` begin with `count` pixels of the row, from column `from` on.
@@ -108,50 +138,40 @@ pub fn PhotoRow.mark(self, edit grays: [u8]) -> Int {
   fallback.mark(@readings.y, @estimated, edit grays)
 }
 
-// The latest rows of each shot. Each new row takes the oldest one's place.
-type Recent { home: List<Row>, others: List<List<Row>> }
-
-fn Recent.new(header: Header) -> Recent {
-  Recent { home: blank_rows(3, header), others: List.filled_by(3, _ => blank_rows(2, header)) }
-}
-
-fn blank_rows(count: Size, header: Header) -> List<Row> {
-  List.filled_by(count, _ => Row.new(header.width, header.is_wide()))
-}
-
-fn Recent.row(self, shift: Shift, y: Int) -> edit Row {
-  if shift == :home { @home[y.floor_mod(3)] } else { @others[Int(shift) - 1][y.floor_mod(2)] }
-}
-
-fn Recent.load<E>(
-  edit self,
-  shifts: [Shift],
-  y: Size,
-  read_row: fn(Shift, Size, edit [u8]) fails E,
-) {
-  for shift in shifts {
-    @row(shift, y).load((edit bytes) => read_row(shift, y, edit bytes))
-  }
-}
-
-// The shots that were moved down saw a row of the photo with their previous row of pixels.
-fn Recent.readings(self, pattern: Pattern, y: Size) -> Readings {
-  Readings {
-    pattern,
-    y,
-    level: RowPair { straight: @row(:home, y), shifted: @row(:right, y) },
-    lowered: RowPair { straight: @row(:down, y - 1), shifted: @row(:diagonal, y - 1) },
-  }
-}
-
 // Works down the photo, a row at a time. Its methods take `read_row`, which fills in the
 // bytes of one row of a shot. That's asked for a row of each shot in turn, going down.
 pub type Combiner {
-  job: Job,
-  next: Size,
+  pub readonly job: Job,
+  pub readonly next: Size,
   recent: Recent,
   moved: [List<Mask>; 3],
   estimated: List<Mask>,
+}
+  claim @recent.fits(@job.header)
+
+// Whether the rows and the movement that it keeps are those of `shots`, if it began at row `first`.
+spec fn Combiner.holds(self, shots: Shots, first: Int) -> Bool {
+  last = min(@next, @job.header.height - 1)
+  shots.job == @job
+    and 0 <= first <= @next
+    and @recent.has_rows(shots, :home, max(@next - 2, first), last)
+    and @recent.has_rows(shots, :right, max(@next - 1, first), last)
+    and @recent.has_rows(shots, :down, max(@next - 2, first), @next - 1)
+    and @recent.has_rows(shots, :diagonal, max(@next - 2, first), @next - 1)
+    and every y in max(@next - 2, first)..last + 1 {
+      if y > first or y == 0 { is_movement_in(@moved[y % 3], shots, y) }
+    }
+}
+
+// Whether it has what the next row needs from those above.
+pub spec fn Combiner.follows(self, shots: Shots) -> Bool {
+  opaque
+  @holds(shots, max(@next - 2, 0))
+}
+
+pub spec fn Combiner.has_row_ready(self, shots: Shots) -> Bool {
+  opaque
+  @follows(shots) and is_choice_for(@estimated, shots, @next - 1)
 }
 
 // Reads what's needed of the rows above `start`.
@@ -161,10 +181,18 @@ pub fn Combiner.new<E>(
   read_row: fn(Shift, Size, edit [u8]) fails E,
 ) -> Combiner {
   require start < job.header.height
+  claim if succeeds { result.job == job and result.next == start }
+  claim every shots: Shots {
+    if succeeds and were_read(shots) and shots.job == job { result.follows(shots) }
+  }
 
   // Movement in the row above shows in the first row, and finding that takes one more row.
   first = max(start - 2, 0)
   calm = List.filled(samples.block_count(job.header.width), u32(0))
+  prove every shots: Shots {
+    if shots.job == job { is_movement_in(calm, shots, 0) }
+  }
+
   var combiner = Combiner {
     job,
     next: first,
@@ -173,25 +201,58 @@ pub fn Combiner.new<E>(
     estimated: calm,
   }
 
-  combiner.recent.load([:home, :right], first, read_row)
-  while combiner.next < start { combiner.step(read_row) }
+  combiner.recent.load(:home, first, read_row)
+  combiner.recent.load(:right, first, read_row)
+  while combiner.next < start {
+    invariant combiner.job == job and combiner.next <= start
+    invariant every shots: Shots {
+      if were_read(shots) and shots.job == job { combiner.holds(shots, first) }
+    }
+
+    combiner.step(read_row)
+  }
+
   combiner
 }
 
 // Reads the rest of what row `next` depends on, finds the movement in the row below, and goes on to
 // that.
 fn Combiner.step<E>(edit self, read_row: fn(Shift, Size, edit [u8]) fails E) {
-  @recent.load([:down, :diagonal], @next, read_row)
+  require @next < @job.header.height
+  claim if succeeds { @job == old @job and @next == old @next + 1 }
+  claim every shots: Shots {
+    every first: Size {
+      if succeeds and were_read(shots) and (old self).holds(shots, first) { @holds(shots, first) }
+    }
+  }
+
+  @recent.load(:down, @next, read_row)
+  @recent.load(:diagonal, @next, read_row)
   @next += 1
   if @next < @job.header.height {
-    @recent.load([:home, :right], @next, read_row)
-    @recent.readings(@job.pattern, @next).find_movement(@job.threshold, edit @moved[@next % 3])
+    @recent.load(:home, @next, read_row)
+    @recent.load(:right, @next, read_row)
+    readings = @recent.readings(@job.pattern, @next)
+    readings.find_movement(@job.threshold, edit @moved[@next % 3])
+    prove every shots: Shots {
+      if shots.job == @job and are_readings_of(readings, shots) {
+        is_movement_in(@moved[@next % 3], shots, @next)
+      }
+    } by {
+      greens_agree(readings, shots)
+    }
   }
 }
 
 // Gets the next row ready.
 pub fn Combiner.advance<E>(edit self, read_row: fn(Shift, Size, edit [u8]) fails E) {
   require @next < @job.header.height
+  claim if succeeds { @job == old @job and @next == old @next + 1 }
+  claim every shots: Shots {
+    if succeeds and were_read(shots) and (old self).follows(shots) {
+      @follows(shots) and @has_row_ready(shots)
+    }
+  }
 
   y = @next
   @step(read_row)
@@ -199,11 +260,19 @@ pub fn Combiner.advance<E>(edit self, read_row: fn(Shift, Size, edit [u8]) fails
   (upper, lower) = neighbors(y, @job.header.height)
   moved = Movement { above: @moved[upper % 3], here: @moved[y % 3], below: @moved[lower % 3] }
   fallback.choose(y, @job.header.width, moved, edit @estimated)
+  prove every shots: Shots {
+    if @holds(shots, max(y - 2, 0)) { is_choice_for(@estimated, shots, y) }
+  } by {
+    nearness_agrees(moved, shots, y)
+  }
 }
 
 // The row that `advance` last got ready.
 pub fn Combiner.row(self) -> PhotoRow {
-  require @next > 0
+  require 0 < @next <= @job.header.height
+  claim every shots: Shots {
+    if @has_row_ready(shots) { result.shows(shots, @next - 1) }
+  }
 
   y = @next - 1
   (upper, lower) = neighbors(y, @job.header.height)
@@ -213,7 +282,16 @@ pub fn Combiner.row(self) -> PhotoRow {
     below: @recent.row(:home, lower),
   }
 
-  PhotoRow { readings: @recent.readings(@job.pattern, y), home, estimated: @estimated }
+  readings = @recent.readings(@job.pattern, y)
+  row = PhotoRow { readings, home, estimated: @estimated }
+  prove every shots: Shots {
+    if @has_row_ready(shots) { row.shows(shots, y) }
+  } by {
+    estimates_agree(home, shots, y)
+    if y > 0 { measurements_agree(readings, shots) }
+  }
+
+  row
 }
 
 // The rows above and below `y`. At the top and the bottom, one stands in for the other.

@@ -18,7 +18,7 @@ pub data Window { above: read Row, here: read Row, below: read Row }
 pub data Movement { above: [Mask], here: [Mask], below: [Mask] }
   where above.size == here.size and below.size == here.size
 
-spec fn is_near_movement(moved: Movement, x: Int) -> Bool {
+pub spec fn is_near_movement(moved: Movement, x: Int) -> Bool {
   has_moved(moved, x - 1) or has_moved(moved, x) or has_moved(moved, x + 1)
 }
 

@@ -18,6 +18,10 @@ pub spec fn Shots.raw(self, shift: Shift, x: Int, y: Int) -> Int {
   samples.sample_at(@rasters[Int(shift)], @job.header.is_wide(), y * @job.header.width + x)
 }
 
+pub spec fn Shots.has_row(self, shift: Shift, y: Int, bytes: [u8]) -> Bool {
+  appears_at(@rasters[Int(shift)], bytes, y * @job.header.row_size())
+}
+
 // What a shot read at the photo's point (x, y), and through which color.
 pub spec fn Shots.reading(self, shift: Shift, x: Int, y: Int) -> Int {
   @raw(shift, x - shift.dx, y - shift.dy)

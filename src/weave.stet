@@ -47,7 +47,7 @@ pub spec fn filter_at(pattern: Pattern, shift: Shift, x: Int, y: Int) -> Filter 
 spec fn Readings.filter(self, shift: Shift, x: Int) -> Filter { filter_at(@pattern, shift, x, @y) }
 
 // What a shot read at the photo's column `x`.
-spec fn Readings.reading(self, shift: Shift, x: Int) -> Int {
+pub spec fn Readings.reading(self, shift: Shift, x: Int) -> Int {
   match shift {
     :home => @level.straight.at(x)
     :right => @level.shifted.at(x - 1)
@@ -67,7 +67,7 @@ spec fn Readings.are_greens(self, a: Shift, b: Shift, x: Int) -> Bool {
   a != b and @filter(a, x) == :g and @filter(b, x) == :g
 }
 
-spec fn Readings.greens_differ(self, x: Int, threshold: Int) -> Bool {
+pub spec fn Readings.greens_differ(self, x: Int, threshold: Int) -> Bool {
   any a: Shift {
     any b: Shift {
       @are_greens(a, b, x) and @reading(a, x) - @reading(b, x) > threshold

@@ -1,0 +1,70 @@
+// Given the right rows, what each step claims of a row is what the rules say of the whole photo.
+
+part of combine
+
+spec fn are_readings_of(readings: Readings, shots: Shots) -> Bool {
+  Readings { pattern, y, level, lowered } = readings
+  pattern == shots.job.pattern
+    and 1 <= y < shots.job.header.height
+    and recent.is_row_of(level.straight, shots, :home, y)
+    and recent.is_row_of(level.shifted, shots, :right, y)
+    and recent.is_row_of(lowered.straight, shots, :down, y - 1)
+    and recent.is_row_of(lowered.shifted, shots, :diagonal, y - 1)
+}
+
+proof fn readings_agree(readings: Readings, shots: Shots) {
+  require are_readings_of(readings, shots)
+  claim every x in 1..shots.job.header.width {
+    every shift: Shift {
+      readings.reading(shift, x) == shots.reading(shift, x, readings.y)
+    }
+  }
+}
+
+proof fn greens_agree(readings: Readings, shots: Shots) {
+  require are_readings_of(readings, shots)
+  claim every x in 1..shots.job.header.width {
+    readings.greens_differ(x, shots.job.threshold) == shots.has_moved(x, readings.y)
+  }
+
+  readings_agree(readings, shots)
+}
+
+proof fn measurements_agree(readings: Readings, shots: Shots) {
+  require are_readings_of(readings, shots)
+  claim every x in 1..shots.job.header.width {
+    every color: Filter {
+      readings.measured(x, color) == shots.measured(x, readings.y, color)
+    }
+  }
+
+  readings_agree(readings, shots)
+}
+
+proof fn nearness_agrees(moved: Movement, shots: Shots, y: Int) {
+  spec height = shots.job.header.height
+
+  require 0 <= y < height
+  require is_movement_in(moved.above, shots, rules.mirror(y - 1, height))
+  require is_movement_in(moved.here, shots, y)
+  require is_movement_in(moved.below, shots, rules.mirror(y + 1, height))
+
+  claim every x in 0..shots.job.header.width {
+    fallback.is_near_movement(moved, x) == shots.is_near_movement(x, y)
+  }
+}
+
+proof fn estimates_agree(home: Window, shots: Shots, y: Int) {
+  spec height = shots.job.header.height
+
+  require 0 <= y < height
+  require recent.is_row_of(home.above, shots, :home, rules.mirror(y - 1, height))
+  require recent.is_row_of(home.here, shots, :home, y)
+  require recent.is_row_of(home.below, shots, :home, rules.mirror(y + 1, height))
+
+  claim every x in 0..shots.job.header.width {
+    every color: Filter {
+      fallback.bilinear(shots.job.pattern, y, home, x, color) == shots.estimate(x, y, color)
+    }
+  }
+}
