@@ -3,9 +3,20 @@
 import file_changes { PendingFile, SaveOptions }
 import file_details
 import io
-import system
+import system { FileId }
 
 pub type Draft { pending: read PendingFile, path: Path }
+
+pub spec fn Draft.file(self) -> FileId { @pending.file }
+
+// Whether the disk has taken a write of each byte from `start` up to `end`.
+pub spec fn Draft.has_no_gap(self, start: Int, end: Int) -> Bool {
+  every offset in start..end {
+    any Disk.write_at(file, at, bytes) returned :done {
+      file == @file() and at <= offset < at + bytes.size
+    }
+  }
+}
 
 type Abandoned {}
 
@@ -60,11 +71,31 @@ pub fn Draft.commit(self) {
 // Writes one stretch of a draft, in order. It writes whole chunks that start at multiples of their
 // size, which the system caches much faster than pieces that straddle its pages.
 pub type Section {
-  draft: read Draft,
+  pub readonly draft: read Draft,
+  pub readonly start: ProofOnly<Size>,
+  pub readonly written: ProofOnly<List<u8>> = proof_only([]),
   chunk_size: ChunkSize,
   buffer: List<u8>,
   buffer_at: Size,
   used: Size = 0,
+}
+  claim @buffer_at == @start + @written.size and @used <= @buffer.size
+
+// All that it has been given, whether or not that's written yet.
+pub spec fn Section.added(self) -> [u8] { @written + @buffer[..@used] }
+
+// Whether the writes so far took the section on from `earlier`, with each byte in its own place and
+// none left out.
+pub spec fn Section.continues(self, earlier: Section) -> Bool {
+  identical(@draft, earlier.draft)
+    and @start == earlier.start
+    and earlier.written.is_prefix_of(@written)
+    and @draft.has_no_gap(@start + earlier.written.size, @start + @written.size)
+    and every Disk.write_at(file, at, bytes) returned _ { @has_piece(file, at, bytes) }
+}
+
+pub spec fn Section.has_piece(self, file: FileId, at: Int, bytes: [u8]) -> Bool {
+  file == @draft.file() and appears_at(@written, bytes, at - @start)
 }
 
 pub type ChunkSize = Int where 0 < it <= 1 << 30
@@ -72,13 +103,18 @@ pub type ChunkSize = Int where 0 < it <= 1 << 30
 // `largest_piece` is the most room that will be asked for.
 pub fn Draft.section(self, at: Size, chunk_size: ChunkSize, largest_piece: Size) -> Section {
   buffer = List.filled(chunk_size + largest_piece, u8(0))
-  Section { draft: self, chunk_size, buffer, buffer_at: at }
+  Section { draft: self, start: proof_only(at), chunk_size, buffer, buffer_at: at }
 }
 
 // Returns the place for the next `size` bytes. They count as written once `advance` is called.
-pub fn Section.room(edit self, size: Size) -> edit [u8] { @buffer[@used..@used + size] }
+pub fn Section.room(self, size: Size) -> edit [u8] { @buffer[@used..@used + size] }
 
 pub fn Section.advance(edit self, size: Size) {
+  require @used + size <= @buffer.size
+  claim if succeeds {
+    @continues(old self) and @added() == (old self).added() + (old self).room(size)
+  }
+
   @used += size
   past_boundary = (@buffer_at + @used) % @chunk_size
   if past_boundary < @used { @write_first(@used - past_boundary) }
@@ -86,11 +122,14 @@ pub fn Section.advance(edit self, size: Size) {
 
 // Writes what's left. Without this, the end of the section is lost.
 pub fn Section.finish(edit self) {
+  claim if succeeds { @continues(old self) and @written == (old self).added() }
+
   if @used > 0 { @write_first(@used) }
 }
 
 fn Section.write_first(edit self, size: Size) {
   @draft.write_at(@buffer_at, @buffer[..size])
+  @written = proof_only(@written + @buffer[..size])
   @buffer.copy_items(size, 0, @used - size)
   @buffer_at += size
   @used -= size
