@@ -13,6 +13,8 @@ import ./weave { Filter, Pattern, Readings }
 
 pub data Job { header: Header, pattern: Pattern, threshold: u16 }
 
+pub fn Job.map_header(self) -> Header { Header { ..@header, max_value: 255 } }
+
 // The rows of the photo from `start` up to `end`.
 pub data Band { start: Size, end: Size } where start < end
 
@@ -67,6 +69,7 @@ spec fn PhotoRow.sample(self, x: Int, color: Filter) -> Int {
 
 // Whether this is row `y` of the photo and the map that the rules give for `shots`.
 pub spec fn PhotoRow.shows(self, shots: Shots, y: Int) -> Bool {
+  opaque
   header = shots.job.header
   @readings.y == y
     and y < header.height
@@ -92,7 +95,7 @@ spec fn is_movement_in(moved: [Mask], shots: Shots, y: Int) -> Bool {
 }
 
 // Whether `bytes` begin with `count` pixels of the row, from column `from` on.
-spec fn PhotoRow.is_painted(self, bytes: [u8], from: Int, count: Int) -> Bool {
+pub spec fn PhotoRow.is_painted(self, bytes: [u8], from: Int, count: Int) -> Bool {
   is_wide = @home.here.is_wide
   every k in 0..count {
     samples.sample_at(bytes, is_wide, 3 * k) == @sample(from + k, :r)
@@ -135,6 +138,14 @@ inline fn PhotoRow.colors(self, number: BlockNumber) -> Colors {
 
 // Writes the map's row, in whole blocks. Returns how many pixels are estimated because of movement.
 pub fn PhotoRow.mark(self, edit grays: [u8]) -> Int {
+  claim every shots: Shots {
+    every y: Size {
+      if @shows(shots, y) {
+        shots.map_row(y).is_prefix_of(grays) and result == shots.map_row(y).count_of(255)
+      }
+    }
+  }
+
   fallback.mark(@readings.y, @estimated, edit grays)
 }
 

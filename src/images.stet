@@ -1,11 +1,15 @@
 // Fills the drafts of the photo and the map, on several cores where the shots allow it.
 
+part proofs/images
+
 import cores
 import io
-import ./combine { Band, Combiner, Job }
-import ./draft { Draft }
+import ./combine { Band, Combiner, Job, PhotoRow }
+import ./draft { Draft, Section }
 import ./netpbm { Header }
-import ./samples { block_size }
+import ./recent { were_read }
+import ./rules { Shots }
+import ./samples { BlockNumber, block_size }
 import ./shifts { Shift }
 import ./shot_file { BadShot, ShotFile, StoredShot }
 
@@ -21,10 +25,35 @@ const most_bands = 4
 
 pub type Images { job: Job, photo: read Draft, map: read Draft }
 
+// Whether the writes so far are just the rows from `start` up to `end` of the files that the rules
+// give for `shots`. Each has the right bytes and stays in those rows, and they leave no gap.
+spec fn Images.has_written(self, shots: Shots, start: Int, end: Int) -> Bool {
+  (photo_start, photo_end) = (photo_row_at(shots, start), photo_row_at(shots, end))
+  (map_start, map_end) = (map_row_at(shots, start), map_row_at(shots, end))
+  @photo.has_no_gap(photo_start, photo_end)
+    and @map.has_no_gap(map_start, map_end)
+    and every Disk.write_at(file, at, bytes) returned _ {
+      (file == @photo.file()
+          and photo_start <= at <= photo_end - bytes.size
+          and appears_at(shots.photo_file(), bytes, at))
+        or (file == @map.file()
+          and map_start <= at <= map_end - bytes.size
+          and appears_at(shots.map_file(), bytes, at))
+    }
+}
+
+spec fn photo_row_at(shots: Shots, y: Int) -> Int {
+  shots.job.header.ppm_text().size + shots.photo_rows(0, y).size
+}
+
+spec fn map_row_at(shots: Shots, y: Int) -> Int {
+  shots.job.map_header().pgm_text().size + shots.map_rows(0, y).size
+}
+
 // Writes the headers. One of the two methods below then writes the rows.
 pub fn Images.begin(job: Job, photo: Draft, map: Draft) -> Images {
   photo.write_at(0, job.header.ppm_text())
-  map.write_at(0, map_header(job.header))
+  map.write_at(0, job.map_header().pgm_text())
   Images { job, photo, map }
 }
 
@@ -97,37 +126,155 @@ fn Images.write_band<E>(
   band: Band,
   read_row: fn(Shift, Size, edit [u8]) fails E | io.Error,
 ) -> Int {
+  require band.end <= @job.header.height
+  claim every shots: Shots {
+    if succeeds and shots.job == @job and were_read(shots) {
+      @has_written(shots, band.start, band.end)
+        and result == shots.map_rows(band.start, band.end).count_of(255)
+    }
+  }
+
   header = @job.header
-  blocks = samples.block_count(header.width)
-  pixel_size = 3 * samples.sample_size(header.is_wide())
-  span_size = span_blocks * block_size * pixel_size
+  span_size = span_blocks * block_size * 3 * samples.sample_size(header.is_wide())
   var photo = @photo.section(@photo_offset(band.start), photo_chunk, span_size)
-  var map = @map.section(@map_offset(band.start), map_chunk, blocks * block_size)
+  var map = @map.section(@map_offset(band.start), map_chunk, padded_width(header))
+  spec empty_photo = photo
+  spec empty_map = map
 
   var combiner = Combiner(@job, band.start, read_row), moving = 0
-  for _ in band.start..band.end {
-    combiner.advance(read_row)
-    row = combiner.row()
-
-    // Whatever a row's last block has past its end is overwritten by the next row.
-    for first in 0..blocks by span_blocks {
-      count = min(span_blocks, blocks - first)
-      row.paint(first, count, edit photo.room(count * block_size * pixel_size))
-      photo.advance(min(count * block_size, header.width - first * block_size) * pixel_size)
+  for y in band.start..band.end {
+    invariant combiner.job == @job and combiner.next == y
+    invariant are_filled(photo, empty_photo, map, empty_map)
+    invariant every shots: Shots {
+      if shots.job == @job and were_read(shots) {
+        combiner.follows(shots)
+          and photo.added() == shots.photo_rows(band.start, y)
+          and map.added() == shots.map_rows(band.start, y)
+          and moving == shots.map_rows(band.start, y).count_of(255)
+      }
     }
 
-    moving += row.mark(edit map.room(blocks * block_size))
-    map.advance(header.width)
+    combiner.advance(read_row)
+    row = combiner.row()
+    add_photo_row(row, header, edit photo)
+    moving += add_map_row(row, header, edit map)
+    prove every shots: Shots {
+      shots.photo_rows(band.start, y + 1)
+          == shots.photo_rows(band.start, y) + shots.pixels(y, 0, shots.job.header.width)
+        and shots.map_rows(band.start, y + 1) == shots.map_rows(band.start, y) + shots.map_row(y)
+    }
   }
 
   photo.finish()
   map.finish()
+  prove are_filled(photo, empty_photo, map, empty_map)
+  prove every shots: Shots {
+    if shots.job == @job and were_read(shots) { @has_written(shots, band.start, band.end) }
+  } by {
+    rows_are_in_the_files(shots, band.start, band.end)
+  }
+
   moving
 }
 
-fn map_header(header: Header) -> Text { Header { ..header, max_value: 255 }.pgm_text() }
+inline fn add_photo_row(row: PhotoRow, header: Header, edit photo: Section) {
+  claim if succeeds { photo.continues(old photo) }
+  claim every shots: Shots {
+    every y: Size {
+      if succeeds and shots.job.header == header and row.shows(shots, y) {
+        photo.added() == (old photo).added() + shots.pixels(y, 0, header.width)
+      }
+    }
+  }
 
-fn Images.map_offset(self, y: Size) -> Size { map_header(@job.header).size + y * @job.header.width }
+  blocks = samples.block_count(header.width)
+  var first = 0
+  while first < blocks {
+    invariant 0 <= first <= blocks and photo.continues(old photo)
+    invariant every shots: Shots {
+      every y: Size {
+        if shots.job.header == header and row.shows(shots, y) {
+          photo.added()
+            == (old photo).added() + shots.pixels(y, 0, min(first * block_size, header.width))
+        }
+      }
+    }
+
+    count = min(span_blocks, blocks - first)
+    add_span(row, header, first, count, edit photo)
+    prove every shots: Shots {
+      every y: Size {
+        shots.pixels(y, 0, min((first + count) * block_size, header.width))
+          == shots.pixels(y, 0, first * block_size)
+            + shots.pixels(y, first * block_size, min((first + count) * block_size, header.width))
+      }
+    } by {
+      pixels_join(shots, y, first * block_size, min((first + count) * block_size, header.width))
+    }
+
+    first += count
+  }
+}
+
+// Whatever a row's last block has past its end is overwritten by the next row.
+inline fn add_span(
+  row: PhotoRow,
+  header: Header,
+  first: BlockNumber,
+  count: BlockNumber,
+  edit photo: Section,
+) {
+  require first * block_size < header.width
+  claim if succeeds { photo.continues(old photo) }
+  claim every shots: Shots {
+    every y: Size {
+      if succeeds and shots.job.header == header and row.shows(shots, y) {
+        photo.added()
+          == (old photo).added()
+            + shots.pixels(y, first * block_size, min((first + count) * block_size, header.width))
+      }
+    }
+  }
+
+  pixel_size = 3 * samples.sample_size(header.is_wide())
+  (from, pixels) = (first * block_size, min(count * block_size, header.width - first * block_size))
+  row.paint(first, count, edit photo.room(count * block_size * pixel_size))
+  spec painted = photo.room(count * block_size * pixel_size)
+  prove every shots: Shots {
+    every y: Size {
+      if shots.job.header == header and row.shows(shots, y) {
+        painted[..pixels * pixel_size] == shots.pixels(y, from, from + pixels)
+      }
+    }
+  } by {
+    combine.painted_bytes_are_pixels(row, shots, y, painted, from, pixels)
+  }
+
+  photo.advance(pixels * pixel_size)
+}
+
+// Returns how many of the row's pixels are white.
+inline fn add_map_row(row: PhotoRow, header: Header, edit map: Section) -> Int {
+  claim if succeeds { map.continues(old map) }
+  claim every shots: Shots {
+    every y: Size {
+      if succeeds and shots.job.header == header and row.shows(shots, y) {
+        map.added() == (old map).added() + shots.map_row(y)
+          and result == shots.map_row(y).count_of(255)
+      }
+    }
+  }
+
+  white = row.mark(edit map.room(padded_width(header)))
+  map.advance(header.width)
+  white
+}
+
+fn padded_width(header: Header) -> Size { samples.block_count(header.width) * block_size }
+
+fn Images.map_offset(self, y: Size) -> Size {
+  @job.map_header().pgm_text().size + y * @job.header.width
+}
 
 fn Images.photo_offset(self, y: Size) -> Size {
   @job.header.ppm_text().size + 3 * y * @job.header.row_size()

@@ -110,6 +110,51 @@ pub spec fn mirror(at: Int, size: Int) -> Int {
   if at < 0 { 1 } else if at >= size { size - 2 } else { at }
 }
 
+pub spec fn Shots.photo_file(self) -> [u8] {
+  opaque
+  @job.header.ppm_text().bytes + @photo_rows(0, @job.header.height)
+}
+
+pub spec fn Shots.photo_rows(self, start: Int, end: Int) -> [u8] {
+  opaque
+  range_list(start, end).flat_map(y => @pixels(y, 0, @job.header.width))
+}
+
+// The columns from `start` up to `end` of the photo's row `y`, as a PPM file has them.
+pub spec fn Shots.pixels(self, y: Int, start: Int, end: Int) -> [u8] {
+  opaque
+  range_list(start, end).flat_map(x => @pixel(x, y))
+}
+
+pub spec fn Shots.pixel(self, x: Int, y: Int) -> [u8] {
+  opaque
+
+  claim result.size == if @job.header.is_wide() { 6 } else { 3 }
+
+  size = samples.sample_size(@job.header.is_wide())
+  big_endian_bytes(@photo(x, y, :r), size)
+    + big_endian_bytes(@photo(x, y, :g), size)
+    + big_endian_bytes(@photo(x, y, :b), size)
+}
+
+pub spec fn Shots.map_file(self) -> [u8] {
+  opaque
+  @job.map_header().pgm_text().bytes + @map_rows(0, @job.header.height)
+}
+
+pub spec fn Shots.map_rows(self, start: Int, end: Int) -> [u8] {
+  opaque
+  range_list(start, end).flat_map(y => @map_row(y))
+}
+
+pub spec fn Shots.map_row(self, y: Int) -> [u8] {
+  opaque
+
+  claim result.size == @job.header.width
+
+  range_list(0, @job.header.width).map(x => @gray(x, y))
+}
+
 // Away from movement and the uncovered edges, red and blue are exactly the readings, and green is
 // the average of its two, with a half rounded up.
 pub proof fn still_pixels_are_measured(shots: Shots, x: Int, y: Int, a: Shift, b: Shift) {

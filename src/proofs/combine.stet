@@ -68,3 +68,27 @@ proof fn estimates_agree(home: Window, shots: Shots, y: Int) {
     }
   }
 }
+
+pub proof fn painted_bytes_are_pixels(
+  row: PhotoRow,
+  shots: Shots,
+  y: Int,
+  bytes: [u8],
+  from: Int,
+  count: Int,
+) {
+  spec size = 3 * samples.sample_size(shots.job.header.is_wide())
+
+  require 0 <= from, 0 <= count, from + count <= shots.job.header.width, count * size <= bytes.size
+  require row.shows(shots, y), row.is_painted(bytes, from, count)
+  decreases count
+
+  claim bytes[..count * size] == shots.pixels(y, from, from + count)
+
+  if count > 0 {
+    painted_bytes_are_pixels(row, shots, y, bytes, from, count - 1)
+    prove bytes[(count - 1) * size..count * size] == shots.pixel(from + count - 1, y) by {
+      cases shots.job.header.is_wide()
+    }
+  }
+}
