@@ -2,7 +2,7 @@
 
 import io
 import ./combine
-import ./draft { with_draft }
+import ./draft { Draft, with_draft }
 import ./images { Images }
 import ./netpbm { Header }
 import ./shifts { Shift }
@@ -30,6 +30,12 @@ const same_outputs = SameFile { first: "the photo", second: "the map" }
 
 pub fn run(request: Request, band_pixels: Int = least_band_pixels) -> Summary {
   require band_pixels > 0
+
+  // No old output is replaced until the names have been checked and all the rows are written.
+  claim before Draft.commit(_) {
+    check_separate_files returned _
+      and (Images.write_in_bands returned _ or Images.write_in_order returned _)
+  }
 
   check_separate_files(request)
 

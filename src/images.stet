@@ -52,6 +52,17 @@ spec fn map_row_at(shots: Shots, y: Int) -> Int {
 
 // Writes the headers. One of the two methods below then writes the rows.
 pub fn Images.begin(job: Job, photo: Draft, map: Draft) -> Images {
+  claim every shots: Shots {
+    if succeeds and shots.job == job {
+      photo.has_no_gap(0, photo_row_at(shots, 0))
+        and map.has_no_gap(0, map_row_at(shots, 0))
+        and every Disk.write_at(file, at, bytes) returned _ {
+          (file == photo.file() and appears_at(shots.photo_file(), bytes, at))
+            or (file == map.file() and appears_at(shots.map_file(), bytes, at))
+        }
+    }
+  }
+
   photo.write_at(0, job.header.ppm_text())
   map.write_at(0, job.map_header().pgm_text())
   Images { job, photo, map }
@@ -76,23 +87,10 @@ pub fn Images.write_in_bands(self, shots: [StoredShot], band_pixels: Int) -> Int
   // fail, like those of `cores.map`, each get a task that watches for it.
   with Outcomes = OutcomeList { outcomes: List.filled(bands.size, none) } {
     cores.each(bands.size + 1, core => {
-      if core == 0 { return }
-      outcome = Outcome.written(@write_stored_band(bands[core - 1], shots)) catch e {
-        match e {
-          BadShot(refusal) => Outcome.refused(refusal)
-          io.Error(error) => Outcome.failed(error)
-        }
-      }
-
-      Outcomes.set(core - 1, outcome)
+      if core > 0 { Outcomes.set(core - 1, @try_band(bands[core - 1], shots)) }
     })
 
-    // Going from the top gives the failure that reading in order would have met first.
-    Outcomes.all().sum(outcome => match (outcome else panic("every band is run")) {
-      :written(moving) => moving
-      :refused(refusal) => fail refusal
-      :failed(error) => fail error
-    })
+    total(Outcomes.all().map(outcome => outcome else panic("every band is run")))
   }
 }
 
@@ -105,7 +103,49 @@ locked port Outcomes = OutcomeList { set, all }
 fn OutcomeList.set(edit self, band: Size, take outcome: Outcome) { @outcomes[band] = outcome }
 fn OutcomeList.all(self) -> List<Outcome?> { @outcomes }
 
+fn total(outcomes: [Outcome]) -> Int {
+  claim succeeds == every outcome in outcomes { outcome is :written(_) }
+  claim if succeeds {
+    result == outcomes.sum(outcome => if outcome is :written(moving) { moving } else { 0 })
+  }
+
+  // Going from the top gives the failure that reading in order would have met first.
+  var sum = 0
+  for outcome in outcomes {
+    match outcome {
+      :written(moving) => sum += moving
+      :refused(refusal) => fail refusal
+      :failed(error) => fail error
+    }
+  }
+
+  sum
+}
+
+fn Images.try_band(self, band: Band, shots: [StoredShot]) -> Outcome {
+  claim every seen: Shots {
+    if result is :written(moving) and seen.job == @job and were_read(seen) {
+      @has_written(seen, band.start, band.end)
+        and moving == seen.map_rows(band.start, band.end).count_of(255)
+    }
+  }
+
+  Outcome.written(@write_stored_band(band, shots)) catch e {
+    match e {
+      BadShot(refusal) => Outcome.refused(refusal)
+      io.Error(error) => Outcome.failed(error)
+    }
+  }
+}
+
 fn Images.write_stored_band(self, band: Band, shots: [StoredShot]) -> Int {
+  claim every seen: Shots {
+    if succeeds and seen.job == @job and were_read(seen) {
+      @has_written(seen, band.start, band.end)
+        and result == seen.map_rows(band.start, band.end).count_of(255)
+    }
+  }
+
   var batches = shots.map(_ => shot_file.Batch())
   @write_band(band, (shift, y, edit row) => {
     shots[Int(shift)].read_row(y, edit batches[Int(shift)], edit row)
@@ -115,6 +155,13 @@ fn Images.write_stored_band(self, band: Band, shots: [StoredShot]) -> Int {
 // Like `write_in_bands`, for shots that can only be read from the top, and may not be as long as
 // they should.
 pub fn Images.write_in_order(self, edit shots: [ShotFile]) -> Int {
+  claim every seen: Shots {
+    if succeeds and seen.job == @job and were_read(seen) {
+      @has_written(seen, 0, @job.header.height)
+        and result == seen.map_rows(0, @job.header.height).count_of(255)
+    }
+  }
+
   whole = Band { start: 0, end: @job.header.height }
   moving = @write_band(whole, (shift, y, edit row) => shots[Int(shift)].read_row(y, edit row))
   for edit shot in shots { shot.expect_end() }
