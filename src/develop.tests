@@ -47,15 +47,63 @@ test "of two bad samples in different bands, the earlier is reported" {
   expect io.list_names(".") == names
 }
 
-test "a band that can't be read or written leaves the old photo" {
-  expected = save_shots().combined(700)
+fn save_old_outputs() {
   io.save("photo", "old photo")
+  io.save("map", "old map")
+}
+
+fn expect_old_outputs() {
+  expect io.read_text("photo") == "old photo" and io.read_text("map") == "old map"
+}
+
+test "a band that can't be read or written is reported, and leaves the old photo and map" {
+  expected = save_shots().combined(700)
+  save_old_outputs()
+  var summary: Summary? = none
   simulate(() => {
-    _ = run_in_bands(700) catch _ { return }
+    summary = run_in_bands(700) catch _ { return }
   })
 
-  photo = io.read("photo")
-  expect photo == "old photo".bytes or photo == image_file("P6", 3, 9, 1000, expected.photo)
+  if Disk.write_at.calls.any(call => call.result is some(:failed(_))) {
+    expect summary is none
+    expect_old_outputs()
+  }
+
+  // A failure after the rows are written may come when one output has been replaced, or both.
+  is_photo_new = io.read("photo") == image_file("P6", 3, 9, 1000, expected.photo)
+  is_map_new = io.read("map") == concat(["P5\n3 9\n255\n", expected.map])
+  expect is_photo_new or io.read_text("photo") == "old photo"
+  expect (is_map_new and is_photo_new) or io.read_text("map") == "old map"
+  if summary is some(reported) {
+    expect is_map_new and reported.moving == expected.map.count(gray => gray == 255)
+  }
+}
+
+test "whichever write fails, that failure is reported and no draft is left" {
+  _ = save_shots()
+  _ = run_in_bands(700)
+  failing = each(1..=Disk.write_at.calls.size)
+  save_old_outputs()
+
+  simulate(replay: "error(Disk.write_at, {failing}, failed(full))", () => {
+    expect run_in_bands(700) fails io.Error { path: "photo" | "map", reason: :full, .. }
+  })
+
+  expect_old_outputs()
+  expect io.list_names(".") == names + ["map", "photo"]
+}
+
+test "a bad sample in any row of any shot is refused" {
+  (number, y) = (each(0..4), each(0..9))
+  var shot = copy save_shots().shots[number]
+  shot[3 * y + 2] = 1001
+  name = names[number]
+  Fs.files[name] = image_file("P5", 3, 9, 1000, shot)
+  save_old_outputs()
+
+  reason = "it has a sample of 1001, above its maximum of 1000"
+  expect run_in_bands(700) fails BadShot { name, reason }
+  expect_old_outputs()
 }
 
 test "a disk that can't reserve space still takes the files" {
@@ -63,4 +111,5 @@ test "a disk that can't reserve space still takes the files" {
   Disk.reserve.answer_next(:failed(:unsupported))
   _ = run_in_bands(700)
   expect io.read("photo") == image_file("P6", 3, 9, 1000, expected.photo)
+  expect io.read("map") == concat(["P5\n3 9\n255\n", expected.map])
 }
