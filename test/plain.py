@@ -1,0 +1,50 @@
+"""A slow and obvious combiner, written from the spec. It can give any one pixel by itself."""
+import itertools
+from dataclasses import dataclass
+
+from pnm import SHIFTS, channel_at
+
+
+def square_around(x, y):
+    return itertools.product(range(x - 1, x + 2), range(y - 1, y + 2))
+
+
+def mirror(at, size):
+    return 1 if at < 0 else size - 2 if at == size else at
+
+
+@dataclass
+class Plain:
+    shots: list  # Each is its samples, in reading order.
+    width: int
+    height: int
+    pattern: str
+    threshold: int
+
+    def readings(self, x, y, channel):
+        return [
+            shot[(y - dy) * self.width + x - dx]
+            for shot, (dx, dy) in zip(self.shots, SHIFTS)
+            if channel_at(self.pattern, x - dx, y - dy) == channel
+        ]
+
+    def nearest(self, x, y, channel):
+        points = [(x, y)] if channel_at(self.pattern, x, y) == channel else square_around(x, y)
+        return [
+            self.shots[0][mirror(row, self.height) * self.width + mirror(column, self.width)]
+            for column, row in points
+            if channel_at(self.pattern, column, row) == channel
+        ]
+
+    def has_moved(self, x, y):
+        if not (1 <= x < self.width and 1 <= y < self.height):
+            return False
+        first, second = self.readings(x, y, 1)
+        return abs(first - second) > self.threshold
+
+    def pixel(self, x, y):
+        """Returns the photo's red, green and blue, and the map's gray."""
+        is_near = any(self.has_moved(*point) for point in square_around(x, y))
+        gray = 128 if x == 0 or y == 0 else 255 if is_near else 0
+        channels = [(self.nearest if gray else self.readings)(x, y, channel) for channel in range(3)]
+        return [(2 * sum(values) + len(values)) // (2 * len(values)) for values in channels], gray
