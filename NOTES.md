@@ -24,4 +24,4 @@
 - The top row and the left column are gray in the map even beside movement, and aren't in the printed count.
 - An estimate at a border mirrors the shot across it.
 - The outputs have to be ordinary files. Both are written in full, and then the photo replaces its old file, and then the map. A crash or a disk error between those two steps, or two runs with the same outputs, can leave one run's photo beside another's map.
-- An output is written under a hidden name beside its file. When the shots are ordinary files, that takes its full size on the disk from the start. A run that's killed leaves it there until the next run with that output.
+- An output is written under a hidden name beside its file. When the shots are ordinary files, that takes its full size on the disk from the start. A run that's killed leaves it there until the next run with that output. So a shot whose file has such a name, as in `.photo.ppm.0123456789abcdef.saving~`, is refused, or it could be removed too.

@@ -1,5 +1,6 @@
 // Combines four shots' files, and saves the photo and the map.
 
+import file_trees
 import io
 import ./combine
 import ./draft { Draft, with_draft }
@@ -40,6 +41,7 @@ pub fn run(request: Request, band_pixels: Int = least_band_pixels) -> Summary {
   check_separate_files(request)
 
   var shots = request.shots.map(path => shot_file.open(path))
+  for path in request.shots { check_not_a_draft(path) }
   header = shared_header(shots)
   threshold = request.threshold else header.max_value / 50
   job = combine.Job { header, pattern: request.pattern, threshold }
@@ -85,6 +87,16 @@ fn check_separate_files(request: Request) {
   // Unlike `is_same_file`, this sees two names for a file that's yet to be made.
   if io.is_within(request.photo, request.map) and io.is_within(request.map, request.photo) {
     fail same_outputs
+  }
+}
+
+// Saving an output removes any draft of it that a killed run left, and knows one only by its name.
+fn check_not_a_draft(shot: Path) {
+  // A pipe or a deleted file has no real path, and a folder above the shot may be closed to us.
+  path = io.real_path(shot) catch io.Error { reason: :missing | :denied, .. } { shot.display() }
+  if file_trees.is_unfinished(path.cut_last('/').1 else path) {
+    reason = "it's named like an unfinished save, so rename it"
+    fail BadShot { name: shot.display(), reason }
   }
 }
 

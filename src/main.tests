@@ -145,6 +145,22 @@ test "an output can't replace a shot or the other output" with scenarios {
   })
 }
 
+test "a shot that's named like a leftover draft isn't removed" with scenarios {
+  target: Path = ".p.af63ed4c8602096f.saving~"
+  draft = target.display()
+  name = each(draft, "link")
+  with_tool(() => {
+    write_file(draft, "P5 2 2 255 mnop")
+    main_host().edit_disk((edit disk) => {
+      with Fs, Disk, FileInfo, FileControl = edit disk { file_details.make_symlink(target, "link") }
+    })
+
+    arguments = "{shots.replace("1,1 d", "1,1 {name}")} -o p -m map"
+    expect_refusal(arguments, 1, "\"{name}\": it's named like an unfinished save, so rename it")
+    expect read_file(draft) == "P5 2 2 255 mnop"
+  })
+}
+
 test "a map that's a link to the new photo doesn't replace it" with scenarios {
   with_tool(() => {
     main_host().edit_disk((edit disk) => {
