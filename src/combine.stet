@@ -39,16 +39,10 @@ pub fn bands(height: Side, count: Int) -> List<Band> {
   claim every band in result { band.end <= height }
 
   rows = height.ceil_div(count)
-  found = List.filled_by(height.ceil_div(rows), k => Band {
+  List.filled_by(height.ceil_div(rows), k => Band {
     start: k * rows,
     end: min((k + 1) * rows, height),
   })
-
-  prove every y in 0..height {
-    y / rows < found.size and found[y / rows].start <= y < found[y / rows].end
-  }
-
-  found
 }
 
 // A row of the photo that's ready to be written. Nothing has been copied or computed for it except
@@ -111,9 +105,6 @@ pub simd fn PhotoRow.paint(self, first: BlockNumber, count: BlockNumber, edit by
   is_wide = @home.here.is_wide
   size = 3 * block_size * samples.sample_size(is_wide)
   for k in 0..count {
-    invariant k * size <= bytes.size
-    invariant @is_painted(bytes, block_size * first, block_size * k)
-
     samples.interleave(@colors(first + k), is_wide, edit bytes[k * size..(k + 1) * size])
   }
 }

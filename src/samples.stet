@@ -38,9 +38,7 @@ pub spec fn pixels_before(mask: Mask, k: Int) -> Int {
 }
 
 pub proof fn ones_are_pixels(mask: Mask) {
-  claim mask.count_ones() == pixels_before(mask, block_size) by {
-    unfold pixels_before(mask, block_size) 33
-  }
+  claim mask.count_ones() == pixels_before(mask, block_size)
 }
 
 // Whether column `x` is in a row's masks.

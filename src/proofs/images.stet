@@ -22,7 +22,6 @@ proof fn pixels_join(shots: Shots, y: Int, middle: Int, end: Int) {
   claim shots.pixels(y, 0, end) == shots.pixels(y, 0, middle) + shots.pixels(y, middle, end)
 
   range_list_join(0, middle, end)
-  flat_map_join(range_list(0, middle), range_list(middle, end), x => shots.pixel(x, y))
 }
 
 proof fn rows_join(shots: Shots, middle: Int, end: Int) {
@@ -36,10 +35,7 @@ proof fn size_of_pixels(shots: Shots, y: Int, count: Int) {
   claim shots.pixels(y, 0, count).size
     == if shots.job.header.is_wide() { 6 * count } else { 3 * count }
 
-  if count > 0 {
-    size_of_pixels(shots, y, count - 1)
-    prove shots.pixels(y, 0, count) == shots.pixels(y, 0, count - 1) + shots.pixel(count - 1, y)
-  }
+  if count > 0 { size_of_pixels(shots, y, count - 1) }
 }
 
 proof fn size_of_rows(shots: Shots, count: Int) {
