@@ -213,3 +213,12 @@ pub proof fn the_photo_stays_in_range(
 
   claim low <= shots.photo(x, y, color) <= high
 }
+
+// So shots that pass the check on their samples give a photo that's within its header's maximum.
+pub proof fn no_sample_is_above_the_maximum(shots: Shots, x: Int, y: Int, color: Filter) {
+  require shots.is_inside(x, y)
+  require every raster in shots.rasters { samples.are_at_most(raster, shots.job.header) }
+  claim 0 <= shots.photo(x, y, color) <= shots.job.header.max_value
+
+  the_photo_stays_in_range(shots, 0, shots.job.header.max_value, x, y, color)
+}
