@@ -4,6 +4,7 @@ import random
 import server/scenarios {
   CommandResult, main_host, read_file, read_file_bytes, run_command, write_file,
 }
+import sim
 import ./model { image_file }
 
 const shots = "--shot 0,0 a --shot 1,0 b --shot 0,1 c --shot 1,1 d"
@@ -190,5 +191,42 @@ test "a kill, a power cut or a failing disk leaves each output whole" with scena
     expect not is_new or read_file("photo") == "P6\n2 2\n255\nacdabdacdmid"
     expect read_file("map") == "old map" or (is_new and read_file_bytes("map") == new_map)
     expect read_file("a") == "P5 2 2 255 abcd"
+  })
+}
+
+// More file operations than a run makes.
+const most_operations = 150
+
+table Rewrite | file: Str {
+  same_size   | "P5 2 2 200 ABCD"
+  longer      | "P5  2  2  255 ABCD"
+  emptied     | ""
+}
+
+fn outputs() -> (List<u8>?, List<u8>?) { (read_file_bytes("photo"), read_file_bytes("map")) }
+
+test "whenever a shot is overwritten, a run uses one version of it or is refused" with scenarios {
+  (name, rewrite, operation) = (each("a", "d"), each(Rewrite.all), each(1..=most_operations))
+  with_tool(() => {
+    expect run_command("{shots} -o first.ppm -m first.pgm").exit_code == 0
+    first = (read_file_bytes("first.ppm"), read_file_bytes("first.pgm"))
+    scenarios.wait(1s)
+
+    (result, rewritten) = sim.pause_at_file_operation(
+      operation,
+      1m,
+      () => run_command(command),
+      _ => write_file(name, rewrite.file),
+    )
+
+    if operation == most_operations { expect rewritten is none }
+    if result.exit_code != 0 {
+      expect result.exit_code == 1 and rewritten is not none
+      expect read_file("photo") == "old photo" and read_file("map") == "old map"
+      expect result.stderr.contains("\"{name}\": ") or result == run_command(command)
+    } else if outputs() != first {
+      during = outputs()
+      expect run_command(command) == result and outputs() == during
+    }
   })
 }
