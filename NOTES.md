@@ -17,6 +17,7 @@
 ## Other rules
 - The four shots must agree in width, height and maximum value. A side is from 2 to 2,147,483,647 pixels.
 - A shot is refused if it's cut short, has anything after its last row, or has a sample above its maximum.
+- A shot is refused if its file's size or modification time changes while it's read. One that's renamed, deleted or replaced by a new file is read as it was when the run opened it.
 - Of several faults in the shots' rows, the one nearest the top is reported, however many cores are used.
 - One file given for two shifts is refused, even through a link. So are outputs that are a shot or each other. If the map's name turns out to lead to a photo that didn't exist before, that photo is kept and no map is written.
 - The default threshold is rounded down.

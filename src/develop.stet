@@ -46,16 +46,18 @@ pub fn run(request: Request, band_pixels: Int = least_band_pixels) -> Summary {
   threshold = request.threshold else header.max_value / 50
   job = combine.Job { header, pattern: request.pattern, threshold }
 
-  stored = Shift.all.filter_map(shift => shots[Int(shift)].reopen_stored(request.shots[Int(shift)]))
   var moving = 0
   with_draft(request.map, map => {
     with_draft(request.photo, photo => {
       output = Images.begin(job, photo, map)
+      stored = shots.filter_map(shot => shot.as_stored())
       moving = if stored.size == shots.size {
         output.write_in_bands(stored, band_pixels)
       } else {
         output.write_in_order(edit shots)
       }
+
+      for shot in shots { shot.check_unchanged() }
 
       // Both files have to be on the disk before either replaces an old one, or a full disk could
       // leave a new photo beside an old map.

@@ -11,10 +11,16 @@ const first_fill = 1 << 16
 // Short rows are read from a stored shot several at a time, in up to this many bytes.
 const batch_size = 1 << 15
 
-pub type ShotFile { reader: io.Reader, pub readonly header: Header, rows_read: Size = 0 }
+pub type ShotFile {
+  file: io.File,
+  when_opened: io.Stat,
+  reader: io.Reader,
+  pub readonly header: Header,
+  rows_read: Size = 0,
+}
 
 // A shot in an ordinary file that has exactly the rows that its header promises.
-pub type StoredShot { file: io.File, header: Header, first_row_at: Size }
+pub type StoredShot { file: read io.File, header: Header, first_row_at: Size }
 
 // The short rows that one core last read from a stored shot, and where they are in its file.
 pub type Batch { at: Size = 0, bytes: List<u8> = [] }
@@ -30,36 +36,37 @@ pub BadShot is Shown {
 }
 
 pub fn open(path: Path) -> ShotFile {
-  var shot = read_header(io.reader(path))
+  file = io.open(path)
+  when_opened = file.stat()
+  var reader = file.reader()
+  header = netpbm.read_header(() => next_byte(edit reader)) catch netpbm.BadHeader(problem) {
+    fail BadShot { name: reader.name, reason: problem.message }
+  }
+
+  var shot = ShotFile { file, when_opened, reader, header }
 
   // A damaged header can give any width, so see one whole row before anyone allocates for it.
   if not shot.is_stored_whole() { shot.buffer_row() }
   shot
 }
 
-fn read_header(take reader: io.Reader) -> ShotFile {
-  header = netpbm.read_header(() => next_byte(edit reader)) catch netpbm.BadHeader(problem) {
-    fail BadShot { name: reader.name, reason: problem.message }
-  }
-
-  ShotFile { reader, header }
-}
-
 fn ShotFile.is_stored_whole(self) -> Bool {
   @reader.size() is some(size) and size - @reader.position() == @header.height * @header.row_size()
 }
 
-// Opens the shot again, to read it from any row. Call this before reading a row. Returns none for a
-// pipe, or a file of the wrong length, where only reading in order finds the first thing that's
-// wrong.
-pub fn ShotFile.reopen_stored(self, path: Path) -> StoredShot? {
+// Gives the shot, to be read from any row. Call this before reading a row. Returns none for a pipe,
+// or a file of the wrong length, where only reading in order finds the first thing that's wrong.
+pub fn ShotFile.as_stored(self) -> StoredShot? {
   if not @is_stored_whole() { return none }
+  StoredShot { file: @file, header: @header, first_row_at: @reader.position() }
+}
 
-  // Another file may have taken the name since.
-  file = io.open(path)
-  again = read_header(file.reader())
-  if again.header != @header or not again.is_stored_whole() { return none }
-  StoredShot { file, header: @header, first_row_at: again.reader.position() }
+// Call this after the last read. If someone has written to the file since it was opened, its rows
+// may be from two exposures. Giving its name to another file does no harm.
+pub fn ShotFile.check_unchanged(self) {
+  if @when_opened.kind == :file and @file.stat() != @when_opened {
+    fail @refusal("it was changed while it was being read")
+  }
 }
 
 fn next_byte(edit reader: io.Reader) -> u8? {

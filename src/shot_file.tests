@@ -45,15 +45,16 @@ test "a huge width in a small file is refused as it's opened" {
   expect open("a") fails BadShot { reason: "it ends before its last row", .. }
 }
 
-fn stored(file: [u8]) -> StoredShot? {
+fn opened(file: [u8]) -> ShotFile {
   Fs.files["a"] = copy file
-  open("a").reopen_stored("a")
+  open("a")
 }
 
 test "a stored shot is read from any row, however many rows a batch holds" {
   width = each(2, batch_size / 2, batch_size + 1)
   bytes = List.filled_by(5 * width, at => u8(at % 251))
-  shot = stored(concat(["P5 {width} 5 255 ", bytes])) else panic("it's whole")
+  file = opened(concat(["P5 {width} 5 255 ", bytes]))
+  shot = file.as_stored() else panic("it's whole")
 
   first = each(0, 3, 4)
   var batch = Batch(), row = List.filled(width, u8(0))
@@ -65,18 +66,22 @@ test "a stored shot is read from any row, however many rows a batch holds" {
 }
 
 test "a file of the wrong length has to be read in order" {
-  expect stored(each("P5 2 2 255 abc", "P5 2 2 255 abcde")) is none
+  expect opened(each("P5 2 2 255 abc", "P5 2 2 255 abcde")).as_stored() is none
 }
 
-test "so does one whose name has gone to another file" {
-  Fs.files["a"] = copy "P5 2 2 255 abcd".bytes
-  shot = open("a")
-  io.save("a", "P5 2 3 255 abcdef")
-  expect shot.reopen_stored("a") is none
+test "a shot whose name has gone to another file is still read as it was" {
+  file = opened("P5 2 2 255 abcd")
+  io.save("a", each("P5 2 3 255 ABCDEF", "P5 2 2 255 ABCD"))
+  shot = file.as_stored() else panic("it's whole")
+  var batch = Batch(), row = [u8(0); 2]
+  shot.read_row(1, edit batch, edit row)
+  expect row == ['c', 'd']
+  file.check_unchanged()
 }
 
 test "a stored shot that's cut short as it's read is refused" {
-  shot = stored("P5 2 2 255 abcd") else panic("it's whole")
+  file = opened("P5 2 2 255 abcd")
+  shot = file.as_stored() else panic("it's whole")
   io.open_to_write("a").resize(13)
   var batch = Batch(), row = [u8(0); 2]
   expect shot.read_row(0, edit batch, edit row) fails io.Error { path: "a", reason: :busy, .. }
