@@ -162,14 +162,24 @@ test "a shot that's named like a leftover draft isn't removed" with scenarios {
   })
 }
 
-test "a map that's a link to the new photo doesn't replace it" with scenarios {
+test "nor is an old map with such a name" with scenarios {
+  draft = ".p.af63ed4c8602096f.saving~"
+  with_tool(() => {
+    write_file(draft, "old map")
+    write_file("d", "P5 2 2 255 mno")
+    expect run_command("{shots} -o p -m {draft}").exit_code == 1
+    expect read_file(draft) == "old map"
+  })
+}
+
+test "a map that's a link to the new photo is refused before either is made" with scenarios {
   with_tool(() => {
     main_host().edit_disk((edit disk) => {
       with Fs, Disk, FileInfo, FileControl = edit disk { file_details.make_symlink("new", "link") }
     })
 
     expect_refusal("{shots} -o new -m link", 1, "the photo and the map are the same file")
-    expect read_file("new") == "P6\n2 2\n255\nacdabdacdmid"
+    expect read_file("new") is none
   })
 }
 
