@@ -163,12 +163,11 @@ test "a shot that's named like a leftover draft isn't removed" with scenarios {
 }
 
 test "nor is an old map with such a name" with scenarios {
-  draft = ".p.af63ed4c8602096f.saving~"
   with_tool(() => {
-    write_file(draft, "old map")
+    write_file(draft_of_p, "old map")
     write_file("d", "P5 2 2 255 mno")
-    expect run_command("{shots} -o p -m {draft}").exit_code == 1
-    expect read_file(draft) == "old map"
+    expect run_command("{shots} -o p -m {draft_of_p}").exit_code == 1
+    expect read_file(draft_of_p) == "old map"
   })
 }
 
@@ -180,6 +179,56 @@ test "a map that's a link to the new photo is refused before either is made" wit
 
     expect_refusal("{shots} -o new -m link", 1, "the photo and the map are the same file")
     expect read_file("new") is none
+  })
+}
+
+const draft_of_p = ".p.af63ed4c8602096f.saving~"
+
+// Names to give an output, and the files that they lead to.
+const output_names: List<(Text, Text)> = [
+  ("a", "a"),
+  ("to_a", "a"),
+  ("photo", "photo"),
+  ("to_photo", "photo"),
+  ("p", "p"),
+  ("./p", "p"),
+  ("to_p", "p"),
+  ("to_to_p", "p"),
+  (draft_of_p, draft_of_p),
+  ("to_draft", draft_of_p),
+]
+
+fn make_links() {
+  main_host().edit_disk((edit disk) => {
+    with Fs, Disk, FileInfo, FileControl = edit disk {
+      file_details.make_symlink("a", "to_a")
+      file_details.make_symlink("photo", "to_photo")
+      file_details.make_symlink("p", "to_p")
+      file_details.make_symlink("to_p", "to_to_p")
+      file_details.make_symlink(".p.af63ed4c8602096f.saving~", "to_draft")
+    }
+  })
+}
+
+test "whatever the outputs are named, both are saved or no file changes" with scenarios {
+  (photo, photo_file) = each(output_names)
+  (map, map_file) = each(output_names)
+  has_draft = each(false, true)
+  with_tool(() => {
+    make_links()
+    if has_draft { write_file(draft_of_p, "old") }
+    earlier = output_names.map(((_, file)) => read_file_bytes(file))
+
+    result = run_command("{shots} -o {photo} -m {map}")
+    if result.exit_code == 0 {
+      expect read_file(photo_file) == "P6\n2 2\n255\nacdabdacdmid"
+      expect read_file_bytes(map_file) == concat(["P5\n2 2\n255\n", [128, 128, 128, 0]])
+      expect read_file("a") == "P5 2 2 255 abcd"
+    } else {
+      expect result.exit_code == 1
+      expect output_names.map(((_, file)) => read_file_bytes(file)) == earlier
+      expect (photo_file, map_file) is not ("p", "photo") | ("photo", "p")
+    }
   })
 }
 
