@@ -1,5 +1,6 @@
 // Combines four shots' files, and saves the photo and the map.
 
+import file_details
 import file_trees
 import io
 import ./combine
@@ -24,6 +25,15 @@ pub SameFile is Shown {
   fn text(self) -> Text { "{@first} and {@second} are the same file" }
 }
 
+// A shot or an output has a name of the kind that's kept for drafts.
+pub data DraftName { name: Text }
+
+pub DraftName is Shown {
+  fn text(self) -> Text {
+    "\"{@name}\": it's named like an unfinished save, so rename it"
+  }
+}
+
 // A smaller band wouldn't pay for starting a core.
 const least_band_pixels = 1 << 19
 
@@ -41,7 +51,6 @@ pub fn run(request: Request, band_pixels: Int = least_band_pixels) -> Summary {
   check_separate_files(request)
 
   var shots = request.shots.map(path => shot_file.open(path))
-  for path in request.shots { check_not_a_draft(path) }
   header = shared_header(shots)
   threshold = request.threshold else header.max_value / 50
   job = combine.Job { header, pattern: request.pattern, threshold }
@@ -65,8 +74,7 @@ pub fn run(request: Request, band_pixels: Int = least_band_pixels) -> Summary {
       photo.commit()
     })
 
-    // A link to a new photo, or its name in another case, can only be recognized now that it
-    // exists.
+    // A new photo's name in another case can only be recognized now that it exists.
     if io.is_same_file(request.photo, request.map) { fail same_outputs }
     map.commit()
   })
@@ -74,7 +82,8 @@ pub fn run(request: Request, band_pixels: Int = least_band_pixels) -> Summary {
   Summary { header, threshold, moving }
 }
 
-// One file under two shifts is a repeated shot, and an output mustn't replace a shot or the other.
+// One file under two shifts is a repeated shot, and an output or its draft mustn't replace a shot
+// or the other output.
 fn check_separate_files(request: Request) {
   paths = request.shots + [request.photo, request.map]
   roles = Shift.all.map(shift => "shot {shift}") + ["the photo", "the map"]
@@ -87,18 +96,18 @@ fn check_separate_files(request: Request) {
   }
 
   // Unlike `is_same_file`, this sees two names for a file that's yet to be made.
-  if io.is_within(request.photo, request.map) and io.is_within(request.map, request.photo) {
-    fail same_outputs
-  }
+  (photo, map) = (file_details.resolve_link(request.photo), file_details.resolve_link(request.map))
+  if io.is_within(photo, map) and io.is_within(map, photo) { fail same_outputs }
+
+  for path in request.shots + [photo, map] { check_not_a_draft(path) }
 }
 
 // Saving an output removes any draft of it that a killed run left, and knows one only by its name.
-fn check_not_a_draft(shot: Path) {
-  // A pipe or a deleted file has no real path, and a folder above the shot may be closed to us.
-  path = io.real_path(shot) catch io.Error { reason: :missing | :denied, .. } { shot.display() }
-  if file_trees.is_unfinished(path.cut_last('/').1 else path) {
-    reason = "it's named like an unfinished save, so rename it"
-    fail BadShot { name: shot.display(), reason }
+fn check_not_a_draft(path: Path) {
+  // A pipe or a missing file has no real path, and a folder above the file may be closed to us.
+  real = io.real_path(path) catch io.Error { reason: :missing | :denied, .. } { path.display() }
+  if file_trees.is_unfinished(real.cut_last('/').1 else real) {
+    fail DraftName { name: path.display() }
   }
 }
 

@@ -182,6 +182,14 @@ test "a map that's a link to the new photo is refused before either is made" wit
   })
 }
 
+test "a map that's the new photo's name in another case doesn't replace it" with scenarios {
+  with_tool(() => {
+    main_host().edit_disk((edit disk) => { disk.ignores_case = true })
+    expect_refusal("{shots} -o new -m NEW", 1, "the photo and the map are the same file")
+    expect read_file("new") == "P6\n2 2\n255\nacdabdacdmid"
+  })
+}
+
 const draft_of_p = ".p.af63ed4c8602096f.saving~"
 
 // Names to give an output, and the files that they lead to.
