@@ -297,3 +297,8 @@ test "whenever a shot is overwritten, a run uses one version of it or is refused
     }
   })
 }
+
+test "two runs that share an output end as if one had followed the other" with scenarios {
+  names = each("-o photo -m map", "-o photo -m other", "-o other -m map", "-o map -m photo")
+  with_tool(() => scenarios.check_concurrent(command, "{shots} {names} --threshold 2"))
+}
