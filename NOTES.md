@@ -19,10 +19,11 @@
 - A shot is refused if it's cut short, has anything after its last row, or has a sample above its maximum.
 - A shot is refused if its file's size or modification time changes while it's read. One that's renamed, deleted or replaced by a new file is read as it was when the run opened it.
 - Of several faults in the shots' rows, the one nearest the top is reported, however many cores are used.
-- One file given for two shifts is refused, even through a link. So are outputs that are a shot or each other. If only the disk knows that a new photo's name is also the map's, as when it ignores case, that photo is kept and no map is written.
+- One file given for two shifts is refused, even through a link. So are outputs that are a shot or each other. If only the disk knows that a new photo's name is also the map's, as when it ignores case, the run is refused as busy, or else that photo is kept and no map is written.
 - The default threshold is rounded down.
 - Only greens are compared, so movement that changes just red or blue isn't seen.
 - The top row and the left column are gray in the map even beside movement, and aren't in the printed count.
 - An estimate at a border mirrors the shot across it.
-- The outputs have to be ordinary files. Both are written in full, and then the photo replaces its old file, and then the map. A crash or a disk error between those two steps, or two runs with the same outputs, can leave one run's photo beside another's map.
-- An output is written under a hidden name beside its file. When the shots are ordinary files, that takes its full size on the disk from the start. A run that's killed leaves it there until the next run with that output. So a shot or an output whose file has such a name, as in `.photo.ppm.0123456789abcdef.saving~`, is refused, or it could be removed too.
+- The outputs have to be ordinary files. Both are written in full, and then the photo replaces its old file, and then the map. A crash or a disk error between those two steps can leave the new photo beside the old map.
+- A run is refused as busy while another is writing one of its outputs.
+- An output is written under a hidden name beside its file. When the shots are ordinary files, that takes its full size on the disk from the start. A run that's killed leaves it there until the next run with that output, which is refused if it can't remove it. So a shot or an output whose file has such a name, as in `.photo.ppm.0123456789abcdef.saving~`, is refused, or it could be removed too.

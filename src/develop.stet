@@ -55,6 +55,7 @@ pub fn run(request: Request, band_pixels: Int = least_band_pixels) -> Summary {
   threshold = request.threshold else header.max_value / 50
   job = combine.Job { header, pattern: request.pattern, threshold }
 
+  // The map's draft is held until both outputs are in place, so no other run can come between them.
   var moving = 0
   with_draft(request.map, map => {
     with_draft(request.photo, photo => {
@@ -74,7 +75,7 @@ pub fn run(request: Request, band_pixels: Int = least_band_pixels) -> Summary {
       photo.commit()
     })
 
-    // A new photo's name in another case can only be recognized now that it exists.
+    // A disk may take two spellings for one name, which can only be seen now that the photo exists.
     if io.is_same_file(request.photo, request.map) { fail same_outputs }
     map.commit()
   })

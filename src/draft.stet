@@ -1,13 +1,13 @@
 // An output that's written out of order, under a hidden name, and then replaces its file whole.
 
-import file_changes { PendingFile, SaveOptions }
+import file_changes
 import file_details
 import io
 import system { FileId }
 
-pub type Draft { pending: read PendingFile, path: Path }
+pub type Draft { id: FileId, path: Path }
 
-pub spec fn Draft.file(self) -> FileId { @pending.file }
+pub spec fn Draft.file(self) -> FileId { @id }
 
 // Whether the disk has taken a write of each byte from `start` up to `end`.
 pub spec fn Draft.has_no_gap(self, start: Int, end: Int) -> Bool {
@@ -20,8 +20,12 @@ pub spec fn Draft.has_no_gap(self, start: Int, end: Int) -> Bool {
 
 type Abandoned {}
 
+// Removes a draft when it's dropped. That does nothing to one that has been committed.
+unique type Removal { draft: FileId } cleanup Disk.unlink(draft)
+
 // Calls `fill` with an empty draft for `path`, which is dropped unless `fill` commits it. Links,
-// permissions and refusals are those of `io.save_with`.
+// permissions and refusals are those of `io.save_with`, except that a file has only one draft at a
+// time. So this fails with `busy` while another run is writing that file.
 pub fn with_draft<E>(path: Path, fill: fn(Draft) fails E | io.Error) {
   // Only an ordinary save knows all the places that can't be saved to, so begin one and give it up.
   file_changes.save_by_writer(path, (edit _) => fail Abandoned {}) catch Abandoned(_) {}
@@ -29,22 +33,20 @@ pub fn with_draft<E>(path: Path, fill: fn(Draft) fails E | io.Error) {
   // The user gave this path in full, so its links are the user's own.
   target = file_details.resolve_link(path)
   name = target.name() else fail io.error(target, :invalid)
-  file_changes.with_uncommitted_file_in(
-    open_folder_of(target),
-    system.decode_file_name(name.bytes),
-    SaveOptions { mode: 0o666 },
-    pending => fill(Draft { pending, path: target }),
-  )
-}
 
-// The result reaches only the name in `path`, so the program's limits needn't list the folder.
-fn open_folder_of(path: Path) -> io.Folder {
-  text = path.display()
-  name = if text.find_last('/') is some(slash) { text[..slash] } else { "." }
-  match FileInfo.open_parent(path, :manage) {
-    :ok(handle) => file_details.folder_of(io.File.of(handle, name))
-    :failed(reason) => fail io.error(path, reason)
+  // This reaches only that name, so the program's limits needn't list the folder.
+  folder = match FileInfo.open_parent(target, :manage) {
+    :ok(handle) => handle
+    :failed(reason) => fail io.error(target, reason)
   }
+
+  file = match Disk.draft_in_turn(folder, name.bytes, :writable, 0o666) {
+    :ok(handle) => handle
+    :failed(reason) => fail io.error(target, reason)
+  }
+
+  _removal = Removal { draft: file.id() }
+  fill(Draft { id: file.id(), path: target })
 }
 
 // Sets aside the disk space, which makes the writes quicker. It's only an optimization: on a disk
@@ -52,20 +54,27 @@ fn open_folder_of(path: Path) -> io.Folder {
 pub fn Draft.reserve(self, size: Size) {
   require size > 0
 
-  _ = Disk.reserve(@pending.file, 0, size)
+  _ = Disk.reserve(@id, 0, size)
 }
 
 pub fn Draft.write_at(self, at: Size, bytes: [u8]) {
-  if Disk.write_at(@pending.file, at, bytes) is :failed(reason) { fail io.error(@path, reason) }
+  if Disk.write_at(@id, at, bytes) is :failed(reason) { fail io.error(@path, reason) }
 }
 
 pub fn Draft.sync(self) {
-  if Disk.sync(@pending.file, true) is :failed(reason) { fail io.error(@path, reason) }
+  if Disk.sync(@id, true) is :failed(reason) { fail io.error(@path, reason) }
 }
 
 // Syncs the draft, and gives it the file's name.
 pub fn Draft.commit(self) {
-  @pending.commit() catch e { fail io.error(@path, e.reason) }
+  claim before Disk.publish(file, _, _) { Disk.sync(file) returned :done }
+
+  @sync()
+  match Disk.publish(@id, false, true) {
+    :done => io.sync_parent(@path)
+    :failed(reason) => fail io.error(@path, reason)
+    :timed_out | :canceled | :malformed => fail io.error(@path, :other)
+  }
 }
 
 // Writes one stretch of a draft, in order. It writes whole chunks that start at multiples of their

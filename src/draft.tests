@@ -73,3 +73,40 @@ test "a folder's name is refused" {
   expect save("photos", "new") fails io.Error { path: "photos", reason: :is_folder, .. }
   expect save("new/", "new") fails io.Error { path: "new/", reason: :invalid, .. }
 }
+
+test "a file has one draft at a time" {
+  with_draft("out", draft => {
+    expect save("out", "second") fails io.Error { path: "out", reason: :busy, .. }
+    draft.write_at(0, "first")
+    draft.commit()
+  })
+
+  expect io.read_text("out") == "first"
+}
+
+test "the draft of a killed run is replaced" {
+  Fs.has_flock = each(true, false)
+  Fs.files[".p.af63ed4c8602096f.saving~"] = copy "left over".bytes
+  save("p", "new")
+  expect io.read_text("p") == "new" and io.list_names(".") == ["p"]
+}
+
+test "a commit outlasts a power cut" {
+  io.save("out", "old")
+  save("out", "new")
+  Disk.restart(each(0..10))
+  expect io.read_text("out") == "new"
+}
+
+test "a disk that can't sync a folder, or has no flock, still takes a file" {
+  if each(true, false) { Fs.can_sync_folders = false } else { Fs.has_flock = false }
+  save("out", "new")
+  expect io.read_text("out") == "new"
+}
+
+test "so does a folder that can be written but not read" {
+  io.make_folders("drop")
+  file_details.chmod("drop", 0o300)
+  save("drop/out", "new")
+  expect io.read_text("drop/out") == "new"
+}

@@ -182,11 +182,11 @@ test "a map that's a link to the new photo is refused before either is made" wit
   })
 }
 
-test "a map that's the new photo's name in another case doesn't replace it" with scenarios {
+test "a map that's the new photo's name in another case is refused" with scenarios {
   with_tool(() => {
     main_host().edit_disk((edit disk) => { disk.ignores_case = true })
-    expect_refusal("{shots} -o new -m NEW", 1, "the photo and the map are the same file")
-    expect read_file("new") == "P6\n2 2\n255\nacdabdacdmid"
+    expect_refusal("{shots} -o new -m NEW", 1, `"new": it's busy`)  // They share one draft.
+    expect read_file("new") is none and read_file("NEW") is none
   })
 }
 
@@ -300,5 +300,7 @@ test "whenever a shot is overwritten, a run uses one version of it or is refused
 
 test "two runs that share an output end as if one had followed the other" with scenarios {
   names = each("-o photo -m map", "-o photo -m other", "-o other -m map", "-o map -m photo")
-  with_tool(() => scenarios.check_concurrent(command, "{shots} {names} --threshold 2"))
+  with_tool(() => scenarios.check_concurrent(command, "{shots} {names} --threshold 2", busy: [
+    "busy",
+  ]))
 }

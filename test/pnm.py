@@ -24,9 +24,13 @@ def read(path):
         return file.read()
 
 
+def command(*options):
+    words = [os.environ["PROGRAM"], "--out", "photo.ppm", "--map", "map.pgm", *options]
+    for (dx, dy), name in zip(SHIFTS, NAMES):
+        words += ["--shot", f"{dx},{dy}", name]
+    return words
+
+
 def combine(*options):
     """Writes photo.ppm and map.pgm, and returns what the program printed."""
-    command = [os.environ["PROGRAM"], "--out", "photo.ppm", "--map", "map.pgm", *options]
-    for (dx, dy), name in zip(SHIFTS, NAMES):
-        command += ["--shot", f"{dx},{dy}", name]
-    return subprocess.run(command, check=True, stdout=subprocess.PIPE, text=True).stdout
+    return subprocess.run(command(*options), check=True, stdout=subprocess.PIPE, text=True).stdout

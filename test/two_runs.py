@@ -1,10 +1,11 @@
 #!/usr/bin/env python3
-"""Two runs at once with the same outputs leave the photo and the map of just one of them."""
+"""Two runs at once with the same outputs leave the photo and the map of just one that succeeded."""
 import random
+import subprocess
 from concurrent.futures import ThreadPoolExecutor
 from pathlib import Path
 
-from pnm import NAMES, combine, header, read
+from pnm import NAMES, combine, command, header, read
 
 THRESHOLDS = ["180", "230"]
 
@@ -12,12 +13,21 @@ rng = random.Random(1)
 for name in NAMES:
     Path(name).write_bytes(header("P5", 400, 300, 255) + rng.randbytes(400 * 300))
 
-pairs = []
+pairs = {}
 for threshold in THRESHOLDS:
     combine("--threshold", threshold)
-    pairs.append((read("photo.ppm"), read("map.pgm")))
+    pairs[threshold] = read("photo.ppm"), read("map.pgm")
+
+
+def pair_unless_busy(threshold):
+    run = subprocess.run(command("--threshold", threshold), capture_output=True, text=True)
+    if run.returncode == 1 and run.stderr.endswith(": it's busy\n"):
+        return None
+    assert (run.returncode, run.stderr) == (0, ""), run
+    return pairs[threshold]
+
 
 with ThreadPoolExecutor() as pool:
     for _ in range(50):
-        list(pool.map(lambda threshold: combine("--threshold", threshold), THRESHOLDS))
-        assert (read("photo.ppm"), read("map.pgm")) in pairs, "the map is another photo's"
+        saved = list(pool.map(pair_unless_busy, THRESHOLDS))
+        assert (read("photo.ppm"), read("map.pgm")) in saved, "the map is another photo's"
