@@ -59,15 +59,12 @@ pub fn run(request: Request, band_pixels: Int = least_band_pixels) -> Summary {
   var moving = 0
   with_draft(request.map, map => {
     with_draft(request.photo, photo => {
-      output = Images.begin(job, photo, map)
-      stored = shots.filter_map(shot => shot.as_stored())
-      moving = if stored.size == shots.size {
-        output.write_in_bands(stored, band_pixels)
-      } else {
-        output.write_in_order(edit shots)
+      moving = write_rows(Images.begin(job, photo, map), edit shots, band_pixels) catch e {
+        check_unchanged(shots)  // A shot that's being overwritten can look damaged or busy.
+        fail e
       }
 
-      for shot in shots { shot.check_unchanged() }
+      check_unchanged(shots)
 
       // Both files have to be on the disk before either replaces an old one, or a full disk could
       // leave a new photo beside an old map.
@@ -81,6 +78,19 @@ pub fn run(request: Request, band_pixels: Int = least_band_pixels) -> Summary {
   })
 
   Summary { header, threshold, moving }
+}
+
+fn write_rows(output: Images, edit shots: [ShotFile], band_pixels: Int) -> Int {
+  stored = shots.filter_map(shot => shot.as_stored())
+  if stored.size == shots.size {
+    output.write_in_bands(stored, band_pixels)
+  } else {
+    output.write_in_order(edit shots)
+  }
+}
+
+fn check_unchanged(shots: [ShotFile]) {
+  for shot in shots { shot.check_unchanged() }
 }
 
 // One file under two shifts is a repeated shot, and an output or its draft mustn't replace a shot
