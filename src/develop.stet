@@ -59,15 +59,16 @@ pub fn run(request: Request, band_pixels: Int = least_band_pixels) -> Summary {
   var moving = 0
   with_draft(request.map, map => {
     with_draft(request.photo, photo => {
+      // Both files have to be on the disk before either replaces an old one, or a full disk could
+      // leave a new photo beside an old map.
+      claim before Draft.commit(_) { Disk.sync(map.file()) returned :done }
+
       moving = write_rows(Images.begin(job, photo, map), edit shots, band_pixels) catch e {
         check_unchanged(shots)  // A shot that's being overwritten can look damaged or busy.
         fail e
       }
 
       check_unchanged(shots)
-
-      // Both files have to be on the disk before either replaces an old one, or a full disk could
-      // leave a new photo beside an old map.
       map.sync()
       photo.commit()
     })
