@@ -2,9 +2,11 @@
 
 ## Open questions about the spec
 - **Which files does the camera give?** The spec names no format. Shots are binary PGM files, which raw converters write, and the photo is a binary PPM file.
-- **How is a shot's shift known?** A PGM file doesn't record it, so the user states it. A shot with the wrong label, or a copy of another shot, isn't refused. Where it makes the greens disagree, it's treated as movement.
+- **Should a copy of a shot count as a repeated shift?** A PGM file doesn't record its shift, so the user states it, and only a repeated label or file is refused. A copy, or two swapped labels, shows only where it makes the greens disagree. On a low-contrast fabric, either gave wrong colors in 98% of the pixels, with no movement on the map. Shots with equal samples could be refused, as a real sensor's noise rules those out. But that would also refuse correct computer-made sets of a flat color or stripes, and wouldn't catch swapped labels.
 - **How far is "around" a pixel that exceeds the threshold?** One pixel, diagonals included. Each point's greens come from only two of the shots, so a change in one shot shows at every other pixel, and one pixel is the least that closes those gaps.
-- **What is the threshold?** The user's choice, in the sensor's counts. The default is 2% of the shots' maximum value.
+- **What is the threshold?** The user's choice, in the sensor's counts. The default is 2% of the shots' maximum value. For 12-bit data saved with a maximum of 65535, that's a third of the real range, so most movement is missed. The alternative is to require `--threshold`.
+- **Must the photo and the map match even after a crash?** They're replaced one after the other (see below). The alternative is to remove the old map first, so that a crash leaves no map in place of a wrong one.
+- **Should Ctrl-C remove the hidden drafts?** Like a kill, it leaves them until the next run with those outputs, and they take 1 GB for 151 megapixels. The alternative is to have each band watch for the signal, which may cost speed.
 
 ## Rules that must always hold
 1. Where nothing moved, my red and blue are exactly what the sensor measured at that point.
@@ -20,6 +22,8 @@
 - A shot is refused if its file's size or modification time changes while it's read. One that's renamed, deleted or replaced by a new file is read as it was when the run opened it.
 - Of several faults in the shots' rows, the one nearest the top is reported, however many cores are used.
 - One file given for two shifts is refused, even through a link. So are outputs that are a shot or each other. If only the disk knows that a new photo's name is also the map's, as when it ignores case, the run is refused as busy, or else that photo is kept and no map is written.
+- Pipes are read side by side, so one writer that fills them one after another waits forever.
+- If the summary line can't be printed, the exit code is 101, though both outputs are saved.
 - The default threshold is rounded down.
 - Only greens are compared, so movement that changes just red or blue isn't seen.
 - The top row and the left column are gray in the map even beside movement, and aren't in the printed count.
