@@ -5,7 +5,7 @@ import server/scenarios {
   CommandResult, main_host, read_file, read_file_bytes, run_command, write_file,
 }
 import sim
-import ./model { image_file }
+import ./model { Shoot, image_file }
 
 const shots = "--shot 0,0 a --shot 1,0 b --shot 0,1 c --shot 1,1 d"
 const command = "{shots} --out photo --map map"
@@ -58,6 +58,20 @@ table Depth   | max_value: u16 {
   full        | 65_535
 }
 
+// Four different shots of noise. Tiny ones can be alike by chance, and are then taken again.
+fn noise(width: Size, height: Size, pattern: Str, max_value: u16, edit rng: random.Rng) -> Shoot {
+  loop {
+    shoot = model.shoot(width, height, pattern, (_, _, _, _) => u16(rng.below(Int(max_value) + 1)))
+    if Set.of(shoot.shots).size == 4 { return shoot }
+  }
+}
+
+fn write_shots(shoot: Shoot, max_value: u16) {
+  for number, name in ["a", "b", "c", "d"] {
+    write_file(name, image_file("P5", shoot.width, shoot.height, max_value, shoot.shots[number]))
+  }
+}
+
 test "the files match the model, with the shots in any order" (
   width: SmallSide,
   height: SmallSide,
@@ -69,17 +83,13 @@ test "the files match the model, with the shots in any order" (
   var rng = random.new(seed)
   max_value = depth.max_value
   threshold = Int(max_value) * (percent % 101) / 100
-  shoot =
-    model.shoot(width, height, pattern.name, (_, _, _, _) => u16(rng.below(Int(max_value) + 1)))
+  shoot = noise(width, height, pattern.name, max_value, edit rng)
   expected = shoot.combined(threshold)
 
   var options = shots.split_text("--shot ").list()[1..].map(shot => "--shot {shot.trim()}")
   rng.shuffle(edit options)
   with_tool(() => {
-    for number, name in ["a", "b", "c", "d"] {
-      write_file(name, image_file("P5", width, height, max_value, shoot.shots[number]))
-    }
-
+    write_shots(shoot, max_value)
     result = run_command("{options.join(" ")} -o photo -m map -p {pattern.name} -t {threshold}")
     expect result.exit_code == 0
     expect result.stdout.contains(": {expected.map.count(gray => gray == 255)} pixel")

@@ -11,7 +11,7 @@ HALF = 1024 * 2048  # This is far more than a pipe holds, so writing it waits fo
 ARGUMENTS = "--shot 0,0 a --shot 1,0 b --shot 0,1 c --shot 1,1 /dev/stdin -o photo -m map".split()
 
 for name in "abc":
-    Path(name).write_bytes(HEADER + b"x" * 2 * HALF)
+    Path(name).write_bytes(HEADER + name.encode() * 2 * HALF)
     os.utime(name, (0, 0))  # Even a disk with a coarse clock then shows the change.
 
 run = subprocess.Popen([os.environ["PROGRAM"], *ARGUMENTS], stdin=subprocess.PIPE, stderr=subprocess.PIPE)
