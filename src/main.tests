@@ -145,6 +145,40 @@ test "one file can't be two shots" with scenarios {
   })
 }
 
+test "a copy of a shot is refused, whatever its header's comments and spacing" with scenarios {
+  with_tool(() => {
+    write_file("d", "P5\n# exported again\n2 2\n255\nefgh")
+    expect_refusal(command, 1, "shot 1,0 and shot 1,1 have the same samples")
+  })
+}
+
+test "of two copies, the first shot's is named, whatever the order given" with scenarios {
+  with_tool(() => {
+    write_file("c", "P5 2 2 255 efgh")
+    write_file("d", "P5 2 2 255 abcd")
+    shuffled = "--shot 0,1 c --shot 1,0 b --shot 1,1 d --shot 0,0 a -o photo -m map"
+    expect_refusal(shuffled, 1, "shot 0,0 and shot 1,1 have the same samples")
+  })
+}
+
+test "a sample that the photo doesn't use makes two shots different" with scenarios {
+  with_tool(() => {
+    write_file("d", "P5 2 2 255 ijkm")
+    expect run_command("{command} --threshold 2")
+      == CommandResult { stdout: "2x2, threshold 2: 1 pixel estimated because of movement\n" }
+  })
+}
+
+test "a sample above the maximum is reported ahead of a copy" with scenarios {
+  with_tool(() => {
+    for (name, samples) in [("a", "abcd"), ("b", "abcd"), ("c", "ijkz"), ("d", "mnop")] {
+      write_file(name, "P5 2 2 120 {samples}")
+    }
+
+    expect_refusal(command, 1, `"c": it has a sample of 122, above its maximum of 120`)
+  })
+}
+
 test "an output can't replace a shot or the other output" with scenarios {
   with_tool(() => {
     expect_refusal("{shots} -o a -m map", 1, "shot 0,0 and the photo are the same file")
