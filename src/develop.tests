@@ -16,11 +16,14 @@ fn run_in_bands(threshold: u16) -> Summary {
 fn save_shots() -> Shoot {
   var rng = random.new(1)
   shoot = model.shoot(3, 9, "rggb", (_, _, _, _) => u16(rng.below(1001)))
-  for number, name in names {
-    Fs.files[name] = image_file("P5", 3, 9, 1000, shoot.shots[number])
-  }
-
+  save(shoot)
   shoot
+}
+
+fn save(shoot: Shoot, max_value: u16 = 1000) {
+  for number, name in names {
+    Fs.files[name] = image_file("P5", shoot.width, shoot.height, max_value, shoot.shots[number])
+  }
 }
 
 test "bands that are written at the same time give the model's files" {
@@ -112,4 +115,70 @@ test "a disk that can't reserve space still takes the files" {
   _ = run_in_bands(700)
   expect io.read("photo") == image_file("P6", 3, 9, 1000, expected.photo)
   expect io.read("map") == concat(["P5\n3 9\n255\n", expected.map])
+}
+
+// Runs on the shots, and expects the model's files, or its refusal and no change to any file.
+fn expect_as_the_model(shoot: Shoot, max_value: u16 = 1000) {
+  Shoot { width, height, .. } = shoot
+  save(shoot, max_value)
+  save_old_outputs()
+  var refusal: Text? = none
+  _ = run_in_bands(70) catch e { refusal = "{e}" }
+
+  expect refusal == shoot.copy_refusal()
+  expect io.list_names(".") == names + ["map", "photo"]
+  if refusal is none {
+    expected = shoot.combined(70)
+    expect io.read("photo") == image_file("P6", width, height, max_value, expected.photo)
+    expect io.read("map") == concat(["P5\n{width} {height}\n255\n", expected.map])
+  } else {
+    expect_old_outputs()
+  }
+}
+
+type Side = Int where 2 <= it <= 40
+
+test "a set is refused just if two shots agree in every sample" (
+  width: Side,
+  height: Side,
+  is_wide: Bool,
+  seed: u32,
+) {
+  // Each shot is an earlier one, with one bit changed or none, so near misses are common.
+  var rng = random.new(seed)
+  var shots: List<List<u16>> = [List.filled_by(width * height, _ => u16(rng.below(256)))]
+  while shots.size < 4 {
+    var shot = copy shots[rng.below(shots.size)]
+    if rng.below(4) > 0 {
+      shot[rng.below(shot.size)] ^= u16(1) << rng.below(if is_wide { 16 } else { 8 })
+    }
+
+    shots.push(shot)
+  }
+
+  rng.shuffle(edit shots)
+  shoot = Shoot { width, height, pattern: "rggb", shots }
+  expect_as_the_model(shoot, if is_wide { 65_535 } else { 255 })
+}
+
+test "however the shots repeat, the first with a twin is named, and then its first twin" {
+  shoot = save_shots()
+  sources = [0, each(0..2), each(0..3), each(0..4)]
+  shots = sources.map(source => shoot.shots[source])
+  simulate(only: [], () => expect_as_the_model(Shoot { ..shoot, shots }))
+}
+
+test "one sample anywhere makes two shots different" {
+  var shoot = save_shots()
+  (original, twin) = each((0, 1), (0, 2), (0, 3), (1, 2), (1, 3), (2, 3))
+  shoot.shots[twin] = shoot.shots[original]
+  shoot.shots[twin][each(0..27)] ^= 1
+  expect_as_the_model(shoot, 1023)
+}
+
+test "a set of a flat color is refused" {
+  color: [u16; 3] = [900, 300, 7]
+  shoot = model.shoot(4, 4, "rggb", (_, _, _, channel) => color[channel])
+  expect shoot.copy_refusal() == "shot 0,0 and shot 1,0 have the same samples"
+  expect_as_the_model(shoot)
 }

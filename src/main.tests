@@ -125,6 +125,15 @@ test "a bad shot leaves the old photo and map" with scenarios {
   })
 }
 
+test "a bad shot is reported ahead of a copy" with scenarios {
+  damage = each(Damage.all)
+  with_tool(() => {
+    write_file("b", "P5 2 2 255 abcd")
+    write_file("d", damage.file)
+    expect_refusal(command, 1, "\"d\": {damage.reason}")
+  })
+}
+
 test "a file that can't be opened is named" with scenarios {
   with_tool(() => {
     expect_refusal(command.replace("1,1 d", "1,1 e"), 1, `"e": no such file or folder`)

@@ -96,6 +96,20 @@ pub fn Shoot.combined(self, threshold: Int) -> Output {
   output
 }
 
+// Why the set has to be refused, if two of its shots have all the same samples.
+pub fn Shoot.copy_refusal(self) -> Text? {
+  names = offsets.map(((dx, dy)) => "shot {dx},{dy}")
+  for number, shot in @shots {
+    for other, twin in @shots {
+      if other != number and twin == shot {
+        return "{names[number]} and {names[other]} have the same samples"
+      }
+    }
+  }
+
+  none
+}
+
 // The samples as a PGM or PPM file has them.
 pub fn packed(samples: [u16], is_wide: Bool) -> List<u8> {
   var bytes = List<u8>()
