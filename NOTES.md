@@ -2,7 +2,6 @@
 
 ## Open questions about the spec
 - **Which files does the camera give?** The spec names no format. Shots are binary PGM files, which raw converters write, and the photo is a binary PPM file.
-- **Should a copy of a shot count as a repeated shift?** A PGM file doesn't record its shift, so the user states it, and only a repeated label or file is refused. A copy, or two swapped labels, shows only where it makes the greens disagree. On a low-contrast fabric, either gave wrong colors in 98% of the pixels, with no movement on the map. Shots with equal samples could be refused, as a real sensor's noise rules those out. But that would also refuse correct computer-made sets of a flat color or stripes, and wouldn't catch swapped labels.
 - **How far is "around" a pixel that exceeds the threshold?** One pixel, diagonals included. Each point's greens come from only two of the shots, so a change in one shot shows at every other pixel, and one pixel is the least that closes those gaps.
 - **What is the threshold?** The user's choice, in the sensor's counts. The default is 2% of the shots' maximum value. For 12-bit data saved with a maximum of 65535, that's a third of the real range, so most movement is missed. The alternative is to require `--threshold`.
 - **Must the photo and the map match even after a crash?** They're replaced one after the other (see below). The alternative is to remove the old map first, so that a crash leaves no map in place of a wrong one.
@@ -14,14 +13,17 @@
 3. Color is estimated only at or beside a pixel whose greens differ by more than the threshold, and at the edges that some shot didn't cover. There it always is, and from one shot alone.
 4. The map shows exactly the pixels that were estimated.
 5. A set with a missing or repeated shift is refused, and a full set is accepted in any order.
-6. A run never harms my shots, and one that's refused leaves my earlier photo and map as they were.
+6. A run never harms my shots, and one that's refused leaves my earlier photo and map as they were, and no new file.
+7. A set is refused as having a copy if and only if it has no other fault and two of its shots agree in every sample, however many cores are used.
 
 ## Other rules
 - The four shots must agree in width, height and maximum value. A side is from 2 to 2,147,483,647 pixels.
 - A shot is refused if it's cut short, has anything after its last row, or has a sample above its maximum.
 - A shot is refused if its file's size or modification time changes while it's read. One that's renamed, deleted or replaced by a new file is read as it was when the run opened it.
 - Of several faults in the shots' rows, the one nearest the top is reported, however many cores are used.
-- One file given for two shifts is refused, even through a link. So are outputs that are a shot or each other. If only the disk knows that a new photo's name is also the map's, as when it ignores case, the run is refused as busy, or else that photo is kept and no map is written.
+- A copy is known only after the last row, so an output that can't be written is reported ahead of it, as is any other fault in a shot.
+- Of several copies, the message names the first shot that has a twin, and then its first twin, in the order 0,0 1,0 0,1 1,1.
+- One file given for two shifts is refused as the same file, even through a link. So are outputs that are a shot or each other. If only the disk knows that a new photo's name is also the map's, as when it ignores case, the run is refused as busy, or else that photo is kept and no map is written.
 - Pipes are read side by side, so one writer that fills them one after another waits forever.
 - If the summary line can't be printed, the exit code is 101, though both outputs are saved.
 - The default threshold is rounded down.

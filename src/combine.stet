@@ -9,6 +9,7 @@ import ./recent { Recent, were_read }
 import ./rules { Shots }
 import ./samples { BlockNumber, Colors, Mask, block_size, has_column }
 import ./shifts { Shift }
+import ./twins { Pair }
 import ./weave { Filter, Pattern, Readings }
 
 pub data Job { header: Header, pattern: Pattern, threshold: u16 }
@@ -294,6 +295,14 @@ pub fn Combiner.row(self) -> PhotoRow {
   }
 
   row
+}
+
+// Whether two shots have the same samples in their own row `next - 1`, which `advance` has read.
+pub fn Combiner.has_same_row(self, pair: Pair) -> Bool {
+  require 0 < @next <= @job.header.height
+
+  y = @next - 1
+  @recent.row(pair.first, y).has_same_samples(@recent.row(pair.second, y))
 }
 
 // The rows above and below `y`. At the top and the bottom, one stands in for the other.

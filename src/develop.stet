@@ -5,10 +5,11 @@ import file_trees
 import io
 import ./combine
 import ./draft { Draft, with_draft }
-import ./images { Images }
+import ./images { Findings, Images }
 import ./netpbm { Header }
 import ./shifts { Shift }
 import ./shot_file { BadShot, ShotFile }
+import ./twins
 import ./weave { Pattern }
 
 // `shots` are in the order of `Shift.all`.
@@ -63,12 +64,14 @@ pub fn run(request: Request, band_pixels: Int = least_band_pixels) -> Summary {
       // leave a new photo beside an old map.
       claim before Draft.commit(_) { Disk.sync(map.file()) returned :done }
 
-      moving = write_rows(Images.begin(job, photo, map), edit shots, band_pixels) catch e {
+      found = write_rows(Images.begin(job, photo, map), edit shots, band_pixels) catch e {
         check_unchanged(shots)  // A shot that's being overwritten can look damaged or busy.
         fail e
       }
 
       check_unchanged(shots)
+      twins.check_none(found.twins)
+      moving = found.moving
       map.sync()
       photo.commit()
     })
@@ -81,7 +84,7 @@ pub fn run(request: Request, band_pixels: Int = least_band_pixels) -> Summary {
   Summary { header, threshold, moving }
 }
 
-fn write_rows(output: Images, edit shots: [ShotFile], band_pixels: Int) -> Int {
+fn write_rows(output: Images, edit shots: [ShotFile], band_pixels: Int) -> Findings {
   stored = shots.filter_map(shot => shot.as_stored())
   if stored.size == shots.size {
     output.write_in_bands(stored, band_pixels)

@@ -12,6 +12,7 @@ import ./rules { Shots }
 import ./samples { BlockNumber, block_size }
 import ./shifts { Shift }
 import ./shot_file { BadShot, ShotFile, StoredShot }
+import ./twins { Pair }
 
 // Smaller chunks take longer to write, and larger ones only take more memory.
 const photo_chunk = 128 * 1024
@@ -24,6 +25,10 @@ const span_blocks = 32
 const most_bands = 4
 
 pub type Images { job: Job, photo: read Draft, map: read Draft }
+
+// What some rows showed. `moving` counts their pixels that were estimated because of movement, and
+// `twins` are the shots that have the same samples in all of them.
+pub data Findings { moving: Int = 0, twins: List<Pair> = copy Pair.all }
 
 // Whether the writes so far are just the rows from `start` up to `end` of the files that the rules
 // give for `shots`. Each has the right bytes and stays in those rows, and they leave no gap.
@@ -68,9 +73,8 @@ pub fn Images.begin(job: Job, photo: Draft, map: Draft) -> Images {
   Images { job, photo, map }
 }
 
-// Each core reads, combines and writes a band of its own, of about `band_pixels` or more. Returns
-// how many pixels were estimated because of movement.
-pub fn Images.write_in_bands(self, shots: [StoredShot], band_pixels: Int) -> Int {
+// Each core reads, combines and writes a band of its own, of about `band_pixels` or more.
+pub fn Images.write_in_bands(self, shots: [StoredShot], band_pixels: Int) -> Findings {
   require band_pixels > 0
 
   Header { width, height, .. } = @job.header
@@ -95,7 +99,7 @@ pub fn Images.write_in_bands(self, shots: [StoredShot], band_pixels: Int) -> Int
 }
 
 // How a band ended.
-type Outcome = written(moving: Int) | refused(BadShot) | failed(io.Error)
+type Outcome = written(Findings) | refused(BadShot) | failed(io.Error)
 type OutcomeList { outcomes: List<Outcome?> }
 
 locked port Outcomes = OutcomeList { set, all }
@@ -103,17 +107,21 @@ locked port Outcomes = OutcomeList { set, all }
 fn OutcomeList.set(edit self, band: Size, take outcome: Outcome) { @outcomes[band] = outcome }
 fn OutcomeList.all(self) -> List<Outcome?> { @outcomes }
 
-fn total(outcomes: [Outcome]) -> Int {
+fn total(outcomes: [Outcome]) -> Findings {
   claim succeeds == every outcome in outcomes { outcome is :written(_) }
   claim if succeeds {
-    result == outcomes.sum(outcome => if outcome is :written(moving) { moving } else { 0 })
+    result.moving
+      == outcomes.sum(outcome => if outcome is :written(found) { found.moving } else { 0 })
   }
 
   // Going from the top gives the failure that reading in order would have met first.
-  var sum = 0
+  var sum = Findings {}
   for outcome in outcomes {
     match outcome {
-      :written(moving) => sum += moving
+      :written(found) => {
+        sum.moving += found.moving
+        sum.twins.retain(pair => found.twins.has(pair))
+      }
       :refused(refusal) => fail refusal
       :failed(error) => fail error
     }
@@ -124,9 +132,9 @@ fn total(outcomes: [Outcome]) -> Int {
 
 fn Images.try_band(self, band: Band, shots: [StoredShot]) -> Outcome {
   claim every seen: Shots {
-    if result is :written(moving) and seen.job == @job and were_read(seen) {
+    if result is :written(found) and seen.job == @job and were_read(seen) {
       @has_written(seen, band.start, band.end)
-        and moving == seen.map_rows(band.start, band.end).count_of(255)
+        and found.moving == seen.map_rows(band.start, band.end).count_of(255)
     }
   }
 
@@ -138,11 +146,11 @@ fn Images.try_band(self, band: Band, shots: [StoredShot]) -> Outcome {
   }
 }
 
-fn Images.write_stored_band(self, band: Band, shots: [StoredShot]) -> Int {
+fn Images.write_stored_band(self, band: Band, shots: [StoredShot]) -> Findings {
   claim every seen: Shots {
     if succeeds and seen.job == @job and were_read(seen) {
       @has_written(seen, band.start, band.end)
-        and result == seen.map_rows(band.start, band.end).count_of(255)
+        and result.moving == seen.map_rows(band.start, band.end).count_of(255)
     }
   }
 
@@ -154,30 +162,30 @@ fn Images.write_stored_band(self, band: Band, shots: [StoredShot]) -> Int {
 
 // Like `write_in_bands`, for shots that can only be read from the top, and may not be as long as
 // they should.
-pub fn Images.write_in_order(self, edit shots: [ShotFile]) -> Int {
+pub fn Images.write_in_order(self, edit shots: [ShotFile]) -> Findings {
   claim every seen: Shots {
     if succeeds and seen.job == @job and were_read(seen) {
       @has_written(seen, 0, @job.header.height)
-        and result == seen.map_rows(0, @job.header.height).count_of(255)
+        and result.moving == seen.map_rows(0, @job.header.height).count_of(255)
     }
   }
 
   whole = Band { start: 0, end: @job.header.height }
-  moving = @write_band(whole, (shift, y, edit row) => shots[Int(shift)].read_row(y, edit row))
+  found = @write_band(whole, (shift, y, edit row) => shots[Int(shift)].read_row(y, edit row))
   for edit shot in shots { shot.expect_end() }
-  moving
+  found
 }
 
 fn Images.write_band<E>(
   self,
   band: Band,
   read_row: fn(Shift, Size, edit [u8]) fails E | io.Error,
-) -> Int {
+) -> Findings {
   require band.end <= @job.header.height
   claim every shots: Shots {
     if succeeds and shots.job == @job and were_read(shots) {
       @has_written(shots, band.start, band.end)
-        and result == shots.map_rows(band.start, band.end).count_of(255)
+        and result.moving == shots.map_rows(band.start, band.end).count_of(255)
     }
   }
 
@@ -188,7 +196,7 @@ fn Images.write_band<E>(
   spec empty_photo = photo
   spec empty_map = map
 
-  var combiner = Combiner(@job, band.start, read_row), moving = 0
+  var combiner = Combiner(@job, band.start, read_row), found = Findings {}
   for y in band.start..band.end {
     invariant combiner.job == @job and combiner.next == y
     invariant are_filled(photo, empty_photo, map, empty_map)
@@ -197,14 +205,17 @@ fn Images.write_band<E>(
         combiner.follows(shots)
           and photo.added() == shots.photo_rows(band.start, y)
           and map.added() == shots.map_rows(band.start, y)
-          and moving == shots.map_rows(band.start, y).count_of(255)
+          and found.moving == shots.map_rows(band.start, y).count_of(255)
       }
     }
 
     combiner.advance(read_row)
     row = combiner.row()
     add_photo_row(row, header, edit photo)
-    moving += add_map_row(row, header, edit map)
+    found.moving += add_map_row(row, header, edit map)
+
+    // Real shots all differ in a band's first row, so the rest of it compares nothing.
+    found.twins.retain(pair => combiner.has_same_row(pair))
     prove every shots: Shots {
       shots.photo_rows(band.start, y + 1)
           == shots.photo_rows(band.start, y) + shots.pixels(y, 0, shots.job.header.width)
@@ -221,7 +232,7 @@ fn Images.write_band<E>(
     rows_are_in_the_files(shots, band.start, band.end)
   }
 
-  moving
+  found
 }
 
 inline fn add_photo_row(row: PhotoRow, header: Header, edit photo: Section) {

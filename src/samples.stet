@@ -100,6 +100,13 @@ pub fn Row.load<E>(edit self, read_bytes: fn(edit [u8]) fails E) {
   @bytes.copy_items(@offset_of(@width - 2), @offset_of(@width), sample_size(@is_wide))
 }
 
+pub fn Row.has_same_samples(self, other: Row) -> Bool {
+  require @is_like(other)
+
+  (start, end) = (@offset_of(0), @offset_of(@width))
+  @bytes[start..end] == other.bytes[start..end]
+}
+
 // Returns a block's samples, taken from `dx` columns to the right of its own.
 pub inline fn Row.block(self, number: BlockNumber, dx: Int) -> Block {
   require -1 <= dx <= 1

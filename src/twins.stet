@@ -1,0 +1,27 @@
+// Two shots are twins if they have all the same samples. A real sensor has noise, so one of them is
+// then a copy, and the set lacks a shift.
+
+import ./shifts { Shift }
+
+// Each two of the shots, in the order in which twins are reported.
+pub table Pair   | first: Shift | second: Shift {
+  home_right     | :home        | :right
+  home_down      | :home        | :down
+  home_diagonal  | :home        | :diagonal
+  right_down     | :right       | :down
+  right_diagonal | :right       | :diagonal
+  down_diagonal  | :down        | :diagonal
+}
+
+pub data CopiedShot { pair: Pair }
+
+pub CopiedShot is Shown {
+  fn text(self) -> Text {
+    "shot {@pair.first} and shot {@pair.second} have the same samples"
+  }
+}
+
+// Refuses a set that has any `twins`.
+pub fn check_none(twins: [Pair]) {
+  if Pair.all.first_where(pair => twins.has(pair)) is some(pair) { fail CopiedShot { pair } }
+}
