@@ -98,6 +98,50 @@ test "the files match the model, with the shots in any order" (
   })
 }
 
+// A 12-bit set whose greens at (1, 1) are 1800 and 600.
+fn write_twelve_bit_shots(max_value: u16) {
+  write_file("a", "P5 2 2 {max_value} \u{7}A\u{7}B\u{7}C\u{7}D")
+  write_file("b", "P5 2 2 {max_value} \u{7}E\u{7}F\u{7}\u{8}\u{7}G")
+  write_file("c", "P5 2 2 {max_value} \u{7}H\u{2}X\u{7}I\u{7}J")
+  write_file("d", "P5 2 2 {max_value} \u{7}K\u{7}L\u{7}M\u{7}N")
+}
+
+const needs_threshold = "--threshold is required when the shots' maximum is 65535: "
+  + "try 81 for a 12-bit sensor, 327 for 14 bits or 1310 for 16"
+
+test "a maximum of 65535 needs a threshold" with scenarios {
+  with_tool(() => {
+    write_twelve_bit_shots(65_535)
+    expect_refusal(command, 2, needs_threshold)
+    expect_refusal("{shots} -o new.ppm -m new.pgm", 2, needs_threshold)
+    expect read_file("new.ppm") is none and read_file("new.pgm") is none
+
+    expect run_command("{command} --threshold 81")
+      == CommandResult { stdout: "2x2, threshold 81: 1 pixel estimated because of movement\n" }
+  })
+}
+
+test "a maximum of 65534 has a default threshold" with scenarios {
+  with_tool(() => {
+    write_twelve_bit_shots(65_534)
+    expect run_command(command)
+      == CommandResult { stdout: "2x2, threshold 1310: 0 pixels estimated because of movement\n" }
+  })
+}
+
+test "a threshold is asked for after the headers are checked, and ahead of a copy" with scenarios {
+  with_tool(() => {
+    write_twelve_bit_shots(65_535)
+    write_file("c", "P5 2 2 65535 \u{7}A\u{7}B\u{7}C\u{7}D")
+    expect_refusal(command, 2, needs_threshold)
+
+    expect_refusal(command.replace("1,1 d", "1,1 e"), 1, `"e": no such file or folder`)
+    write_file("d", "P5 2 2 255 mnop")
+    reason = "it's 2x2 with a maximum of 255, but shot 0,0 is 2x2 with a maximum of 65535"
+    expect_refusal(command, 1, "\"d\": {reason}")
+  })
+}
+
 test "a set with a missing, repeated or unknown shift is refused" with scenarios {
   with_tool(() => {
     three = "--out photo --map map --shot 0,0 a --shot 1,0 b --shot 1,1 d"
