@@ -4,6 +4,7 @@
 import cli
 import io
 import ./develop
+import ./images { Images }
 import ./shifts
 import ./weave
 
@@ -22,6 +23,18 @@ Options is cli.Cli {
   map as "-m --map MAP"
   pattern as "-p --pattern"
   threshold as "-t --threshold"
+}
+
+// Shots are combined with the threshold that the user gave. If there's none, it's 2% of their
+// maximum, rounded down, but never for a maximum of 65535.
+claim before Images.begin(job, _, _) {
+  any cli.read<Options>(_, _, _, _, _) returned options {
+    if options.threshold is some(given) {
+      job.threshold == given
+    } else {
+      job.header.max_value != 65_535 and job.threshold == 2 * job.header.max_value / 100
+    }
+  }
 }
 
 type UnknownShift { label: Text }
