@@ -3,7 +3,6 @@
 ## Open questions about the spec
 - **Which files does the camera give?** The spec names no format. Shots are binary PGM files, which raw converters write, and the photo is a binary PPM file.
 - **How far is "around" a pixel that exceeds the threshold?** One pixel, diagonals included. Each point's greens come from only two of the shots, so a change in one shot shows at every other pixel, and one pixel is the least that closes those gaps.
-- **What is the threshold?** The user's choice, in the sensor's counts. The default is 2% of the shots' maximum value. For 12-bit data saved with a maximum of 65535, that's a third of the real range, so most movement is missed. The alternative is to require `--threshold`.
 - **Must the photo and the map match even after a crash?** They're replaced one after the other (see below). The alternative is to remove the old map first, so that a crash leaves no map in place of a wrong one.
 - **Should Ctrl-C remove the hidden drafts?** Like a kill, it leaves them until the next run with those outputs, and they take 1 GB for 151 megapixels. The alternative is to have each band watch for the signal, which may cost speed.
 
@@ -15,6 +14,7 @@
 5. A set with a missing or repeated shift is refused, and a full set is accepted in any order.
 6. A run never harms my shots, and one that's refused leaves my earlier photo and map as they were, and no new file.
 7. A set is refused as having a copy if and only if it has no other fault and two of its shots agree in every sample, however many cores are used.
+8. Shots with a maximum of 65535 are never combined with a threshold that I didn't give.
 
 ## Other rules
 - The four shots must agree in width, height and maximum value. A side is from 2 to 2,147,483,647 pixels.
@@ -27,6 +27,7 @@
 - Pipes are read side by side, so one writer that fills them one after another waits forever.
 - If the summary line can't be printed, the exit code is 101, though both outputs are saved.
 - The default threshold is rounded down.
+- A missing `--threshold` is reported once the four shots are open and their headers agree, so ahead of a copy or a fault in the rows. Opening a shot includes finding one whole row in it.
 - Only greens are compared, so movement that changes just red or blue isn't seen.
 - The top row and the left column are gray in the map even beside movement, and aren't in the printed count.
 - An estimate at a border mirrors the shot across it.

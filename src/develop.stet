@@ -35,6 +35,16 @@ pub DraftName is Shown {
   }
 }
 
+// The shots have no default threshold, and none was given.
+pub data NeedsThreshold {}
+
+pub NeedsThreshold is Shown {
+  fn text(self) -> Text {
+    "--threshold is required when the shots' maximum is 65535: "
+      + "try 81 for a 12-bit sensor, 327 for 14 bits or 1310 for 16"
+  }
+}
+
 // A smaller band wouldn't pay for starting a core.
 const least_band_pixels = 1 << 19
 
@@ -53,7 +63,7 @@ pub fn run(request: Request, band_pixels: Int = least_band_pixels) -> Summary {
 
   var shots = request.shots.map(path => shot_file.open(path))
   header = shared_header(shots)
-  threshold = request.threshold else header.max_value / 50
+  threshold = request.threshold else default_threshold(header)
   job = combine.Job { header, pattern: request.pattern, threshold }
 
   // The map's draft is held until both outputs are in place, so no other run can come between them.
@@ -82,6 +92,12 @@ pub fn run(request: Request, band_pixels: Int = least_band_pixels) -> Summary {
   })
 
   Summary { header, threshold, moving }
+}
+
+// 12-bit and 14-bit data is often saved with a maximum of 65535, so that says nothing of its range.
+fn default_threshold(header: Header) -> u16 {
+  if header.max_value == 65_535 { fail NeedsThreshold {} }
+  header.max_value / 50
 }
 
 fn write_rows(output: Images, edit shots: [ShotFile], band_pixels: Int) -> Findings {

@@ -14,7 +14,8 @@ data Options {
   out: cli.File,                   // where to write the photo, as PPM
   map: cli.File,                   // where to write the map of estimated pixels, as PGM
   pattern: weave.Pattern = :rggb,  // the colors of a shot's top left four pixels
-  threshold: u16?,                 // how far the greens may differ (default: 2% of the maximum)
+  // how far the greens may differ (default: 2% of the maximum, but required if that's 65535)
+  threshold: u16?,
 }
 
 Options is cli.Cli {
@@ -65,7 +66,10 @@ fn main() -> u8 {
     threshold: options.threshold,
   }
 
-  summary = develop.run(request) catch e { return report(1, "{e}") }
+  summary = develop.run(request) catch e {
+    return report(if e is develop.NeedsThreshold(_) { 2 } else { 1 }, "{e}")
+  }
+
   size = "{summary.header.width}x{summary.header.height}"
   moving = summary.moving.with_noun("pixel", "pixels")
   Console.print("{size}, threshold {summary.threshold}: {moving} estimated because of movement")

@@ -129,6 +129,12 @@ test "a maximum of 65534 has a default threshold" with scenarios {
   })
 }
 
+test "the help says when a threshold is required" with scenarios {
+  with_tool(() => {
+    expect run_command("--help").stdout.contains("2% of the maximum, but required if that's 65535")
+  })
+}
+
 test "a threshold is asked for after the headers are checked, and ahead of a copy" with scenarios {
   with_tool(() => {
     write_twelve_bit_shots(65_535)
