@@ -300,9 +300,23 @@ pub fn Combiner.row(self) -> PhotoRow {
 // Whether two shots have the same samples in their own row `next - 1`, which `advance` has read.
 pub fn Combiner.has_same_row(self, pair: Pair) -> Bool {
   require 0 < @next <= @job.header.height
+  claim every shots: Shots {
+    if @has_row_ready(shots) {
+      result == shots.agree_in_row(pair.first, pair.second, @next - 1)
+    }
+  }
 
   y = @next - 1
-  @recent.row(pair.first, y).has_same_samples(@recent.row(pair.second, y))
+  (first, second) = (@recent.row(pair.first, y), @recent.row(pair.second, y))
+  prove every shots: Shots {
+    if @has_row_ready(shots) {
+      first.agrees_with(second) == shots.agree_in_row(pair.first, pair.second, y)
+    }
+  } by {
+    sameness_agrees(first, second, shots, pair, y)
+  }
+
+  first.has_same_samples(second)
 }
 
 // The rows above and below `y`. At the top and the bottom, one stands in for the other.

@@ -59,6 +59,11 @@ pub fn run(request: Request, band_pixels: Int = least_band_pixels) -> Summary {
       and (Images.write_in_bands returned _ or Images.write_in_order returned _)
   }
 
+  // Nor if two shots were found to be twins.
+  claim before Draft.commit(_) {
+    any write_rows(_, _, _) returned found { found.twins.is_empty() }
+  }
+
   check_separate_files(request)
 
   var shots = request.shots.map(path => shot_file.open(path))

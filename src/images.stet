@@ -30,6 +30,13 @@ pub type Images { job: Job, photo: read Draft, map: read Draft }
 // `twins` are the shots that have the same samples in all of them.
 pub data Findings { moving: Int = 0, twins: List<Pair> = copy Pair.all }
 
+// Whether these are what the rules give for the rows of `shots` from `start` up to `end`.
+spec fn Findings.are_of(self, shots: Shots, start: Int, end: Int) -> Bool {
+  @moving == shots.map_rows(start, end).count_of(255) and every pair: Pair {
+    @twins.has(pair) == shots.agree(pair.first, pair.second, start, end)
+  }
+}
+
 // Whether the writes so far are just the rows from `start` up to `end` of the files that the rules
 // give for `shots`. Each has the right bytes and stays in those rows, and they leave no gap.
 spec fn Images.has_written(self, shots: Shots, start: Int, end: Int) -> Bool {
@@ -114,6 +121,13 @@ fn total(outcomes: [Outcome]) -> Findings {
       == outcomes.sum(outcome => if outcome is :written(found) { found.moving } else { 0 })
   }
 
+  claim every pair: Pair {
+    if succeeds {
+      result.twins.has(pair)
+        == every outcome in outcomes { outcome is :written(found) and found.twins.has(pair) }
+    }
+  }
+
   // Going from the top gives the failure that reading in order would have met first.
   var sum = Findings {}
   for outcome in outcomes {
@@ -133,8 +147,7 @@ fn total(outcomes: [Outcome]) -> Findings {
 fn Images.try_band(self, band: Band, shots: [StoredShot]) -> Outcome {
   claim every seen: Shots {
     if result is :written(found) and seen.job == @job and were_read(seen) {
-      @has_written(seen, band.start, band.end)
-        and found.moving == seen.map_rows(band.start, band.end).count_of(255)
+      @has_written(seen, band.start, band.end) and found.are_of(seen, band.start, band.end)
     }
   }
 
@@ -149,8 +162,7 @@ fn Images.try_band(self, band: Band, shots: [StoredShot]) -> Outcome {
 fn Images.write_stored_band(self, band: Band, shots: [StoredShot]) -> Findings {
   claim every seen: Shots {
     if succeeds and seen.job == @job and were_read(seen) {
-      @has_written(seen, band.start, band.end)
-        and result.moving == seen.map_rows(band.start, band.end).count_of(255)
+      @has_written(seen, band.start, band.end) and result.are_of(seen, band.start, band.end)
     }
   }
 
@@ -165,8 +177,7 @@ fn Images.write_stored_band(self, band: Band, shots: [StoredShot]) -> Findings {
 pub fn Images.write_in_order(self, edit shots: [ShotFile]) -> Findings {
   claim every seen: Shots {
     if succeeds and seen.job == @job and were_read(seen) {
-      @has_written(seen, 0, @job.header.height)
-        and result.moving == seen.map_rows(0, @job.header.height).count_of(255)
+      @has_written(seen, 0, @job.header.height) and result.are_of(seen, 0, @job.header.height)
     }
   }
 
@@ -184,8 +195,7 @@ fn Images.write_band<E>(
   require band.end <= @job.header.height
   claim every shots: Shots {
     if succeeds and shots.job == @job and were_read(shots) {
-      @has_written(shots, band.start, band.end)
-        and result.moving == shots.map_rows(band.start, band.end).count_of(255)
+      @has_written(shots, band.start, band.end) and result.are_of(shots, band.start, band.end)
     }
   }
 
@@ -205,7 +215,7 @@ fn Images.write_band<E>(
         combiner.follows(shots)
           and photo.added() == shots.photo_rows(band.start, y)
           and map.added() == shots.map_rows(band.start, y)
-          and found.moving == shots.map_rows(band.start, y).count_of(255)
+          and found.are_of(shots, band.start, y)
       }
     }
 

@@ -110,6 +110,17 @@ pub spec fn mirror(at: Int, size: Int) -> Int {
   if at < 0 { 1 } else if at >= size { size - 2 } else { at }
 }
 
+// Whether two shots have all the same samples in their own rows from `start` up to `end`.
+pub spec fn Shots.agree(self, a: Shift, b: Shift, start: Int, end: Int) -> Bool {
+  opaque
+  every y in start..end { @agree_in_row(a, b, y) }
+}
+
+pub spec fn Shots.agree_in_row(self, a: Shift, b: Shift, y: Int) -> Bool {
+  opaque
+  every x in 0..@job.header.width { @raw(a, x, y) == @raw(b, x, y) }
+}
+
 pub spec fn Shots.photo_file(self) -> [u8] {
   opaque
   @job.header.ppm_text().bytes + @photo_rows(0, @job.header.height)

@@ -100,8 +100,13 @@ pub fn Row.load<E>(edit self, read_bytes: fn(edit [u8]) fails E) {
   @bytes.copy_items(@offset_of(@width - 2), @offset_of(@width), sample_size(@is_wide))
 }
 
+pub spec fn Row.agrees_with(self, other: Row) -> Bool {
+  every x in 0..@width { @at(x) == other.at(x) }
+}
+
 pub fn Row.has_same_samples(self, other: Row) -> Bool {
   require @is_like(other)
+  claim result == @agrees_with(other)
 
   (start, end) = (@offset_of(0), @offset_of(@width))
   @bytes[start..end] == other.bytes[start..end]

@@ -13,6 +13,12 @@ pub table Pair   | first: Shift | second: Shift {
   down_diagonal  | :down        | :diagonal
 }
 
+claim every a: Shift {
+  every b: Shift {
+    (Int(a) < Int(b)) == any pair: Pair { pair.first == a and pair.second == b }
+  }
+}
+
 pub data CopiedShot { pair: Pair }
 
 pub CopiedShot is Shown {
@@ -23,5 +29,14 @@ pub CopiedShot is Shown {
 
 // Refuses a set that has any `twins`.
 pub fn check_none(twins: [Pair]) {
+  claim succeeds == twins.is_empty()
+
+  // It names the first shot that has a twin, and then its first twin.
+  claim if fails CopiedShot { pair } {
+    twins.has(pair) and every other in twins {
+      (Int(pair.first), Int(pair.second)) <= (Int(other.first), Int(other.second))
+    }
+  }
+
   if Pair.all.first_where(pair => twins.has(pair)) is some(pair) { fail CopiedShot { pair } }
 }
