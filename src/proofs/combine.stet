@@ -81,10 +81,6 @@ proof fn sameness_agrees(
   require recent.is_row_of(second, shots, pair.second, y)
 
   claim first.agrees_with(second) == shots.agree_in_row(pair.first, pair.second, y)
-
-  prove every x in 0..first.width {
-    first.at(x) == shots.raw(pair.first, x, y) and second.at(x) == shots.raw(pair.second, x, y)
-  }
 }
 
 pub proof fn painted_bytes_are_pixels(
