@@ -1,10 +1,7 @@
 # Notes
 
 ## Open questions about the spec
-- **Which files does the camera give?** The spec names no format. Shots are binary PGM files, which raw converters write, and the photo is a binary PPM file.
-- **How far is "around" a pixel that exceeds the threshold?** One pixel, diagonals included. Each point's greens come from only two of the shots, so a change in one shot shows at every other pixel, and one pixel is the least that closes those gaps.
-- **Must the photo and the map match even after a crash?** They're replaced one after the other (see below). The alternative is to remove the old map first, so that a crash leaves no map in place of a wrong one.
-- **Should Ctrl-C remove the hidden drafts?** Like a kill, it leaves them until the next run with those outputs, and they take 1 GB for 151 megapixels. The alternative is to have each band watch for the signal, which may cost speed.
+None.
 
 ## Rules that must always hold
 1. Where nothing moved, my red and blue are exactly what the sensor measured at that point.
@@ -31,6 +28,6 @@
 - Only greens are compared, so movement that changes just red or blue isn't seen.
 - The top row and the left column are gray in the map even beside movement, and aren't in the printed count.
 - An estimate at a border mirrors the shot across it.
-- The outputs have to be ordinary files. Both are written in full, and then the photo replaces its old file, and then the map. A crash or a disk error between those two steps can leave the new photo beside the old map.
+- The outputs have to be ordinary files. Both are written in full, and then the photo replaces its old file, and then the map. A disk error between those two steps can leave the new photo beside the old map, as a crash can.
 - A run is refused as busy while another is writing one of its outputs.
 - An output is written under a hidden name beside its file. When the shots are ordinary files, that takes its full size on the disk from the start. A run that's killed leaves it there until the next run with that output, which is refused if it can't remove it. So a shot or an output whose file has such a name, as in `.photo.ppm.0123456789abcdef.saving~`, is refused, or it could be removed too.

@@ -364,6 +364,19 @@ test "a kill, a power cut or a failing disk leaves each output whole" with scena
   })
 }
 
+test "running the command again after any of those mends both, and leaves no draft" with scenarios {
+  with_tool(() => {
+    simulate(() => { _ = run_command(command) })
+
+    expect run_command(command).exit_code == 0
+    expect read_file("photo") == "P6\n2 2\n255\nacdabdacdmid"
+    expect read_file_bytes("map") == concat(["P5\n2 2\n255\n", [128, 128, 128, 0]])
+    main_host().edit_disk((edit disk) => {
+      expect disk.files.keys().sorted() == ["a", "b", "c", "d", "map", "photo"]
+    })
+  })
+}
+
 // More file operations than a run makes.
 const most_operations = 150
 
