@@ -8,10 +8,11 @@ None.
 2. Where nothing moved, my green is the average of the two readings, with a half rounded up.
 3. Color is estimated only at or beside a pixel whose greens differ by more than the threshold, and at the edges that some shot didn't cover. There it always is, and from one shot alone.
 4. The map shows exactly the pixels that were estimated.
-5. A set with a missing or repeated shift is refused, and a full set is accepted in any order.
-6. A run never harms my shots, and one that's refused leaves my earlier photo and map as they were, and no new file.
+5. A set with a missing or repeated shift is refused, and a full set is accepted in any order, unless rule 7 or 8 refuses it.
+6. A run never harms my shots, and one that's refused leaves my earlier photo and map as they were.
 7. A set is refused as having a copy if and only if it has no other fault and two of its shots agree in every sample, however many cores are used.
 8. Shots with a maximum of 65535 are never combined with a threshold that I didn't give.
+9. A refusal under rule 7 or 8 leaves no new file.
 
 ## Other rules
 - The four shots must agree in width, height and maximum value. A side is from 2 to 2,147,483,647 pixels.

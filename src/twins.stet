@@ -13,6 +13,7 @@ pub table Pair   | first: Shift | second: Shift {
   down_diagonal  | :down        | :diagonal
 }
 
+// No two shots are left out, and each pair has the earlier one first.
 claim every a: Shift {
   every b: Shift {
     (Int(a) < Int(b)) == any pair: Pair { pair.first == a and pair.second == b }
