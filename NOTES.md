@@ -6,13 +6,15 @@ None.
 ## Rules that must always hold
 1. Where nothing moved, my red and blue are exactly what the sensor measured at that point.
 2. Where nothing moved, my green is the average of the two readings, with a half rounded up.
-3. Color is estimated only at or beside a pixel whose greens differ by more than the threshold, and at the edges that some shot didn't cover. There it always is, and from one shot alone.
+3. Color is estimated only at or beside a pixel whose greens differ by more than the threshold, and at the edges that some shot didn't cover. There it always is, and from one shot alone. With a curve, the threshold is its value at the smaller of the two greens.
 4. The map shows exactly the pixels that were estimated.
 5. A set with a missing or repeated shift is refused, and a full set is accepted in any order, unless rule 7 or 8 refuses it.
 6. A run never harms my shots, and one that's refused leaves my earlier photo and map as they were.
 7. A set is refused as having a copy if and only if it has no other fault and two of its shots agree in every sample, however many cores are used.
 8. Shots with a maximum of 65535 are never combined with a threshold that I didn't give.
 9. A refusal under rule 7 or 8 leaves no new file.
+10. A curve whose Ns are all equal gives the same photo and map as that plain number.
+11. Measuring changes no file. It prints a curve that `--threshold` accepts, and the same one on any number of cores or through pipes.
 
 ## Other rules
 - The four shots must agree in width, height and maximum value. A side is from 2 to 2,147,483,647 pixels.
@@ -23,8 +25,12 @@ None.
 - Of several copies, the message names the first shot that has a twin, and then its first twin, in the order 0,0 1,0 0,1 1,1.
 - One file given for two shifts is refused as the same file, even through a link. So are outputs that are a shot or each other. If only the disk knows that a new photo's name is also the map's, as when it ignores case, the run is refused as busy, or else that photo is kept and no map is written.
 - Pipes are read side by side, so one writer that fills them one after another waits forever.
-- If the summary line can't be printed, the exit code is 101, though both outputs are saved.
+- If the summary line can't be printed, the exit code is 101, though both outputs are saved. It's 101 too if a measured curve can't be printed.
 - The default threshold is rounded down.
+- A curve's numbers are digits alone, with no sign or space. Its levels and Ns may be above the shots' maximum, and so may `--black`.
+- One pair is a curve too, so its summary says `threshold curve`.
+- Measuring refuses the same shots as combining, with the same messages and in the same order. That includes a fault in a sample that no covered point uses, and a shot that's named like a draft.
+- `--black` and `--flicker` are refused without `--measure` even if they're 0. Of several options that don't belong, one is named, and that comes ahead of a missing output or a bad shift.
 - A missing `--threshold` is reported once the four shots are open and their headers agree, so ahead of a copy or a fault in the rows. Opening a shot includes finding one whole row in it.
 - Only greens are compared, so movement that changes just red or blue isn't seen.
 - The top row and the left column are gray in the map even beside movement, and aren't in the printed count.
