@@ -1,5 +1,6 @@
 // A slow and obvious combiner, written from the spec, and a camera to take shots for it. It calls
 // none of the program's code.
+import random
 
 // `pattern` is four letters, such as "rggb". Shots are in the order 0,0 1,0 0,1 1,1.
 pub data Shoot { width: Int, height: Int, pattern: Text, shots: List<List<u16>> }
@@ -49,6 +50,25 @@ fn Shoot.readings(self, x: Int, y: Int, color: u8) -> List<Int> {
 
 fn Shoot.is_covered(self, x: Int, y: Int) -> Bool {
   "rgb".bytes.sum(color => @readings(x, y, color).size) == 4
+}
+
+// A curve is a list of (LEVEL, N) pairs.
+pub fn value_at(curve: [(Int, Int)], level: Int) -> Int {
+  below = curve.last_where(pair => pair.0 <= level) else return curve[0].1
+  above = curve.first_where(pair => pair.0 > level) else return below.1
+  (below.1 * (above.0 - level) + above.1 * (level - below.0)) / (above.0 - below.0)
+}
+
+pub fn curve_text(curve: [(Int, Int)]) -> Text {
+  curve.map(((level, n)) => "{level}:{n}").join(",")
+}
+
+// One to five pairs, of numbers up to `most`.
+pub fn random_curve(most: Size, edit rng: random.Rng) -> List<(Int, Int)> {
+  count = 1 + rng.below(5)
+  levels = Set.of(List.filled_by(count, _ => rng.below(most + 1))).keys().sorted()
+  ns = levels.map(_ => rng.below(most + 1)).sorted()
+  List.filled_by(levels.size, at => (levels[at], ns[at]))
 }
 
 fn Shoot.exceeds(self, x: Int, y: Int, threshold: Int) -> Bool {
