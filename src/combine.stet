@@ -9,10 +9,11 @@ import ./recent { Recent, were_read }
 import ./rules { Shots }
 import ./samples { BlockNumber, Colors, Mask, block_size, has_column }
 import ./shifts { Shift }
+import ./thresholds { Threshold }
 import ./twins { Pair }
 import ./weave { Filter, Pattern, Readings }
 
-pub data Job { header: Header, pattern: Pattern, threshold: u16 }
+pub data Job { header: Header, pattern: Pattern, threshold: Threshold }
 
 pub fn Job.map_header(self) -> Header { Header { ..@header, max_value: 255 } }
 

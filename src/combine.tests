@@ -10,6 +10,14 @@ fn read_row(shoot: Shoot, shift: Shift, y: Size, edit bytes: [u8]) {
 }
 
 fn combined(shoot: Shoot, threshold: u16, band_count: Int = 1) -> Output {
+  combined_by(shoot, :plain(threshold), band_count)
+}
+
+fn threshold_of(curve: [(Int, Int)]) -> Threshold {
+  Threshold.read(model.curve_text(curve)) else panic("not a curve")
+}
+
+fn combined_by(shoot: Shoot, threshold: Threshold, band_count: Int) -> Output {
   Shoot { width, height, .. } = shoot
   pattern = Pattern.from_name(shoot.pattern) else panic("not a pattern")
   job = Job { header: Header { width, height, max_value: 65_535 }, pattern, threshold }
@@ -67,6 +75,29 @@ test "so do rows of several blocks, in any number of bands" (
   var rng = random.new(seed)
   shoot = model.shoot(width, height, pattern.name, (_, _, _, _) => u16(rng.below(65_536)))
   expect combined(shoot, 48_000, band_count) == shoot.combined(48_000)
+}
+
+test "so does any curve" (
+  width: BlocksWide,
+  height: SmallSide,
+  band_count: SmallSide,
+  pattern: Pattern,
+  seed: u32,
+) {
+  // Small numbers often put a difference exactly on the curve.
+  var rng = random.new(seed)
+  most = [7, 255, 65_535][rng.below(3)]
+  curve = model.random_curve(most, edit rng)
+  shoot = model.shoot(width, height, pattern.name, (_, _, _, _) => u16(rng.below(most + 1)))
+  expect combined_by(shoot, threshold_of(curve), band_count) == shoot.combined_by(curve)
+}
+
+test "a flat curve gives the same photo and map as its number" (pattern: Pattern, seed: u32) {
+  var rng = random.new(seed)
+  limit = rng.below(16)
+  curve = model.random_curve(15, edit rng).map(((level, _)) => (level, limit))
+  shoot = model.shoot(9, 5, pattern.name, (_, _, _, _) => u16(rng.below(16)))
+  expect combined_by(shoot, threshold_of(curve), 1) == combined(shoot, u16(limit))
 }
 
 test "a speck shows on both sides of the line between two bands" {

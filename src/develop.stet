@@ -9,15 +9,21 @@ import ./images { Findings, Images }
 import ./netpbm { Header }
 import ./shifts { Shift }
 import ./shot_file { BadShot, ShotFile }
+import ./thresholds { Threshold }
 import ./twins
 import ./weave { Pattern }
 
 // `shots` are in the order of `Shift.all`.
-pub data Request { shots: List<Path>, photo: Path, map: Path, pattern: Pattern, threshold: u16? }
-  where shots.size == 4
+pub data Request {
+  shots: List<Path>,
+  photo: Path,
+  map: Path,
+  pattern: Pattern,
+  threshold: Threshold?,
+} where shots.size == 4
 
 // `moving` counts the pixels that were estimated because of movement.
-pub data Summary { header: Header, threshold: u16, moving: Int }
+pub data Summary { header: Header, threshold: Threshold, moving: Int }
 
 // Two of the names in a request lead to one file.
 pub data SameFile { first: Text, second: Text }
@@ -100,9 +106,9 @@ pub fn run(request: Request, band_pixels: Int = least_band_pixels) -> Summary {
 }
 
 // 12-bit and 14-bit data is often saved with a maximum of 65535, so that says nothing of its range.
-fn default_threshold(header: Header) -> u16 {
+fn default_threshold(header: Header) -> Threshold {
   if header.max_value == 65_535 { fail NeedsThreshold {} }
-  header.max_value / 50
+  :plain(header.max_value / 50)
 }
 
 fn write_rows(output: Images, edit shots: [ShotFile], band_pixels: Int) -> Findings {

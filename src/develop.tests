@@ -9,7 +9,10 @@ const names: List<Text> = ["a", "b", "c", "d"]
 
 fn run_in_bands(threshold: u16) -> Summary {
   shots: List<Path> = ["a", "b", "c", "d"]
-  run(Request { shots, photo: "photo", map: "map", pattern: :rggb, threshold }, band_pixels: 1)
+  run(
+    Request { shots, photo: "photo", map: "map", pattern: :rggb, threshold: :plain(threshold) },
+    band_pixels: 1,
+  )
 }
 
 // Saves four shots of noise, 3 pixels wide and 9 high, with a maximum of 1000.

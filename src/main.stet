@@ -6,6 +6,7 @@ import io
 import ./develop
 import ./images { Images }
 import ./shifts
+import ./thresholds { Threshold }
 import ./weave
 
 // Weaves four sensor-shifted exposures into one full-color photo.
@@ -14,8 +15,9 @@ data Options {
   out: cli.File,                   // where to write the photo, as PPM
   map: cli.File,                   // where to write the map of estimated pixels, as PGM
   pattern: weave.Pattern = :rggb,  // the colors of a shot's top left four pixels
-  // how far the greens may differ (default: 2% of the maximum, but required if that's 65535)
-  threshold: u16?,
+  // how far the greens may differ, as N or as a curve LEVEL:N,LEVEL:N,...
+  // (default: 2% of the maximum, but required if that's 65535)
+  threshold: Threshold?,
 }
 
 Options is cli.Cli {
@@ -23,7 +25,7 @@ Options is cli.Cli {
   out as "-o --out PHOTO"
   map as "-m --map MAP"
   pattern as "-p --pattern"
-  threshold as "-t --threshold"
+  threshold as "-t --threshold N"
 }
 
 // Shots are combined with the threshold that the user gave. If there's none, it's 2% of their
@@ -33,7 +35,9 @@ claim before Images.begin(job, _, _) {
     if options.threshold is some(given) {
       job.threshold == given
     } else {
-      job.header.max_value != 65_535 and job.threshold == 2 * job.header.max_value / 100
+      job.header.max_value != 65_535
+        and job.threshold is :plain(limit)
+        and limit == 2 * job.header.max_value / 100
     }
   }
 }
@@ -72,6 +76,11 @@ fn main() -> u8 {
 
   size = "{summary.header.width}x{summary.header.height}"
   moving = summary.moving.with_noun("pixel", "pixels")
-  Console.print("{size}, threshold {summary.threshold}: {moving} estimated because of movement")
+  threshold = match summary.threshold {
+    :plain(limit) => "{limit}"
+    :curve(_) => "curve"
+  }
+
+  Console.print("{size}, threshold {threshold}: {moving} estimated because of movement")
   0
 }

@@ -121,6 +121,35 @@ test "a maximum of 65535 needs a threshold" with scenarios {
   })
 }
 
+test "a curve is a given threshold, and is taken at the smaller green" with scenarios {
+  with_tool(() => {
+    write_twelve_bit_shots(65_535)
+    expect run_command("{command} --threshold 500:1100,701:1300")
+      == CommandResult { stdout: "2x2, threshold curve: 1 pixel estimated because of movement\n" }
+    expect run_command("{command} --threshold 500:1100,700:1300")
+      == CommandResult { stdout: "2x2, threshold curve: 0 pixels estimated because of movement\n" }
+  })
+}
+
+test "points below, along and above a curve" with scenarios {
+  with_tool(() => {
+    write_file("a", `P5 21 2 255 aaaaaaaaaaaaaaaaaaaaaaaFa$aFaFa^aFaFa{aFaF`)
+    write_file("b", `P5 21 2 255 bbbbbbbbbbbbbbbbbbbbb!bFbFbPbFbFbfbFbFb5bb`)
+    write_file("c", `P5 21 2 255 c#cFcFc\cFcFczcFcFc2cccccccccccccccccccccc`)
+    write_file("d", `P5 21 2 255 dFd!dFdFdQdFdFdfdFdFdddddddddddddddddddddd`)
+    expect run_command("{command} --threshold 40:2,60:4,100:20")
+      == CommandResult { stdout: "21x2, threshold curve: 9 pixels estimated because of movement\n" }
+  })
+}
+
+test "a bad curve exits with 2, and the option is named" with scenarios {
+  with_tool(() => {
+    result = run_command("{command} --threshold {each("100:9,110:8", "9:1,9:2", "1:65536", "1:")}")
+    expect result.exit_code == 2 and result.stdout == "" and result.stderr.contains("--threshold")
+    expect read_file("photo") == "old photo" and read_file("map") == "old map"
+  })
+}
+
 test "a maximum of 65534 has a default threshold" with scenarios {
   with_tool(() => {
     write_twelve_bit_shots(65_534)

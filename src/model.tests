@@ -71,9 +71,9 @@ pub fn random_curve(most: Size, edit rng: random.Rng) -> List<(Int, Int)> {
   List.filled_by(levels.size, at => (levels[at], ns[at]))
 }
 
-fn Shoot.exceeds(self, x: Int, y: Int, threshold: Int) -> Bool {
+fn Shoot.exceeds(self, x: Int, y: Int, curve: [(Int, Int)]) -> Bool {
   greens = @readings(x, y, 'g')
-  @is_covered(x, y) and (greens[0] - greens[1]).abs() > threshold
+  @is_covered(x, y) and (greens[0] - greens[1]).abs() > value_at(curve, min(greens[0], greens[1]))
 }
 
 fn square_around(x: Int, y: Int) -> List<(Int, Int)> {
@@ -99,11 +99,13 @@ fn Shoot.nearest(self, x: Int, y: Int, color: u8) -> List<Int> {
 
 fn rounded_mean(values: [Int]) -> u16 { u16((2 * values.sum() + values.size) / (2 * values.size)) }
 
-pub fn Shoot.combined(self, threshold: Int) -> Output {
+pub fn Shoot.combined(self, threshold: Int) -> Output { @combined_by([(0, threshold)]) }
+
+pub fn Shoot.combined_by(self, curve: [(Int, Int)]) -> Output {
   var output = Output {}
   for y in 0..@height {
     for x in 0..@width {
-      is_near = square_around(x, y).any(((column, row)) => @exceeds(column, row, threshold))
+      is_near = square_around(x, y).any(((column, row)) => @exceeds(column, row, curve))
       gray: u8 = if not @is_covered(x, y) { 128 } else if is_near { 255 } else { 0 }
       output.map.push(gray)
       for color in "rgb".bytes {

@@ -46,6 +46,7 @@ pub spec fn Shots.are_greens(self, a: Shift, b: Shift, x: Int, y: Int) -> Bool {
   a != b and @filter(a, x, y) == :g and @filter(b, x, y) == :g
 }
 
+// The threshold is taken at the point's level, which is the smaller green.
 pub spec fn Shots.has_moved(self, x: Int, y: Int) -> Bool {
   opaque
 
@@ -53,7 +54,8 @@ pub spec fn Shots.has_moved(self, x: Int, y: Int) -> Bool {
 
   @is_covered(x, y) and any a: Shift {
     any b: Shift {
-      @are_greens(a, b, x, y) and @reading(a, x, y) - @reading(b, x, y) > @job.threshold
+      @are_greens(a, b, x, y)
+        and @reading(a, x, y) - @reading(b, x, y) > @job.threshold.at(@reading(b, x, y))
     }
   }
 }

@@ -2,6 +2,7 @@
 
 import ./samples { Block, BlockNumber, Colors, Mask, Row, block_size, has_column, has_pixel }
 import ./shifts { Shift }
+import ./thresholds { Threshold }
 
 // The colors of the sensor's top left four pixels, in reading order.
 pub table Pattern | red_column: u16 | red_row: u16 {
@@ -67,10 +68,10 @@ spec fn Readings.are_greens(self, a: Shift, b: Shift, x: Int) -> Bool {
   a != b and @filter(a, x) == :g and @filter(b, x) == :g
 }
 
-pub spec fn Readings.greens_differ(self, x: Int, threshold: Int) -> Bool {
+pub spec fn Readings.greens_differ(self, x: Int, threshold: Threshold) -> Bool {
   any a: Shift {
     any b: Shift {
-      @are_greens(a, b, x) and @reading(a, x) - @reading(b, x) > threshold
+      @are_greens(a, b, x) and @reading(a, x) - @reading(b, x) > threshold.at(@reading(b, x))
     }
   }
 }
@@ -145,28 +146,42 @@ pub inline fn Readings.colors(self, number: BlockNumber) -> Colors {
 }
 
 // Returns the points of a block whose greens differ by more than `threshold`.
-inline fn Readings.differing(self, number: BlockNumber, threshold: u16) -> Mask {
+inline fn Readings.differing(self, number: BlockNumber, threshold: Threshold) -> Mask {
   claim every k in 0..block_size {
     has_pixel(result, k) == @greens_differ(block_size * number + k, threshold)
   }
 
   Separated { first_green, second_green, .. } = @separate(number)
-  far_apart(first_green, second_green, threshold)
+  far_apart(first_green, second_green, limits_for(first_green, second_green, threshold))
 }
 
-inline fn far_apart(a: Block, b: Block, threshold: u16) -> Mask {
+inline fn limits_for(a: Block, b: Block, threshold: Threshold) -> Block {
+  claim every k in 0..block_size { result[k] == threshold.at(min(a[k], b[k])) }
+
+  match threshold {
+    :plain(limit) => [limit; block_size]
+    :curve(curve) => {
+      var limits = a
+      for k in 0..block_size { limits[k] = min(a[k], b[k]) }
+      for k in 0..block_size { limits[k] = curve.limit_at(limits[k]) }
+      limits
+    }
+  }
+}
+
+inline fn far_apart(a: Block, b: Block, limits: Block) -> Mask {
   claim every k in 0..block_size {
-    has_pixel(result, k) == ((Int(a[k]) - b[k]).abs() > threshold)
+    has_pixel(result, k) == ((Int(a[k]) - b[k]).abs() > limits[k])
   }
 
   var found: Mask = 0
   for k in 0..block_size {
     invariant every j in 0..block_size {
-      has_pixel(found, j) == (j < k and (Int(a[j]) - b[j]).abs() > threshold)
+      has_pixel(found, j) == (j < k and (Int(a[j]) - b[j]).abs() > limits[j])
     }
 
     difference = max(a[k], b[k]) - min(a[k], b[k])
-    found = samples.with_pixel_if(found, k, difference > threshold)
+    found = samples.with_pixel_if(found, k, difference > limits[k])
   }
 
   found
@@ -174,10 +189,26 @@ inline fn far_apart(a: Block, b: Block, threshold: u16) -> Mask {
 
 // Fills in a mask for each block, of the points that moved. Column 0 never counts, as the shifted
 // shots don't cover it, and nor does anything past the end of the row.
-pub simd fn Readings.find_movement(self, threshold: u16, edit moved: [Mask]) {
+pub simd fn Readings.find_movement(self, threshold: Threshold, edit moved: [Mask]) {
   require moved.size == samples.block_count(@level.straight.width)
   claim every x in 0..block_size * moved.size {
     has_column(moved, x) == (1 <= x < @level.straight.width and @greens_differ(x, threshold))
+  }
+
+  // Each arm gets its own copy of the loop, so a plain number doesn't pay for a curve's lookups.
+  match threshold {
+    :plain(limit) => @compare_blocks(:plain(limit), edit moved)
+    :curve(_) => @compare_blocks(threshold, edit moved)
+  }
+
+  moved[0] &= ~u32(1)
+  moved[moved.size - 1] &= samples.last_block_mask(@level.straight.width)
+}
+
+inline fn Readings.compare_blocks(self, threshold: Threshold, edit moved: [Mask]) {
+  require moved.size == samples.block_count(@level.straight.width)
+  claim every x in 0..block_size * moved.size {
+    has_column(moved, x) == @greens_differ(x, threshold)
   }
 
   for number in 0..moved.size {
@@ -187,9 +218,6 @@ pub simd fn Readings.find_movement(self, threshold: u16, edit moved: [Mask]) {
 
     moved[number] = @differing(number, threshold)
   }
-
-  moved[0] &= ~u32(1)
-  moved[moved.size - 1] &= samples.last_block_mask(@level.straight.width)
 }
 
 // A half is rounded up.

@@ -13,7 +13,7 @@ fn weave_sample(pattern: Pattern, y: Size, threshold: u16) -> (List<List<u16>>, 
   readings = Readings { pattern, y, level, lowered }
 
   var moved = [u32(9)]
-  readings.find_movement(threshold, edit moved)
+  readings.find_movement(:plain(threshold), edit moved)
   (columns(readings.colors(0), 1, 3), moved[0])
 }
 

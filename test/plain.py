@@ -13,13 +13,26 @@ def mirror(at, size):
     return 1 if at < 0 else size - 2 if at == size else at
 
 
+def value_at(threshold, level):
+    if isinstance(threshold, int):
+        return threshold
+    for (left, low), (right, high) in zip(threshold, threshold[1:]):
+        if left <= level <= right:
+            return low + (high - low) * (level - left) // (right - left)
+    return threshold[0 if level < threshold[0][0] else -1][1]
+
+
+def option_for(threshold):
+    return str(threshold) if isinstance(threshold, int) else ",".join(f"{level}:{n}" for level, n in threshold)
+
+
 @dataclass
 class Plain:
     shots: list  # Each is its samples, in reading order.
     width: int
     height: int
     pattern: str
-    threshold: int
+    threshold: int | list  # A curve is a list of (LEVEL, N) pairs.
 
     def readings(self, x, y, channel):
         return [
@@ -40,7 +53,7 @@ class Plain:
         if not (1 <= x < self.width and 1 <= y < self.height):
             return False
         first, second = self.readings(x, y, 1)
-        return abs(first - second) > self.threshold
+        return abs(first - second) > value_at(self.threshold, min(first, second))
 
     def pixel(self, x, y):
         """Returns the photo's red, green and blue, and the map's gray."""
