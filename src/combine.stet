@@ -20,6 +20,20 @@ pub fn Job.map_header(self) -> Header { Header { ..@header, max_value: 255 } }
 // The rows of the photo from `start` up to `end`.
 pub data Band { start: Size, end: Size } where start < end
 
+// A smaller band wouldn't pay for starting a core.
+pub const least_band_pixels = 1 << 19
+
+// A file takes one write at a time, and four cores are enough to keep it busy.
+const most_bands = 4
+
+// A band for each core that's worth starting, of about `band_pixels` or more.
+pub fn bands_for(header: Header, band_pixels: Int, core_count: Int) -> List<Band> {
+  require band_pixels > 0, core_count > 0
+
+  worth_starting = (header.width * header.height).ceil_div(band_pixels)
+  bands(header.height, min(worth_starting, min(core_count, most_bands)))
+}
+
 // Divides the photo into at most `count` bands of about the same height.
 pub fn bands(height: Side, count: Int) -> List<Band> {
   require count > 0

@@ -1,14 +1,13 @@
 // Combines four shots' files, and saves the photo and the map.
 
 import file_details
-import file_trees
 import io
 import ./combine
 import ./draft { Draft, with_draft }
 import ./images { Findings, Images }
 import ./netpbm { Header }
-import ./shifts { Shift }
-import ./shot_file { BadShot, ShotFile }
+import ./shot_file { ShotFile }
+import ./shot_set { SameFile }
 import ./thresholds { Threshold }
 import ./twins
 import ./weave { Pattern }
@@ -25,22 +24,6 @@ pub data Request {
 // `moving` counts the pixels that were estimated because of movement.
 pub data Summary { header: Header, threshold: Threshold, moving: Int }
 
-// Two of the names in a request lead to one file.
-pub data SameFile { first: Text, second: Text }
-
-pub SameFile is Shown {
-  fn text(self) -> Text { "{@first} and {@second} are the same file" }
-}
-
-// A shot or an output has a name of the kind that's kept for drafts.
-pub data DraftName { name: Text }
-
-pub DraftName is Shown {
-  fn text(self) -> Text {
-    "\"{@name}\": it's named like an unfinished save, so rename it"
-  }
-}
-
 // The shots have no default threshold, and none was given.
 pub data NeedsThreshold {}
 
@@ -51,12 +34,9 @@ pub NeedsThreshold is Shown {
   }
 }
 
-// A smaller band wouldn't pay for starting a core.
-const least_band_pixels = 1 << 19
-
 const same_outputs = SameFile { first: "the photo", second: "the map" }
 
-pub fn run(request: Request, band_pixels: Int = least_band_pixels) -> Summary {
+pub fn run(request: Request, band_pixels: Int = combine.least_band_pixels) -> Summary {
   require band_pixels > 0
 
   // No old output is replaced until the names have been checked and all the rows are written.
@@ -73,7 +53,7 @@ pub fn run(request: Request, band_pixels: Int = least_band_pixels) -> Summary {
   check_separate_files(request)
 
   var shots = request.shots.map(path => shot_file.open(path))
-  header = shared_header(shots)
+  header = shot_set.shared_header(shots)
   threshold = request.threshold else default_threshold(header)
   job = combine.Job { header, pattern: request.pattern, threshold }
 
@@ -86,11 +66,12 @@ pub fn run(request: Request, band_pixels: Int = least_band_pixels) -> Summary {
       claim before Draft.commit(_) { Disk.sync(map.file()) returned :done }
 
       found = write_rows(Images.begin(job, photo, map), edit shots, band_pixels) catch e {
-        check_unchanged(shots)  // A shot that's being overwritten can look damaged or busy.
+        // A shot that's being overwritten can look damaged or busy.
+        shot_set.check_unchanged(shots)
         fail e
       }
 
-      check_unchanged(shots)
+      shot_set.check_unchanged(shots)
       twins.check_none(found.twins)
       moving = found.moving
       map.sync()
@@ -120,48 +101,15 @@ fn write_rows(output: Images, edit shots: [ShotFile], band_pixels: Int) -> Findi
   }
 }
 
-fn check_unchanged(shots: [ShotFile]) {
-  for shot in shots { shot.check_unchanged() }
-}
-
 // One file under two shifts is a repeated shot, and an output or its draft mustn't replace a shot
 // or the other output.
 fn check_separate_files(request: Request) {
   paths = request.shots + [request.photo, request.map]
-  roles = Shift.all.map(shift => "shot {shift}") + ["the photo", "the map"]
-  for later in 1..paths.size {
-    for earlier in 0..later {
-      if io.is_same_file(paths[earlier], paths[later]) {
-        fail SameFile { first: roles[earlier], second: roles[later] }
-      }
-    }
-  }
+  shot_set.check_different_files(paths, later_roles: ["the photo", "the map"])
 
   // Unlike `is_same_file`, this sees two names for a file that's yet to be made.
   (photo, map) = (file_details.resolve_link(request.photo), file_details.resolve_link(request.map))
   if io.is_within(photo, map) and io.is_within(map, photo) { fail same_outputs }
 
-  for path in request.shots + [photo, map] { check_not_a_draft(path) }
-}
-
-// Saving an output removes any draft of it that a killed run left, and knows one only by its name.
-fn check_not_a_draft(path: Path) {
-  // A pipe or a missing file has no real path, and a folder above the file may be closed to us.
-  real = io.real_path(path) catch io.Error { reason: :missing | :denied, .. } { path.display() }
-  if file_trees.is_unfinished(real.cut_last('/').1 else real) {
-    fail DraftName { name: path.display() }
-  }
-}
-
-fn shared_header(shots: [ShotFile]) -> Header {
-  require shots.size > 0
-
-  header = shots[0].header
-  for shot in shots {
-    if shot.header != header {
-      fail BadShot { name: shot.name(), reason: "it's {shot.header}, but shot 0,0 is {header}" }
-    }
-  }
-
-  header
+  for path in request.shots + [photo, map] { shot_set.check_not_a_draft(path) }
 }

@@ -2,6 +2,7 @@
 import random
 import system { FakeDisk }
 import ./model { Shoot, image_file }
+import ./shot_file { BadShot }
 
 with Fs, Disk, FileInfo, FileControl = FakeDisk.new()
 

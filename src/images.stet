@@ -21,9 +21,6 @@ const map_chunk = 32 * 1024
 // A row is painted this many blocks at a time, so that little has to be held beyond a chunk.
 const span_blocks = 32
 
-// A file takes one write at a time, and four cores are enough to keep it busy.
-const most_bands = 4
-
 pub type Images { job: Job, photo: read Draft, map: read Draft }
 
 // What some rows showed. `moving` counts their pixels that were estimated because of movement, and
@@ -84,12 +81,11 @@ pub fn Images.begin(job: Job, photo: Draft, map: Draft) -> Images {
 pub fn Images.write_in_bands(self, shots: [StoredShot], band_pixels: Int) -> Findings {
   require band_pixels > 0
 
-  Header { width, height, .. } = @job.header
+  height = @job.header.height
   @photo.reserve(@photo_offset(height))
   @map.reserve(@map_offset(height))
 
-  worth_starting = (width * height).ceil_div(band_pixels)
-  bands = combine.bands(height, min(worth_starting, min(cores.count(), most_bands)))
+  bands = combine.bands_for(@job.header, band_pixels, cores.count())
   if bands is [whole] { return @write_stored_band(whole, shots) }
 
   // The runtime starts a draft on its way to the disk as it's written, but only from a core that
