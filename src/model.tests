@@ -118,6 +118,25 @@ pub fn Shoot.combined_by(self, curve: [(Int, Int)]) -> Output {
   output
 }
 
+// Each point is its level and the difference between its greens.
+pub fn measured_curve(points: [(Int, Int)], black: Int, flicker: Int) -> List<(Int, Int)> {
+  var curve = List<(Int, Int)>(), noises = List<Int>(), from = 0, to = 15
+  while from <= 65_535 {
+    group = points.filter(((level, _)) => from <= max(level - black, 0) <= to)
+    if 1000 * group.size >= points.size {
+      level = group.map(point => point.0).sorted()[group.size - 1]
+      median = group.map(point => point.1).sorted()[(group.size - 1) / 2]
+      noises.push(8 * (median + 1))
+      noise = noises.sorted()[noises.size - 1]
+      curve.push((level, min((100 * noise + flicker * max(level - black, 0)) / 100, 65_535)))
+    }
+
+    (from, to) = (to + 1, 2 * to + 1)
+  }
+
+  curve
+}
+
 // Why the set has to be refused, if two of its shots have all the same samples.
 pub fn Shoot.copy_refusal(self) -> Text? {
   names = offsets.map(((dx, dy)) => "shot {dx},{dy}")
