@@ -137,6 +137,18 @@ pub fn measured_curve(points: [(Int, Int)], black: Int, flicker: Int) -> List<(I
   curve
 }
 
+pub fn Shoot.measured(self, black: Int, flicker: Int) -> Text {
+  var points = List<(Int, Int)>()
+  for y in 0..@height {
+    for x in 0..@width {
+      greens = @readings(x, y, 'g').sorted()
+      if @is_covered(x, y) { points.push((greens[0], greens[1] - greens[0])) }
+    }
+  }
+
+  curve_text(measured_curve(points, black, flicker))
+}
+
 // Why the set has to be refused, if two of its shots have all the same samples.
 pub fn Shoot.copy_refusal(self) -> Text? {
   names = offsets.map(((dx, dy)) => "shot {dx},{dy}")

@@ -145,6 +145,18 @@ pub inline fn Readings.colors(self, number: BlockNumber) -> Colors {
   Colors { red, green, blue }
 }
 
+// Returns each point's level, which is the smaller of its greens, and how far apart they are.
+pub inline fn Readings.greens(self, number: BlockNumber) -> (Block, Block) {
+  Separated { first_green, second_green, .. } = @separate(number)
+  var levels = first_green, differences = first_green
+  for k in 0..block_size {
+    levels[k] = min(first_green[k], second_green[k])
+    differences[k] = max(first_green[k], second_green[k]) - levels[k]
+  }
+
+  (levels, differences)
+}
+
 // Returns the points of a block whose greens differ by more than `threshold`.
 inline fn Readings.differing(self, number: BlockNumber, threshold: Threshold) -> Mask {
   claim every k in 0..block_size {

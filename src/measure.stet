@@ -1,0 +1,109 @@
+// Reads a still set's files, and measures a threshold curve from them.
+
+import cores
+import ./combine { Band }
+import ./netpbm { Header }
+import ./recent { Recent }
+import ./samples { block_size }
+import ./shifts { Shift }
+import ./shot_file { ShotFile, StoredShot }
+import ./shot_set
+import ./tally { Percent, Point, Tally }
+import ./thresholds { Curve }
+import ./twins { Pair }
+import ./weave { Pattern, Readings }
+
+// `shots` are in the order of `Shift.all`.
+pub data Request { shots: List<Path>, pattern: Pattern, black: u16, flicker: Percent }
+  where shots.size == 4
+
+data Job { header: Header, pattern: Pattern, black: u16 }
+
+// What some rows showed. `twins` are the shots that have the same samples in all of them.
+data Findings { tally: Tally, twins: List<Pair> = copy Pair.all }
+
+pub fn run(request: Request, band_pixels: Int = combine.least_band_pixels) -> Curve {
+  require band_pixels > 0
+  claim never uses files except [files.read]
+
+  shot_set.check_different_files(request.shots)
+  for path in request.shots { shot_set.check_not_a_draft(path) }
+
+  var shots = request.shots.map(path => shot_file.open(path))
+  header = shot_set.shared_header(shots)
+  job = Job { header, pattern: request.pattern, black: request.black }
+  found = job.read_rows(edit shots, band_pixels) catch e {
+    shot_set.check_unchanged(shots)  // A shot that's being overwritten can look damaged or busy.
+    fail e
+  }
+
+  shot_set.check_unchanged(shots)
+  twins.check_none(found.twins)
+  found.tally.curve(request.flicker)
+}
+
+fn Job.read_rows(self, edit shots: [ShotFile], band_pixels: Int) -> Findings {
+  stored = shots.filter_map(shot => shot.as_stored())
+  if stored.size == shots.size { return @read_in_bands(stored, band_pixels) }
+
+  whole = Band { start: 0, end: @header.height }
+  found = @read_band(whole, (shift, y, edit row) => shots[Int(shift)].read_row(y, edit row))
+  for edit shot in shots { shot.expect_end() }
+  found
+}
+
+// A fold that's in order waits for the bands above a failure, so the fault nearest the top is
+// reported. `cores.map` would cancel them.
+fn Job.read_in_bands(self, shots: [StoredShot], band_pixels: Int) -> Findings {
+  cores.fold(
+    combine.bands_for(@header, band_pixels, cores.count()),
+    :in_order,
+    Findings { tally: Tally(@black) },
+    band => @read_stored_band(band, shots),
+    (edit sum, take found) => sum.join(found),
+  )
+}
+
+fn Findings.join(edit self, other: Findings) {
+  @tally.join(other.tally)
+  @twins.retain(pair => other.twins.has(pair))
+}
+
+fn Job.read_stored_band(self, band: Band, shots: [StoredShot]) -> Findings {
+  var batches = shots.map(_ => shot_file.Batch())
+  @read_band(band, (shift, y, edit row) => {
+    shots[Int(shift)].read_row(y, edit batches[Int(shift)], edit row)
+  })
+}
+
+fn Job.read_band<E>(self, band: Band, read_row: fn(Shift, Size, edit [u8]) fails E) -> Findings {
+  require band.end <= @header.height
+
+  // The shots that were moved down saw the band's first row with the row above it.
+  var rows = Recent.new(@header), found = Findings { tally: Tally(@black) }
+  if band.start > 0 { load_all(edit rows, band.start - 1, read_row) }
+
+  for y in band.start..band.end {
+    load_all(edit rows, y, read_row)
+    found.twins.retain(pair => rows.row(pair.first, y).has_same_samples(rows.row(pair.second, y)))
+    if y > 0 { add_row(rows.readings(@pattern, y), edit found.tally) }
+  }
+
+  found
+}
+
+fn load_all<E>(edit rows: Recent, y: Size, read_row: fn(Shift, Size, edit [u8]) fails E) {
+  for shift in Shift.all { rows.load(shift, y, read_row) }
+}
+
+// Column 0 is left out, as the shifted shots don't cover it.
+simd fn add_row(readings: Readings, edit counts: Tally) {
+  width = readings.level.straight.width
+  for number in 0..samples.block_count(width) {
+    (levels, differences) = readings.greens(number)
+    first = block_size * number
+    for x in max(first, 1)..min(first + block_size, width) {
+      counts.add(Point { level: levels[x - first], difference: differences[x - first] })
+    }
+  }
+}

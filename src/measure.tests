@@ -1,0 +1,99 @@
+// These tests make the bands tiny, so that a small set is shared among several cores.
+import io
+import random
+import system { FakeDisk }
+import ./model { Shoot, image_file }
+import ./shot_file { BadShot }
+
+with Fs, Disk, FileInfo, FileControl = FakeDisk.new()
+
+const names: List<Text> = ["a", "b", "c", "d"]
+
+fn save(shoot: Shoot, max_value: u16 = 1000) {
+  for number, name in names {
+    Fs.files[name] = image_file("P5", shoot.width, shoot.height, max_value, shoot.shots[number])
+  }
+}
+
+// Four shots, 3 pixels wide and 9 high, with a maximum of 1000.
+fn noise() -> Shoot {
+  var rng = random.new(1)
+  model.shoot(3, 9, "rggb", (_, _, _, _) => u16(rng.below(1001)))
+}
+
+// The curve, or else the reason for refusing the shots.
+fn answer(pattern: Pattern = :rggb, black: u16 = 0, flicker: Percent = 0) -> Text {
+  shots: List<Path> = ["a", "b", "c", "d"]
+  curve = run(Request { shots, pattern, black, flicker }, band_pixels: 1) catch e { return "{e}" }
+  "{curve}"
+}
+
+type Width = Int where 2 <= it <= 2 * block_size + 2
+type Height = Int where 2 <= it <= 9
+
+test "any shots give the model's curve" (
+  width: Width,
+  height: Height,
+  pattern: Pattern,
+  is_wide: Bool,
+  flicker: Percent,
+  seed: u32,
+) {
+  var rng = random.new(seed)
+  bits = if is_wide { 16 } else { 8 }
+  black = u16(rng.below(1 << rng.below(bits + 1)))
+  shoot = model.shoot(width, height, pattern.name, (_, _, _, _) => {
+    u16(rng.below(1 << rng.below(bits + 1)))
+  })
+
+  save(shoot, u16((1 << bits) - 1))
+  expect answer(pattern, black, flicker)
+    == (shoot.copy_refusal() else shoot.measured(black, flicker))
+}
+
+test "bands that are read at the same time give the model's curve" {
+  save(noise())
+  simulate(only: [], () => { expect answer() == noise().measured(0, 0) })
+}
+
+test "a failing disk never gives a wrong curve" {
+  save(noise())
+  shots: List<Path> = ["a", "b", "c", "d"]
+  request = Request { shots, pattern: :rggb, black: 0, flicker: 0 }
+  simulate(() => {
+    curve = run(request, band_pixels: 1) catch _ { return }
+    expect "{curve}" == noise().measured(0, 0)
+  })
+
+  expect io.list_names(".") == names
+}
+
+test "a bad sample in any row of any shot is refused" {
+  (number, y) = (each(0..4), each(0..9))
+  var shoot = noise()
+  shoot.shots[number][3 * y + 2] = 1001
+  save(shoot)
+  expect answer() == "\"{names[number]}\": it has a sample of 1001, above its maximum of 1000"
+}
+
+test "of two bad samples in different bands, the earlier is reported" {
+  var shoot = noise()
+  shoot.shots[3][3 * each(0, 2, 5)] = 1001
+  shoot.shots[0][3 * each(6, 8)] = 1002
+  save(shoot)
+  simulate(only: [], () => {
+    expect answer() == `"d": it has a sample of 1001, above its maximum of 1000`
+  })
+}
+
+test "a copy is refused, unless one sample anywhere differs" {
+  var shoot = noise()
+  (original, twin) = each((0, 1), (0, 2), (0, 3), (1, 2), (1, 3), (2, 3))
+  shoot.shots[twin] = shoot.shots[original]
+  save(shoot, 1023)
+  expect shoot.copy_refusal() == answer()
+
+  shoot.shots[twin][each(0..27)] ^= 1
+  save(shoot, 1023)
+  expect answer() == shoot.measured(0, 0)
+}
