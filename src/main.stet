@@ -1,24 +1,35 @@
 // sensor-shift --shot X,Y FILE (four times) --out PHOTO --map MAP
+// sensor-shift --shot X,Y FILE (four times) --measure
 //
 // Exits with 2 for a mistake in the command line, and with 1 for a file that can't be used.
 import cli
 import io
 import ./develop
 import ./images { Images }
+import ./measure
 import ./shifts
+import ./tally { Percent }
 import ./thresholds { Threshold }
 import ./weave
 
 // Weaves four sensor-shifted exposures into one full-color photo.
 data Options {
-  shots: List<(Text, cli.File)>,   // a shift and its PGM file, for each of 0,0 1,0 0,1 and 1,1
-  out: cli.File,                   // where to write the photo, as PPM
-  map: cli.File,                   // where to write the map of estimated pixels, as PGM
+  shots: List<(Text, cli.File)>,  // a shift and its PGM file, for each of 0,0 1,0 0,1 and 1,1
+  out: cli.File?,  // where to write the photo, as PPM (required, unless measuring)
+  map: cli.File?,  // where to write the map of estimated pixels, as PGM (required too)
   pattern: weave.Pattern = :rggb,  // the colors of a shot's top left four pixels
   // how far the greens may differ, as N or as a curve LEVEL:N,LEVEL:N,...
   // (default: 2% of the maximum, but required if that's 65535)
   threshold: Threshold?,
+  measure: Bool,      // print a curve for --threshold from a still set, and write no file
+  black: u16?,        // with --measure, the sensor's reading in darkness (default: 0)
+  flicker: Percent?,  // with --measure, the percentage by which flashes may differ (default: 0)
 }
+  where not measure or out is none, "--out can't be used with --measure",
+    not measure or map is none, "--map can't be used with --measure",
+    not measure or threshold is none, "--threshold can't be used with --measure",
+    measure or black is none, "--black needs --measure",
+    measure or flicker is none, "--flicker needs --measure"
 
 Options is cli.Cli {
   shots as "--shot X,Y FILE"
@@ -26,6 +37,8 @@ Options is cli.Cli {
   map as "-m --map MAP"
   pattern as "-p --pattern"
   threshold as "-t --threshold N"
+  black as "--black B"
+  flicker as "--flicker P"
 }
 
 // Shots are combined with the threshold that the user gave. If there's none, it's 2% of their
@@ -61,11 +74,31 @@ fn report(exit_code: u8, message: Str) -> u8 {
 
 fn main() -> u8 {
   options = cli.read<Options>("sensor-shift") catch e { return cli.report(e) }
+  if options.measure { print_curve(options) } else { save_photo(options) }
+}
+
+fn print_curve(options: Options) -> u8 {
+  files = arrange_files(options.shots) catch e { return report(2, "{e}") }
+  request = measure.Request {
+    shots: files.map(file => file.path()),
+    pattern: options.pattern,
+    black: options.black else 0,
+    flicker: options.flicker else 0,
+  }
+
+  curve = measure.run(request) catch e { return report(1, "{e}") }
+  Console.print("{curve}")
+  0
+}
+
+fn save_photo(options: Options) -> u8 {
+  photo = options.out?.path() else return report(2, "--out is needed (see --help)")
+  map = options.map?.path() else return report(2, "--map is needed (see --help)")
   files = arrange_files(options.shots) catch e { return report(2, "{e}") }
   request = develop.Request {
     shots: files.map(file => file.path()),
-    photo: options.out.path(),
-    map: options.map.path(),
+    photo,
+    map,
     pattern: options.pattern,
     threshold: options.threshold,
   }

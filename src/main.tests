@@ -449,3 +449,127 @@ test "two runs that share an output end as if one had followed the other" with s
     "busy",
   ]))
 }
+
+const measuring = "{shots} --measure"
+
+test "measuring prints a curve that combining accepts, and changes no file" with scenarios {
+  with_tool(() => {
+    write_file("a", "P5 11 2 255 aaaaaaaaaaaa#a7a8a<aha")
+    write_file("b", "P5 11 2 255 bbbbbbbbbbbb)b2bKbHb~b")
+    write_file("c", "P5 11 2 255 cc(c-cGcIcwccccccccccc")
+    write_file("d", "P5 11 2 255 #d9d;dEdnddddddddddddd")
+    var before = Map<Text, List<u8>>()
+    main_host().edit_disk((edit disk) => { before = disk.files })
+
+    result = run_command("{measuring} --pattern grbg --black 40 --flicker 10")
+    expect result == CommandResult { stdout: "55:17,71:43,72:43,119:63\n" }
+    main_host().edit_disk((edit disk) => { expect disk.files == before })
+    expect run_command("{command} --pattern grbg --threshold {result.stdout.trim()}")
+      == CommandResult { stdout: "11x2, threshold curve: 0 pixels estimated because of movement\n" }
+  })
+}
+
+test "measuring needs no threshold at a maximum of 65535" with scenarios {
+  with_tool(() => {
+    write_twelve_bit_shots(65_535)
+    expect run_command(measuring) == CommandResult { stdout: "600:9608\n" }
+  })
+}
+
+test "one stray point in 1,001 doesn't shape the curve" with scenarios {
+  with_tool(() => {
+    write_file("a", "P5 1002 2 255 {"a".repeat(1002)}{"da".repeat(501)}")
+    write_file("b", "P5 1002 2 255 {"b".repeat(1002)}(b{"db".repeat(500)}")
+    write_file("c", "P5 1002 2 255 cZ{"ce".repeat(500)}{"c".repeat(1002)}")
+    write_file("d", "P5 1002 2 255 {"de".repeat(501)}{"d".repeat(1002)}")
+    expect run_command(measuring) == CommandResult { stdout: "100:16\n" }
+  })
+}
+
+test "measuring and combining refuse each other's options" with scenarios {
+  with_tool(() => {
+    for (option, value) in [("--out", "photo"), ("--map", "map"), ("--threshold", "5")] {
+      message = "{option} can't be used with --measure (see --help)"
+      expect_refusal("{measuring} {option} {value}", 2, message)
+    }
+
+    for option in ["--black", "--flicker"] {
+      expect_refusal("{command} {option} 0", 2, "{option} needs --measure (see --help)")
+      expect_refusal("{shots} {option} 5", 2, "{option} needs --measure (see --help)")
+    }
+  })
+}
+
+test "combining requires both outputs" with scenarios {
+  with_tool(() => {
+    expect_refusal("{shots} --map map", 2, "--out is needed (see --help)")
+    expect_refusal("{shots} --out photo", 2, "--map is needed (see --help)")
+  })
+}
+
+test "black is from 0 to 65535, and flicker from 0 to 100" with scenarios {
+  with_tool(() => {
+    expect run_command("{measuring} --black 65535").stdout == "103:32\n"
+    expect run_command("{measuring} --flicker 100").stdout == "103:135\n"
+    for bad in ["--black 65536", "--black -1", "--flicker 101", "--flicker -1", "--flicker 1.5"] {
+      result = run_command("{measuring} {bad}")
+      expect result.exit_code == 2 and result.stderr.contains(bad.cut(' ').0)
+    }
+  })
+}
+
+test "the help has curves and the options for measuring" with scenarios {
+  with_tool(() => {
+    help = run_command("--help").stdout
+    for words in ["LEVEL:N", "--measure", "--black B", "--flicker P"] {
+      expect help.contains(words)
+    }
+  })
+}
+
+test "measuring refuses the shifts and shots that combining does" with scenarios {
+  last_shot = each(
+    "",
+    "--shot 1,0 d",
+    "--shot 2,2 d",
+    "--shot 1,1 ./b",
+    "--shot 1,1 e",
+    "--shot 1,1 {draft_of_p}",
+  )
+  with_tool(() => {
+    write_file(draft_of_p, "P5 2 2 255 mnop")
+    arguments = shots.replace("--shot 1,1 d", last_shot)
+    refusal = run_command("{arguments} -o photo -m map")
+    expect refusal.exit_code != 0 and run_command("{arguments} --measure") == refusal
+  })
+}
+
+test "measuring refuses a copy, and a bad shot ahead of it" with scenarios {
+  damage = each(Damage.all)
+  with_tool(() => {
+    write_file("d", "P5 2 2 255 efgh")
+    expect_refusal(measuring, 1, "shot 1,0 and shot 1,1 have the same samples")
+    write_file("c", damage.file)
+    expect_refusal(measuring, 1, "\"c\": {damage.reason}")
+  })
+}
+
+test "whenever a shot is overwritten, one version of it is measured, or none" with scenarios {
+  (rewrite, operation) = (each(Rewrite.all), each(1..=most_operations))
+  with_tool(() => {
+    first = run_command(measuring)
+    scenarios.wait(1s)
+
+    (result, rewritten) = sim.pause_at_file_operation(
+      operation,
+      1m,
+      () => run_command(measuring),
+      _ => write_file("b", rewrite.file),
+    )
+
+    if operation == most_operations { expect rewritten is none }
+    if result != first and result != run_command(measuring) {
+      expect result.exit_code == 1 and result.stdout == "" and result.stderr.contains(`"b": `)
+    }
+  })
+}

@@ -3,7 +3,6 @@ import io
 import random
 import system { FakeDisk }
 import ./model { Shoot, image_file }
-import ./shot_file { BadShot }
 
 with Fs, Disk, FileInfo, FileControl = FakeDisk.new()
 
