@@ -1,15 +1,18 @@
 #!/usr/bin/env python3
 """Combines four 151-megapixel shots that arrive through pipes, and checks every still pixel.
 
-The same shots in files, which are shared among the cores, have to give the same photo and map.
+The same shots in files, which are shared among the cores, have to give the same photo and map, and
+so does a curve that's measured from them.
 """
 import hashlib
 import os
 import random
+import subprocess
 import threading
 import time
 
-from pnm import NAMES, SHIFTS, channel_at, combine, header, pack
+from plain import measured_curve, option_for
+from pnm import NAMES, SHIFTS, channel_at, combine, header, measuring, pack
 
 WIDTH, HEIGHT, MAX_VALUE = 14204, 10652, 16383
 PERIOD = 14  # The scene repeats after this many rows, so that it's quick to make.
@@ -31,10 +34,25 @@ def send_shot(name, dx, dy):
             pipe.write(pack([MAX_VALUE] * WIDTH, MAX_VALUE) if has_moved else rows[y % PERIOD])
 
 
-for name, shift in zip(NAMES, SHIFTS):
-    os.mkfifo(name)
-    threading.Thread(target=send_shot, args=(name, *shift), daemon=True).start()
+def fill_pipes():
+    for name, shift in zip(NAMES, SHIFTS):
+        threading.Thread(target=send_shot, args=(name, *shift), daemon=True).start()
 
+
+def measure():
+    return subprocess.run(measuring("--black", "512", "--flicker", "4"), check=True, stdout=subprocess.PIPE, text=True).stdout
+
+
+for name in NAMES:
+    os.mkfifo(name)
+
+# The row that moved is too little to shift a median, and no group is near one in 1,000.
+greens = [(pixel[1], pixel[1]) for row in scene for pixel in row[1:WIDTH]]
+curve = option_for(measured_curve(greens, black=512, flicker=4))
+fill_pipes()
+assert measure() == curve + "\n"
+
+fill_pipes()
 start = time.monotonic()
 printed = combine()
 print(f"combined in {time.monotonic() - start:.2f} s")
@@ -69,3 +87,8 @@ for name, shift in zip(NAMES, SHIFTS):
     send_shot(name, *shift)
 
 assert (combine(), take_digest("photo.ppm"), take_digest("map.pgm")) == from_pipes
+assert measure() == curve + "\n"
+
+# In the row that moved, every point's greens are far apart or equal, whichever threshold is used.
+by_curve = combine("--threshold", curve).replace("curve", "327")
+assert (by_curve, take_digest("photo.ppm"), take_digest("map.pgm")) == from_pipes

@@ -1,5 +1,6 @@
 """A slow and obvious combiner, written from the spec. It can give any one pixel by itself."""
 import itertools
+import statistics
 from dataclasses import dataclass
 
 from pnm import SHIFTS, channel_at
@@ -24,6 +25,21 @@ def value_at(threshold, level):
 
 def option_for(threshold):
     return str(threshold) if isinstance(threshold, int) else ",".join(f"{level}:{n}" for level, n in threshold)
+
+
+def measured_curve(points, black, flicker):
+    """Each point is its two greens."""
+    groups = {}
+    for greens in points:
+        groups.setdefault(max(min(greens) - black, 15).bit_length(), []).append(greens)
+
+    curve, noise = [], 0
+    for _, group in sorted(groups.items()):
+        if 1000 * len(group) >= len(points):
+            level = max(map(min, group))
+            noise = max(noise, 8 * (statistics.median_low(abs(a - b) for a, b in group) + 1))
+            curve.append((level, min(noise + flicker * max(level - black, 0) // 100, 65535)))
+    return curve
 
 
 @dataclass
@@ -54,6 +70,10 @@ class Plain:
             return False
         first, second = self.readings(x, y, 1)
         return abs(first - second) > value_at(self.threshold, min(first, second))
+
+    def measured(self, black, flicker):
+        points = [self.readings(x, y, 1) for y in range(1, self.height) for x in range(1, self.width)]
+        return measured_curve(points, black, flicker)
 
     def pixel(self, x, y):
         """Returns the photo's red, green and blue, and the map's gray."""

@@ -24,11 +24,19 @@ def read(path):
         return file.read()
 
 
-def command(*options):
-    words = [os.environ["PROGRAM"], "--out", "photo.ppm", "--map", "map.pgm", *options]
+def with_shots(*options):
+    words = [os.environ["PROGRAM"], *options]
     for (dx, dy), name in zip(SHIFTS, NAMES):
         words += ["--shot", f"{dx},{dy}", name]
     return words
+
+
+def command(*options):
+    return with_shots("--out", "photo.ppm", "--map", "map.pgm", *options)
+
+
+def measuring(*options):
+    return with_shots("--measure", *options)
 
 
 def combine(*options):
