@@ -55,6 +55,13 @@ claim before Images.begin(job, _, _) {
   }
 }
 
+// A run with --measure changes no file.
+claim never uses files except [files.read, develop.run]
+
+claim before develop.run(_, _) {
+  any cli.read<Options>(_, _, _, _, _) returned options { not options.measure }
+}
+
 type UnknownShift { label: Text }
 
 UnknownShift is Shown {

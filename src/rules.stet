@@ -4,6 +4,7 @@
 import ./combine { Job }
 import ./samples
 import ./shifts { Shift }
+import ./thresholds
 import ./weave { Filter }
 
 // Each of `rasters` is what a shot's file has after its header, in the order of `Shift.all`.
@@ -199,6 +200,35 @@ pub proof fn a_still_scene_comes_back(
 
   claim shots.gray(x, y) == 0
   claim shots.photo(x, y, color) == scene(x, y, color)
+}
+
+// A curve whose limits are all equal gives the same photo and map as that plain number.
+pub proof fn a_flat_curve_is_its_number(
+  curved: Shots,
+  plain: Shots,
+  limit: u16,
+  x: Int,
+  y: Int,
+  color: Filter,
+) {
+  require curved.rasters == plain.rasters
+  require curved.job.header == plain.job.header, curved.job.pattern == plain.job.pattern
+  require curved.job.threshold is :curve(curve) and curve.knots.all(knot => knot.limit == limit)
+  require plain.job.threshold == :plain(limit)
+  claim curved.gray(x, y) == plain.gray(x, y)
+  claim curved.photo(x, y, color) == plain.photo(x, y, color)
+
+  prove every level: Int { curved.job.threshold.at(level) == limit } by {
+    if curved.job.threshold is :curve(flat) {
+      thresholds.stays_between_its_limits(flat.knots, limit, limit, level)
+    }
+  }
+
+  prove every row: Int {
+    every column: Int {
+      curved.has_moved(column, row) == plain.has_moved(column, row)
+    }
+  }
 }
 
 // What moved in the later shots leaves no ghost in an estimate.

@@ -1,6 +1,9 @@
 // Counts a still set's points by their light and by how far their greens differ, and works out a
 // curve from the counts. Its size is fixed, however many points there are.
 
+part proofs/tally
+
+import ./curve_rules as rules
 import ./thresholds { Curve, Knot }
 
 // `level` is the smaller of a covered point's greens, and `difference` is how far apart they are.
@@ -18,56 +21,149 @@ const rarest_share = 1000
 const widest: u16 = 8191
 
 // `counts` has the number of points with each difference.
-type Group { highest_level: u16, counts: List<Size> }
+type Group { points: ProofOnly<List<Point>>, highest_level: u16, counts: List<Size> }
+  claim @highest_level == rules.highest_level(@points)
+  claim @counts.size == widest + 1
+  claim every difference in 0..@counts.size {
+    @counts[difference] == counted_at(@points, difference)
+  }
 
-pub type Tally { pub readonly black: u16, groups: List<Group> }
+spec fn counted_at(points: [Point], difference: Int) -> Int {
+  points.count(point => min(point.difference, widest) == difference)
+}
+
+pub type Tally {
+  pub readonly points: ProofOnly<List<Point>>,
+  pub readonly black: u16,
+  groups: List<Group>,
+}
+  claim @groups.size == group_count
+  claim every number, group in @groups { group.points == rules.group(@points, @black, number) }
 
 pub fn Tally.new(black: u16) -> Tally {
-  empty = Group { highest_level: 0, counts: List.filled(Int(widest) + 1, 0) }
-  Tally { black, groups: List.filled(group_count, empty) }
+  claim result.black == black and result.points.size == 0
+
+  counts: List<Size> = List.filled(Int(widest) + 1, 0)
+  empty = Group { points: proof_only([]), highest_level: 0, counts }
+  Tally { points: proof_only([]), black, groups: List.filled(group_count, empty) }
 }
 
 inline fn light(level: u16, black: u16) -> u16 { max(level, black) - black }
 
-inline fn group_of(light: u16) -> Int { 12 - (light | 15).leading_zeros() }
+inline fn group_of(light: u16) -> Int {
+  claim 0 <= result < group_count
+  claim every number in 0..group_count {
+    (number == result) == (rules.least_light(number) <= light < rules.least_light(number + 1))
+  }
+
+  proof least_lights()
+  12 - (light | 15).leading_zeros()
+}
 
 pub inline fn Tally.add(edit self, point: Point) {
-  edit group = @groups[group_of(light(point.level, @black))]
-  group.counts[Int(min(point.difference, widest))] += 1
-  if point.level > group.highest_level { group.highest_level = point.level }
+  claim @points == old @points + [point] and @black == old @black
+
+  @groups[group_of(light(point.level, @black))].add(point)
+  @points = proof_only(@points + [point])
+}
+
+inline fn Group.add(edit self, point: Point) {
+  claim @points == old @points + [point]
+
+  @counts[Int(min(point.difference, widest))] += 1
+  if point.level > @highest_level { @highest_level = point.level }
+  @points = proof_only(@points + [point])
 }
 
 // Adds all of another tally's points.
 pub fn Tally.join(edit self, other: Tally) {
   require other.black == @black
+  claim @points == old @points + other.points and @black == old @black
 
-  for number in 0..group_count { @groups[number].join(other.groups[number]) }
+  for number in 0..group_count {
+    invariant @groups.size == group_count
+    invariant every k in 0..group_count {
+      @groups[k].points
+        == if k < number {
+          (old @groups)[k].points + other.groups[k].points
+        } else {
+          (old @groups)[k].points
+        }
+    }
+
+    @groups[number].join(other.groups[number])
+  }
+
+  @points = proof_only(@points + other.points)
 }
 
 fn Group.join(edit self, other: Group) {
+  claim @points == old @points + other.points
+
+  for difference, count in other.counts {
+    invariant @counts.size == other.counts.size
+    invariant every d in 0..@counts.size {
+      @counts[d] == (old @counts)[d] + if d < difference { other.counts[d] } else { 0 }
+    }
+
+    @counts[difference] += count
+  }
+
   @highest_level = max(@highest_level, other.highest_level)
-  for difference, count in other.counts { @counts[difference] += count }
+  @points = proof_only(@points + other.points)
 }
 
-fn Group.size(self) -> Int { @counts.sum() }
+fn Group.size(self) -> Int {
+  claim result == @points.size
+
+  proof counts_add_up(self, @counts.size)
+  @counts.sum()
+}
+
+fn Tally.size(self) -> Int {
+  claim result == @points.size
+
+  var total = 0
+  for number, group in @groups {
+    invariant total == darker_than(@points, @black, number)
+
+    total += group.size()
+    proof one_more_group(@points, @black, number)
+  }
+
+  proof least_lights()
+  total
+}
 
 // Of two middle differences, this is the lower.
 fn Group.median(self) -> Int {
+  claim result == min(rules.median(@points, 0), widest)
+
   half = @size().ceil_div(2)
   var reached = 0
   for difference in 0..Int(widest) {
+    invariant reached == @points.count(point => point.difference < difference)
+    invariant rules.median(@points, 0) == rules.median(@points, difference)
+
     reached += @counts[difference]
+    proof one_more_difference(@points, difference)
     if reached >= half { return difference }
   }
 
   widest
 }
 
-// `flicker` is how far the flashes may differ. There has to be at least one point.
+// `flicker` is how far the flashes may differ.
 pub fn Tally.curve(self, flicker: Percent) -> Curve {
-  least = @groups.sum(group => group.size()).ceil_div(rarest_share)
+  require @size() > 0
+  claim pairs_of(result.knots) == rules.pairs(@points, @black, flicker, 13)
+
+  least = @size().ceil_div(rarest_share)
   var knots = List<Knot>(), noise = 0
-  for group in @groups {
+  for number, group in @groups {
+    invariant noise == min(rules.noise(@points, @black, number), 8 * (widest + 1))
+    invariant pairs_of(knots) == rules.pairs(@points, @black, flicker, number)
+
     if group.size() < least { continue }
 
     level = group.highest_level
@@ -76,5 +172,10 @@ pub fn Tally.curve(self, flicker: Percent) -> Curve {
     knots.push(Knot { level, limit: u16(limit) })
   }
 
+  proof pairs_are_a_curve(@points, @black, flicker, knots)
   Curve(knots)
+}
+
+pub spec fn pairs_of(knots: [Knot]) -> [(Int, Int)] {
+  knots.map(knot => (Int(knot.level), Int(knot.limit)))
 }

@@ -25,13 +25,30 @@ pub fn are_a_curve(knots: [Knot]) -> Bool {
 // the last knot, it's that knot's limit.
 pub spec fn value_at(knots: [Knot], level: Int) -> Int {
   opaque
-  last = knots.last() else return 0
+  if knots.size == 0 { return 0 }
+
+  last = knots[knots.size - 1]
   if knots.size == 1 or level >= last.level { return last.limit }
 
   before = knots[knots.size - 2]
   if level <= before.level { return value_at(knots[..knots.size - 1], level) }
-  before.limit
-    + ((last.limit - before.limit) * (level - before.level)).floor_div(last.level - before.level)
+  line_at(before, last, level)
+}
+
+spec fn line_at(low: Knot, high: Knot, level: Int) -> Int {
+  require low.level < high.level
+
+  low.limit + ((high.limit - low.limit) * (level - low.level)).floor_div(high.level - low.level)
+}
+
+// A curve is never stricter than its lowest limit, or looser than its highest.
+pub proof fn stays_between_its_limits(knots: [Knot], low: Int, high: Int, level: Int) {
+  require knots.size > 0, every knot in knots { low <= knot.limit <= high }
+  claim low <= value_at(knots, level) <= high
+
+  if knots.size > 1 {
+    stays_between_its_limits(knots[..knots.size - 1], low, high, level)
+  }
 }
 
 // The most that a still point's greens may differ, if the smaller is `level`.
@@ -48,13 +65,25 @@ pub fn Curve.new(take knots: List<Knot>) -> Curve {
 
   var limits = List.filled(Int(knots[0].level) + 1, knots[0].limit)
   for later in 1..knots.size {
-    (low, high) = (knots[later - 1], knots[later])
-    (rise, run) = (Int(high.limit - low.limit), Int(high.level - low.level))
-    limits.append(List.filled_by(run, step => u16(low.limit + rise * (step + 1) / run)))
+    invariant limits.size == knots[later - 1].level + 1
+    invariant every level in 0..limits.size { limits[level] == value_at(knots[..later], level) }
+
+    limits.append(line(knots[later - 1], knots[later]))
+    prove knots[..later + 1][..later] == knots[..later]
   }
 
   limits.grow_to(level_count, knots[knots.size - 1].limit)
   Curve { knots, limits }
+}
+
+// The values at the levels above `low`'s, up to `high`'s.
+fn line(low: Knot, high: Knot) -> List<u16> {
+  require low.level < high.level, low.limit <= high.limit
+  claim result.size == high.level - low.level and result[result.size - 1] == high.limit
+  claim every step in 0..result.size { result[step] == line_at(low, high, low.level + step + 1) }
+
+  (rise, run) = (Int(high.limit - low.limit), Int(high.level - low.level))
+  List.filled_by(run, step => u16(low.limit + rise * (step + 1) / run))
 }
 
 pub inline fn Curve.limit_at(self, level: u16) -> u16 {
