@@ -3,7 +3,8 @@
 import cores
 import ./combine { Band }
 import ./netpbm { Header }
-import ./recent { Recent }
+import ./recent { Recent, were_read }
+import ./rules { Shots }
 import ./samples { block_size }
 import ./shifts { Shift }
 import ./shot_file { ShotFile, StoredShot }
@@ -21,6 +22,17 @@ data Job { header: Header, pattern: Pattern, black: u16 }
 
 // What some rows showed. `twins` are the shots that have the same samples in all of them.
 data Findings { tally: Tally, twins: List<Pair> = copy Pair.all }
+
+spec fn Job.is_for(self, shots: Shots) -> Bool {
+  shots.job.header == @header and shots.job.pattern == @pattern
+}
+
+// Whether these are what the rules give for the rows of `shots` from `start` up to `end`.
+spec fn Findings.are_of(self, shots: Shots, start: Int, end: Int) -> Bool {
+  @tally.points == shots.points(start, end) and every pair: Pair {
+    @twins.has(pair) == shots.agree(pair.first, pair.second, start, end)
+  }
+}
 
 pub fn run(request: Request, band_pixels: Int = combine.least_band_pixels) -> Curve {
   require band_pixels > 0
@@ -65,6 +77,11 @@ fn Job.read_in_bands(self, shots: [StoredShot], band_pixels: Int) -> Findings {
 }
 
 fn Findings.join(edit self, other: Findings) {
+  claim @tally.points == (old self).tally.points + other.tally.points
+  claim every pair: Pair {
+    @twins.has(pair) == ((old self).twins.has(pair) and other.twins.has(pair))
+  }
+
   @tally.join(other.tally)
   @twins.retain(pair => other.twins.has(pair))
 }
@@ -78,32 +95,101 @@ fn Job.read_stored_band(self, band: Band, shots: [StoredShot]) -> Findings {
 
 fn Job.read_band<E>(self, band: Band, read_row: fn(Shift, Size, edit [u8]) fails E) -> Findings {
   require band.end <= @header.height
+  claim every shots: Shots {
+    if succeeds and @is_for(shots) and were_read(shots) {
+      result.are_of(shots, band.start, band.end)
+    }
+  }
 
   // The shots that were moved down saw the band's first row with the row above it.
   var rows = Recent.new(@header), found = Findings { tally: Tally(@black) }
   if band.start > 0 { load_all(edit rows, band.start - 1, read_row) }
 
   for y in band.start..band.end {
+    invariant rows.fits(@header)
+    invariant every shots: Shots {
+      if @is_for(shots) and were_read(shots) {
+        found.are_of(shots, band.start, y) and (y == 0 or has_all(rows, shots, y - 1))
+      }
+    }
+
     load_all(edit rows, y, read_row)
-    found.twins.retain(pair => rows.row(pair.first, y).has_same_samples(rows.row(pair.second, y)))
+    found.twins.retain(pair => have_same_row(rows, pair, y))
     if y > 0 { add_row(rows.readings(@pattern, y), edit found.tally) }
   }
 
   found
 }
 
+spec fn has_all(rows: Recent, shots: Shots, y: Int) -> Bool {
+  every shift: Shift { rows.has(shots, shift, y) }
+}
+
 fn load_all<E>(edit rows: Recent, y: Size, read_row: fn(Shift, Size, edit [u8]) fails E) {
-  for shift in Shift.all { rows.load(shift, y, read_row) }
+  claim every header: Header {
+    if (old rows).fits(header) { rows.fits(header) }
+  }
+
+  claim every shots: Shots {
+    if succeeds and were_read(shots) and (old rows).fits(shots.job.header) {
+      has_all(rows, shots, y) and has_all(rows, shots, y - 1) == has_all(old rows, shots, y - 1)
+    }
+  }
+
+  rows.load(:home, y, read_row)
+  rows.load(:right, y, read_row)
+  rows.load(:down, y, read_row)
+  rows.load(:diagonal, y, read_row)
+}
+
+fn have_same_row(rows: Recent, pair: Pair, y: Size) -> Bool {
+  claim every shots: Shots {
+    if rows.fits(shots.job.header) and has_all(rows, shots, y) {
+      result == shots.agree_in_row(pair.first, pair.second, y)
+    }
+  }
+
+  rows.row(pair.first, y).has_same_samples(rows.row(pair.second, y))
 }
 
 // Column 0 is left out, as the shifted shots don't cover it.
 simd fn add_row(readings: Readings, edit counts: Tally) {
+  claim every shots: Shots {
+    if are_from(readings, shots) {
+      counts.points == (old counts).points + shots.row_points(readings.y, shots.job.header.width)
+    }
+  }
+
   width = readings.level.straight.width
   for number in 0..samples.block_count(width) {
+    invariant every shots: Shots {
+      if are_from(readings, shots) {
+        counts.points
+          == (old counts).points + shots.row_points(readings.y, min(block_size * number, width))
+      }
+    }
+
     (levels, differences) = readings.greens(number)
     first = block_size * number
     for x in max(first, 1)..min(first + block_size, width) {
-      counts.add(Point { level: levels[x - first], difference: differences[x - first] })
+      invariant every shots: Shots {
+        if are_from(readings, shots) {
+          counts.points == (old counts).points + shots.row_points(readings.y, x)
+        }
+      }
+
+      point = Point { level: levels[x - first], difference: differences[x - first] }
+      counts.add(point)
+      prove every shots: Shots {
+        if are_from(readings, shots) { point == shots.point(x, readings.y) }
+      } by {
+        combine.readings_agree(readings, shots)
+      }
     }
   }
+}
+
+spec fn are_from(readings: Readings, shots: Shots) -> Bool {
+  combine.are_readings_of(readings, shots)
+    and readings.level.straight.width == shots.job.header.width
 }

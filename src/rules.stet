@@ -1,9 +1,10 @@
-// What the photo and the map have to be, for whole shots. Nothing here is built into the program,
-// and it knows nothing of blocks, masks or bands.
+// What the photo and the map have to be, and which points are measured, for whole shots. Nothing
+// here is built into the program, and it knows nothing of blocks, masks or bands.
 
 import ./combine { Job }
 import ./samples
 import ./shifts { Shift }
+import ./tally { Point }
 import ./thresholds
 import ./weave { Filter }
 
@@ -14,7 +15,7 @@ pub spec data Shots { job: Job, rasters: [List<u8>; 4] }
 pub spec fn Shots.raw(self, shift: Shift, x: Int, y: Int) -> Int {
   opaque
 
-  claim result >= 0
+  claim 0 <= result <= 65_535
 
   samples.sample_at(@rasters[Int(shift)], @job.header.is_wide(), y * @job.header.width + x)
 }
@@ -59,6 +60,37 @@ pub spec fn Shots.has_moved(self, x: Int, y: Int) -> Bool {
         and @reading(a, x, y) - @reading(b, x, y) > @job.threshold.at(@reading(b, x, y))
     }
   }
+}
+
+// A point's level, and how far its greens differ.
+pub spec fn Shots.point(self, x: Int, y: Int) -> Point {
+  opaque
+
+  claim every a: Shift {
+    every b: Shift {
+      if @are_greens(a, b, x, y) {
+        result.level == min(@reading(a, x, y), @reading(b, x, y))
+          and result.difference == (@reading(a, x, y) - @reading(b, x, y)).abs()
+      }
+    }
+  }
+
+  (first, second) = if @filter(:home, x, y) == :g {
+    (@reading(:home, x, y), @reading(:diagonal, x, y))
+  } else {
+    (@reading(:right, x, y), @reading(:down, x, y))
+  }
+
+  Point { level: u16(min(first, second)), difference: u16((first - second).abs()) }
+}
+
+// The covered points of the rows from `start` up to `end`, in reading order.
+pub spec fn Shots.points(self, start: Int, end: Int) -> [Point] {
+  range_list(max(start, 1), end).flat_map(y => @row_points(y, @job.header.width))
+}
+
+pub spec fn Shots.row_points(self, y: Int, end: Int) -> [Point] {
+  range_list(1, end).map(x => @point(x, y))
 }
 
 pub spec fn Shots.is_near_movement(self, x: Int, y: Int) -> Bool {
@@ -167,6 +199,14 @@ pub spec fn Shots.map_row(self, y: Int) -> [u8] {
   claim result.size == @job.header.width
 
   range_list(0, @job.header.width).map(x => @gray(x, y))
+}
+
+// However the rows are divided into bands, the same points are measured.
+pub proof fn bands_have_all_the_points(shots: Shots, middle: Size, end: Size) {
+  require 0 < middle <= end
+  claim shots.points(0, middle) + shots.points(middle, end) == shots.points(0, end)
+
+  range_list_join(1, middle, end)
 }
 
 // Away from movement and the uncovered edges, red and blue are exactly the readings, and green is

@@ -41,6 +41,23 @@ spec fn line_at(low: Knot, high: Knot, level: Int) -> Int {
   low.limit + ((high.limit - low.limit) * (level - low.level)).floor_div(high.level - low.level)
 }
 
+// `value_at` looks only at the last two knots at a time, but any two neighbors have their line.
+pub proof fn follows_its_knots(knots: [Knot], level: Int) {
+  require knots.size > 0
+  require every later in 1..knots.size {
+    every earlier in 0..later { knots[earlier].level < knots[later].level }
+  }
+
+  claim if level <= knots[0].level { value_at(knots, level) == knots[0].limit }
+  claim every k in 1..knots.size {
+    if knots[k - 1].level <= level < knots[k].level {
+      value_at(knots, level) == line_at(knots[k - 1], knots[k], level)
+    }
+  }
+
+  if knots.size > 1 { follows_its_knots(knots[..knots.size - 1], level) }
+}
+
 // A curve is never stricter than its lowest limit, or looser than its highest.
 pub proof fn stays_between_its_limits(knots: [Knot], low: Int, high: Int, level: Int) {
   require knots.size > 0, every knot in knots { low <= knot.limit <= high }

@@ -64,7 +64,7 @@ pub spec fn Readings.measured(self, x: Int, color: Filter) -> Int {
 }
 
 // Whether two different shots both measure green at column `x`.
-spec fn Readings.are_greens(self, a: Shift, b: Shift, x: Int) -> Bool {
+pub spec fn Readings.are_greens(self, a: Shift, b: Shift, x: Int) -> Bool {
   a != b and @filter(a, x) == :g and @filter(b, x) == :g
 }
 
@@ -147,6 +147,18 @@ pub inline fn Readings.colors(self, number: BlockNumber) -> Colors {
 
 // Returns each point's level, which is the smaller of its greens, and how far apart they are.
 pub inline fn Readings.greens(self, number: BlockNumber) -> (Block, Block) {
+  claim every k in 0..block_size {
+    every a: Shift {
+      every b: Shift {
+        x = block_size * number + k
+        if @are_greens(a, b, x) {
+          result.0[k] == min(@reading(a, x), @reading(b, x))
+            and result.1[k] == (@reading(a, x) - @reading(b, x)).abs()
+        }
+      }
+    }
+  }
+
   Separated { first_green, second_green, .. } = @separate(number)
   var levels = first_green, differences = first_green
   for k in 0..block_size {

@@ -2,7 +2,7 @@
 
 part of combine
 
-spec fn are_readings_of(readings: Readings, shots: Shots) -> Bool {
+pub spec fn are_readings_of(readings: Readings, shots: Shots) -> Bool {
   Readings { pattern, y, level, lowered } = readings
   pattern == shots.job.pattern
     and 1 <= y < shots.job.header.height
@@ -12,7 +12,7 @@ spec fn are_readings_of(readings: Readings, shots: Shots) -> Bool {
     and recent.is_row_of(lowered.shifted, shots, :diagonal, y - 1)
 }
 
-proof fn readings_agree(readings: Readings, shots: Shots) {
+pub proof fn readings_agree(readings: Readings, shots: Shots) {
   require are_readings_of(readings, shots)
   claim every x in 1..shots.job.header.width {
     every shift: Shift {
@@ -69,7 +69,7 @@ proof fn estimates_agree(home: Window, shots: Shots, y: Int) {
   }
 }
 
-proof fn sameness_agrees(
+pub proof fn sameness_agrees(
   first: samples.Row,
   second: samples.Row,
   shots: Shots,
