@@ -205,8 +205,6 @@ pub spec fn Shots.map_row(self, y: Int) -> [u8] {
 pub proof fn bands_have_all_the_points(shots: Shots, middle: Size, end: Size) {
   require 0 < middle <= end
   claim shots.points(0, middle) + shots.points(middle, end) == shots.points(0, end)
-
-  range_list_join(1, middle, end)
 }
 
 // Away from movement and the uncovered edges, red and blue are exactly the readings, and green is

@@ -56,7 +56,6 @@ inline fn group_of(light: u16) -> Int {
     (number == result) == (rules.least_light(number) <= light < rules.least_light(number + 1))
   }
 
-  proof least_lights()
   12 - (light | 15).leading_zeros()
 }
 
@@ -81,7 +80,6 @@ pub fn Tally.join(edit self, other: Tally) {
   claim @points == old @points + other.points and @black == old @black
 
   for number in 0..group_count {
-    invariant @groups.size == group_count
     invariant every k in 0..group_count {
       @groups[k].points
         == if k < number {
@@ -100,14 +98,7 @@ pub fn Tally.join(edit self, other: Tally) {
 fn Group.join(edit self, other: Group) {
   claim @points == old @points + other.points
 
-  for difference, count in other.counts {
-    invariant @counts.size == other.counts.size
-    invariant every d in 0..@counts.size {
-      @counts[d] == (old @counts)[d] + if d < difference { other.counts[d] } else { 0 }
-    }
-
-    @counts[difference] += count
-  }
+  for difference, count in other.counts { @counts[difference] += count }
 
   @highest_level = max(@highest_level, other.highest_level)
   @points = proof_only(@points + other.points)
@@ -131,7 +122,6 @@ fn Tally.size(self) -> Int {
     proof one_more_group(@points, @black, number)
   }
 
-  proof least_lights()
   total
 }
 

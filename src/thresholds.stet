@@ -86,7 +86,6 @@ pub fn Curve.new(take knots: List<Knot>) -> Curve {
     invariant every level in 0..limits.size { limits[level] == value_at(knots[..later], level) }
 
     limits.append(line(knots[later - 1], knots[later]))
-    prove knots[..later + 1][..later] == knots[..later]
   }
 
   limits.grow_to(level_count, knots[knots.size - 1].limit)

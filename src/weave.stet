@@ -235,13 +235,7 @@ inline fn Readings.compare_blocks(self, threshold: Threshold, edit moved: [Mask]
     has_column(moved, x) == @greens_differ(x, threshold)
   }
 
-  for number in 0..moved.size {
-    invariant every x in 0..block_size * number {
-      has_column(moved, x) == @greens_differ(x, threshold)
-    }
-
-    moved[number] = @differing(number, threshold)
-  }
+  for number in 0..moved.size { moved[number] = @differing(number, threshold) }
 }
 
 // A half is rounded up.

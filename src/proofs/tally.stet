@@ -2,17 +2,6 @@
 
 part of tally
 
-proof fn least_lights() {
-  claim every number in 0..=group_count {
-    rules.least_light(number)
-      == [0, 16, 32, 64, 128, 256, 512, 1024, 2048, 4096, 8192, 16_384, 32_768, 65_536][number]
-  }
-
-  prove rules.least_light(5) == 256 by { unfold rules.least_light(5) 5 }
-  prove rules.least_light(9) == 4096 by { unfold rules.least_light(9) 5 }
-  prove rules.least_light(13) == 65_536 by { unfold rules.least_light(13) 5 }
-}
-
 proof fn one_more_difference(points: [Point], difference: Int) {
   require 0 <= difference < widest
   claim points.count(point => point.difference <= difference)
@@ -38,8 +27,6 @@ proof fn one_more_group(points: [Point], black: Int, number: Int) {
   require 0 <= number < group_count
   claim darker_than(points, black, number + 1)
     == darker_than(points, black, number) + rules.group(points, black, number).size
-
-  least_lights()
 }
 
 // If no group remained, they'd have fewer than 13 in 1,000 of the points between them.
@@ -67,10 +54,7 @@ proof fn pairs_rise(points: [Point], black: u16, flicker: Percent, count: Int) {
       and limit <= rules.noise(points, black, count) + flicker * rules.light(level, black) / 100
   }
 
-  if count > 0 {
-    pairs_rise(points, black, flicker, count - 1)
-    least_lights()
-  }
+  if count > 0 { pairs_rise(points, black, flicker, count - 1) }
 }
 
 proof fn pairs_are_a_curve(points: [Point], black: u16, flicker: Percent, knots: [Knot]) {
@@ -80,7 +64,6 @@ proof fn pairs_are_a_curve(points: [Point], black: u16, flicker: Percent, knots:
     knots[k - 1].level < knots[k].level and knots[k - 1].limit <= knots[k].limit
   }
 
-  least_lights()
   a_group_remains(points, black, flicker, group_count)
   pairs_rise(points, black, flicker, group_count)
 }
