@@ -77,6 +77,14 @@ pub fn Draft.commit(self) {
   }
 }
 
+// Commits the draft unless its file already exists, and returns whether it did. No other run can
+// make that file in between, as a file has only one draft at a time.
+pub fn Draft.commit_if_new(self) -> Bool {
+  if io.exists(@path) { return false }
+  @commit()
+  true
+}
+
 // Writes one stretch of a draft, in order. It writes whole chunks that start at multiples of their
 // size, which the system caches much faster than pieces that straddle its pages.
 pub type Section {

@@ -49,6 +49,19 @@ test "a draft that isn't committed leaves nothing behind" {
   expect io.read_text("out") == "old" and io.list_names(".") == ["out"]
 }
 
+test "a draft can be committed only if its file is new, even through a link" {
+  file_details.make_symlink("out", "link")
+  path: Path = if each(true, false) { "out" } else { "link" }
+  for contents in ["first", "second"] {
+    with_draft(path, draft => {
+      draft.write_at(0, contents)
+      expect draft.commit_if_new() == (contents == "first")
+    })
+
+    expect io.read_text("out") == "first" and io.list_names(".") == ["link", "out"]
+  }
+}
+
 test "a link stays, and the file that it leads to keeps its permissions" {
   io.make_folders("photos")
   io.save("photos/out", "old")
