@@ -25,7 +25,7 @@
 - Of several faults in the shots' rows, the one nearest the top is reported, however many cores are used.
 - A copy is known only after the last row, so an output that can't be written is reported ahead of it, as is any other fault in a shot.
 - Of several copies, the message names the first shot that has a twin, and then its first twin, in the order 0,0 1,0 0,1 1,1.
-- One file given for two shifts is refused as the same file, even through a link. So are outputs that are a shot or each other. If only the disk knows that a new photo's name is also the map's, as when it ignores case, the run is refused as busy, or else that photo is kept and no map is written.
+- One file given for two shifts is refused as the same file, even through a link. So are outputs that are a shot or each other. If only the disk knows that a new photo's name is also the map's, as when it ignores case, the run is refused as busy, or else that photo is kept and no map is written. If too much moved as well, it's the map that's kept.
 - Pipes are read side by side, so one writer that fills them one after another waits forever.
 - If the summary line can't be printed, the exit code is 101, though both outputs are saved. It's 101 too if a measured curve can't be printed.
 - The default threshold is rounded down.

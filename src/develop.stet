@@ -5,9 +5,11 @@ import io
 import ./combine
 import ./draft { Draft, with_draft }
 import ./images { Findings, Images }
+import ./movement { TooMuchMoved }
 import ./netpbm { Header }
 import ./shot_file { ShotFile }
 import ./shot_set { SameFile }
+import ./tally { Percent }
 import ./thresholds { Threshold }
 import ./twins
 import ./weave { Pattern }
@@ -19,6 +21,7 @@ pub data Request {
   map: Path,
   pattern: Pattern,
   threshold: Threshold?,
+  max_moved: Percent?,
 } where shots.size == 4
 
 // `moving` counts the pixels that were estimated because of movement.
@@ -58,7 +61,7 @@ pub fn run(request: Request, band_pixels: Int = combine.least_band_pixels) -> Su
   job = combine.Job { header, pattern: request.pattern, threshold }
 
   // The map's draft is held until both outputs are in place, so no other run can come between them.
-  var moving = 0
+  var moving = 0, is_refused = false
   with_draft(request.map, map => {
     with_draft(request.photo, photo => {
       // Both files have to be on the disk before either replaces an old one, or a full disk could
@@ -74,12 +77,19 @@ pub fn run(request: Request, band_pixels: Int = combine.least_band_pixels) -> Su
       shot_set.check_unchanged(shots)
       twins.check_none(found.twins)
       moving = found.moving
+      is_refused = movement.is_too_much(moving, header, request.max_moved)
       map.sync()
-      photo.commit()
+      if not is_refused { photo.commit() }
     })
 
-    // A disk may take two spellings for one name, which can only be seen now that the photo exists.
-    if io.is_same_file(request.photo, request.map) { fail same_outputs }
+    if is_refused {
+      // Like any refusal, this leaves an earlier map as it was.
+      is_map_saved = map.commit_if_new()
+      check_separate_outputs(request)
+      fail TooMuchMoved { moving, covered: movement.covered_points(header), is_map_saved }
+    }
+
+    check_separate_outputs(request)
     map.commit()
   })
 
@@ -112,4 +122,9 @@ fn check_separate_files(request: Request) {
   if io.is_within(photo, map) and io.is_within(map, photo) { fail same_outputs }
 
   for path in request.shots + [photo, map] { shot_set.check_not_a_draft(path) }
+}
+
+// A disk may take two spellings for one name, which can only be seen once that file exists.
+fn check_separate_outputs(request: Request) {
+  if io.is_same_file(request.photo, request.map) { fail same_outputs }
 }

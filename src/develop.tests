@@ -8,10 +8,17 @@ with Fs, Disk, FileInfo, FileControl = FakeDisk.new()
 
 const names: List<Text> = ["a", "b", "c", "d"]
 
-fn run_in_bands(threshold: u16) -> Summary {
+fn run_in_bands(threshold: u16, max_moved: Percent? = none) -> Summary {
   shots: List<Path> = ["a", "b", "c", "d"]
   run(
-    Request { shots, photo: "photo", map: "map", pattern: :rggb, threshold: :plain(threshold) },
+    Request {
+      shots,
+      photo: "photo",
+      map: "map",
+      pattern: :rggb,
+      threshold: :plain(threshold),
+      max_moved,
+    },
     band_pixels: 1,
   )
 }

@@ -1,12 +1,14 @@
 // sensor-shift --shot X,Y FILE (four times) --out PHOTO --map MAP
 // sensor-shift --shot X,Y FILE (four times) --measure
 //
-// Exits with 2 for a mistake in the command line, and with 1 for a file that can't be used.
+// Exits with 2 for a mistake in the command line, with 1 for a file that can't be used, and with 3
+// for a set in which too much moved.
 import cli
 import io
 import ./develop
 import ./images { Images }
 import ./measure
+import ./movement { TooMuchMoved }
 import ./shifts
 import ./tally { Percent }
 import ./thresholds { Threshold }
@@ -21,6 +23,9 @@ data Options {
   // how far the greens may differ, as N or as a curve LEVEL:N,LEVEL:N,...
   // (default: 2% of the maximum, but required if that's 65535)
   threshold: Threshold?,
+  // exit with 3 if more than P% of the covered points are estimated because of movement,
+  // and save no photo, but save the map unless one is already there (default: no limit)
+  max_moved: Percent?,
   measure: Bool,      // print a curve for --threshold from a still set, and write no file
   black: u16?,        // with --measure, the sensor's reading in darkness (default: 0)
   flicker: Percent?,  // with --measure, the percentage by which flashes may differ (default: 0)
@@ -28,6 +33,7 @@ data Options {
   where not measure or out is none, "--out can't be used with --measure",
     not measure or map is none, "--map can't be used with --measure",
     not measure or threshold is none, "--threshold can't be used with --measure",
+    not measure or max_moved is none, "--max-moved can't be used with --measure",
     measure or black is none, "--black needs --measure",
     measure or flicker is none, "--flicker needs --measure"
 
@@ -37,6 +43,7 @@ Options is cli.Cli {
   map as "-m --map MAP"
   pattern as "-p --pattern"
   threshold as "-t --threshold N"
+  max_moved as "--max-moved P"
   black as "--black B"
   flicker as "--flicker P"
 }
@@ -108,10 +115,17 @@ fn save_photo(options: Options) -> u8 {
     map,
     pattern: options.pattern,
     threshold: options.threshold,
+    max_moved: options.max_moved,
   }
 
   summary = develop.run(request) catch e {
-    return report(if e is develop.NeedsThreshold(_) { 2 } else { 1 }, "{e}")
+    exit_code: u8 = match e {
+      TooMuchMoved(_) => 3
+      develop.NeedsThreshold(_) => 2
+      else => 1
+    }
+
+    return report(exit_code, "{e}")
   }
 
   size = "{summary.header.width}x{summary.header.height}"

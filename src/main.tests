@@ -573,3 +573,131 @@ test "whenever a shot is overwritten, one version of it is measured, or none" wi
     }
   })
 }
+
+fn write_set(side: Int, samples: [Str]) {
+  for number, name in ["a", "b", "c", "d"] {
+    write_file(name, "P5 {side} {side} 255 {samples[number]}")
+  }
+}
+
+// With the default threshold, 9 of its 25 covered points are estimated.
+fn write_swaying_set() {
+  write_set(6, [
+    "FeHgJifqhsjuJiLkNdjulnepNdGfIhepgrit",
+    "GfIhKjgritkvKjMlFekvdofqFeHgJifqhsju",
+    "HgJiLkhsjulnLkNpGflnepgrGfIhKjgritkv",
+    "IhKjMlitkvdoMlFeHgdofqhsHgJiLkhsjuln",
+  ])
+}
+
+const map_not_saved = "(its map wasn't saved, as that would replace an earlier one)"
+
+test "a set that's exactly at its limit is combined as it is without one" with scenarios {
+  with_tool(() => {
+    write_swaying_set()
+    result = run_command("{command} --max-moved 36")
+    expect result
+      == CommandResult { stdout: "6x6, threshold 5: 9 pixels estimated because of movement\n" }
+    expect run_command("{shots} -o usual.ppm -m usual.pgm") == result
+    expect outputs() == (read_file_bytes("usual.ppm"), read_file_bytes("usual.pgm"))
+  })
+}
+
+test "a set that's over its limit exits with 3, and gets its map but no photo" with scenarios {
+  photo = each("photo", "new.ppm")
+  with_tool(() => {
+    write_swaying_set()
+    expect_refusal("{shots} -o {photo} -m new.pgm --max-moved 35", 3, "too much moved: 9 of 25")
+    expect read_file("new.ppm") is none
+    expect run_command(command).exit_code == 0
+    expect read_file_bytes("new.pgm") == read_file_bytes("map")
+  })
+}
+
+test "a set that's over its limit leaves an earlier map, and says so" with scenarios {
+  photo = each("photo", "new.ppm")
+  with_tool(() => {
+    write_swaying_set()
+    message = "too much moved: 9 of 25 {map_not_saved}"
+    expect_refusal("{shots} -o {photo} -m map --max-moved 35", 3, message)
+    expect read_file("new.ppm") is none
+  })
+}
+
+test "the limit works with a curve" with scenarios {
+  with_tool(() => {
+    write_set(4, ["FeHgfqhsJiLkjuln", "GfIhgritKjMlkvdo", "HgJihsjuLkNplnep", "IhKjitkvMlFedofq"])
+    arguments = "{shots} -o new.ppm -m new.pgm --threshold 90:4,130:12"
+    expect_refusal("{arguments} --max-moved 44", 3, "too much moved: 4 of 9")
+    expect run_command("{arguments} --max-moved 45").exit_code == 0
+  })
+}
+
+test "a limit of 0 accepts a still set, and one of 100 a set that all moved" with scenarios {
+  with_tool(() => {
+    write_set(4, ["FeHgfqhsJiLkjuln", "GfIhgritKjMlkvdo", "HgJihsjuLkNdlnep", "IhKjitkvMlFedofq"])
+    expect run_command("{command} --threshold 0 --max-moved 0")
+      == CommandResult { stdout: "4x4, threshold 0: 0 pixels estimated because of movement\n" }
+
+    write_file("c", "P5 4 4 255 HgJihsvuLkNdlnep")
+    expect run_command("{command} --threshold 2 --max-moved 100")
+      == CommandResult { stdout: "4x4, threshold 2: 9 pixels estimated because of movement\n" }
+  })
+}
+
+test "a copy is refused ahead of movement, and gets no map" with scenarios {
+  with_tool(() => {
+    write_set(4, ["FeHgfqhsJiLkjuln", "GfIhgritKjMlkvdo", "HgJihsjuLkNdlnep", "GfIhgritKjMlkvdo"])
+    arguments = "{shots} -o new.ppm -m new.pgm --threshold 0 --max-moved 10"
+    expect_refusal(arguments, 1, "shot 1,0 and shot 1,1 have the same samples")
+    expect read_file("new.ppm") is none and read_file("new.pgm") is none
+  })
+}
+
+test "so is a bad shot, a bad output or a missing threshold" with scenarios {
+  damage = each(Damage.all)
+  arguments = "{shots} -m new.pgm --max-moved 0"
+  with_tool(() => {
+    expect_refusal("{arguments} -t 0 -o no/photo", 1, `"no/photo": no such file or folder`)
+    expect_refusal("{arguments} -t 0 -o a", 1, "shot 0,0 and the photo are the same file")
+    write_file("d", damage.file)
+    expect_refusal("{arguments} -t 0 -o photo", 1, "\"d\": {damage.reason}")
+    write_twelve_bit_shots(65_535)
+    expect_refusal("{arguments} -o photo", 2, needs_threshold)
+    expect read_file("new.pgm") is none
+  })
+}
+
+test "so are outputs that only the disk knows to have one name" with scenarios {
+  (photo, map) = each(("new", "NEW"), ("é", "É"), ("é", "e\u{301}"))
+  var results = List<CommandResult>()
+  for limit in ["", "--max-moved 0"] {
+    with_tool(() => {
+      main_host().edit_disk((edit disk) => { disk.ignores_case = true })
+      results.push(run_command("{shots} -o {photo} -m {map} -t 0 {limit}"))
+    })
+  }
+
+  expect results[0].exit_code == 1 and results[1] == results[0]
+}
+
+test "a bad limit exits with 2, as does one with --measure" with scenarios {
+  with_tool(() => {
+    for bad in ["101", "-1", "1.5", "5%", "1e1", "half", "", "99999999999999999999"] {
+      result = run_command("{command} --max-moved={bad}")
+      expect result.exit_code == 2 and result.stdout == "" and result.stderr.contains("--max-moved")
+    }
+
+    message = "--max-moved can't be used with --measure (see --help)"
+    for limit in [0, 50, 100] {
+      expect_refusal("{measuring} --max-moved {limit}", 2, message)
+    }
+  })
+}
+
+test "the help has the limit and its exit code" with scenarios {
+  with_tool(() => {
+    help = run_command("--help").stdout
+    expect help.contains("--max-moved P") and help.contains("exit with 3")
+  })
+}
