@@ -193,3 +193,37 @@ test "a set of a flat color is refused" {
   expect shoot.copy_refusal() == "shot 0,0 and shot 1,0 have the same samples"
   expect_as_the_model(shoot)
 }
+
+test "a set is refused for movement just if it's over the limit, and keeps its map" (
+  width: Side,
+  height: Side,
+  seed: u32,
+) {
+  var rng = random.new(seed)
+  shoot = model.shoot(width, height, "rggb", (_, _, _, _) => u16(rng.below(1001)))
+  threshold = u16(500 + rng.below(501))
+  expected = shoot.combined(threshold)
+  save(shoot)
+
+  // Try the limits on each side of the line, and any other.
+  var enough = 0
+  while expected.movement_refusal(enough) is not none { enough += 1 }
+  for limit in [max(enough - 1, 0), enough, rng.below(101)] {
+    if expected.movement_refusal(limit) is some((moving, covered)) {
+      expect run_in_bands(threshold, limit) fails TooMuchMoved {
+        moving,
+        covered,
+        is_map_saved: true,
+      }
+
+      expect io.list_names(".") == names + ["map"]
+    } else {
+      expect run_in_bands(threshold, limit).moving == expected.map.count(gray => gray == 255)
+      expect io.read("photo") == image_file("P6", width, height, 1000, expected.photo)
+    }
+
+    expect io.read("map") == concat(["P5\n{width} {height}\n255\n", expected.map])
+    io.remove("photo")
+    io.remove("map")
+  }
+}

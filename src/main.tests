@@ -701,3 +701,37 @@ test "the help has the limit and its exit code" with scenarios {
     expect help.contains("--max-moved P") and help.contains("exit with 3")
   })
 }
+
+const over_limit = "--threshold 2 --max-moved 99"
+
+test "whatever fails, a set that's over its limit replaces nothing, and its message is true"
+    with scenarios {
+  map = each("map", "new.pgm")
+  with_tool(() => {
+    var result = CommandResult {}
+    simulate(() => {
+      result = run_command("{shots} -o photo -m {map} {over_limit}")
+    })
+
+    expect read_file("photo") == "old photo" and read_file("map") == "old map"
+    is_saved = read_file_bytes("new.pgm") == concat(["P5\n2 2\n255\n", [128, 128, 128, 255]])
+    expect is_saved or read_file_bytes("new.pgm") is none
+    expect result.exit_code != 0 and result.stdout == ""
+    if result.exit_code == 3 {
+      expect is_saved == (map == "new.pgm")
+      if Stderr.write.calls.any(call => call.result is some(:failed(_))) {
+        expect result.stderr == ""
+      } else {
+        expect result.stderr.contains(map_not_saved) == not is_saved
+      }
+    }
+  })
+}
+
+test "a run that's over its limit never replaces the map of one that runs beside it"
+    with scenarios {
+  accepted = "{shots} -o {each("photo", "other")} -m new.pgm"
+  refused = "{shots} -o photo -m new.pgm {over_limit}"
+  (first, second) = if each(true, false) { (accepted, refused) } else { (refused, accepted) }
+  with_tool(() => scenarios.check_concurrent(first, second, busy: ["busy"]))
+}

@@ -163,6 +163,13 @@ pub fn Shoot.copy_refusal(self) -> Text? {
   none
 }
 
+// The numbers of white and of covered pixels, if more than `percent`% of the covered ones are
+// white.
+pub fn Output.movement_refusal(self, percent: Int) -> (Int, Int)? {
+  (white, black) = (@map.count(gray => gray == 255), @map.count(gray => gray == 0))
+  if white * (100 - percent) > black * percent { (white, white + black) } else { none }
+}
+
 // The samples as a PGM or PPM file has them.
 pub fn packed(samples: [u16], is_wide: Bool) -> List<u8> {
   var bytes = List<u8>()

@@ -2,7 +2,7 @@
 """Combines four 151-megapixel shots that arrive through pipes, and checks every still pixel.
 
 The same shots in files, which are shared among the cores, have to give the same photo and map, and
-so does a curve that's measured from them.
+so does a curve that's measured from them. With no movement allowed, they give just that map.
 """
 import hashlib
 import os
@@ -12,7 +12,7 @@ import threading
 import time
 
 from plain import measured_curve, option_for
-from pnm import NAMES, SHIFTS, channel_at, combine, header, measuring, pack
+from pnm import NAMES, SHIFTS, channel_at, combine, command, header, measuring, pack
 
 WIDTH, HEIGHT, MAX_VALUE = 14204, 10652, 16383
 PERIOD = 14  # The scene repeats after this many rows, so that it's quick to make.
@@ -92,3 +92,8 @@ assert measure() == curve + "\n"
 # In the row that moved, every point's greens are far apart or equal, whichever threshold is used.
 by_curve = combine("--threshold", curve).replace("curve", "327")
 assert (by_curve, take_digest("photo.ppm"), take_digest("map.pgm")) == from_pipes
+
+refused = subprocess.run(command("--max-moved", "0"), capture_output=True, text=True)
+message = f"sensor-shift: too much moved: {3 * (WIDTH - 1):,} of {(WIDTH - 1) * (HEIGHT - 1):,}\n"
+assert (refused.returncode, refused.stdout, refused.stderr) == (3, "", message)
+assert take_digest("map.pgm") == from_pipes[2] and sorted(os.listdir()) == sorted(NAMES)
