@@ -39,6 +39,18 @@ pub NeedsThreshold is Shown {
 
 const same_outputs = SameFile { first: "the photo", second: "the map" }
 
+// Whether the shots have this header, and writing their rows found this many moving pixels.
+spec fn was_counted(moving: Int, header: Header) -> Bool {
+  (any shot_set.shared_header(_) returned shared { shared == header })
+    and any write_rows(_, _, _) returned found { found.moving == moving }
+}
+
+spec fn was_within(limit: Percent?) -> Bool {
+  any shot_set.shared_header(_) returned header {
+    any write_rows(_, _, _) returned found { not movement.is_too_much(found.moving, header, limit) }
+  }
+}
+
 pub fn run(request: Request, band_pixels: Int = combine.least_band_pixels) -> Summary {
   require band_pixels > 0
 
@@ -51,6 +63,26 @@ pub fn run(request: Request, band_pixels: Int = combine.least_band_pixels) -> Su
   // Nor if two shots were found to be twins.
   claim before Draft.commit(_) {
     any write_rows(_, _, _) returned found { found.twins.is_empty() }
+  }
+
+  // A set that's accepted is within its limit.
+  claim if succeeds {
+    was_counted(result.moving, result.header)
+      and not movement.is_too_much(result.moving, result.header, request.max_moved)
+  }
+
+  // One that's refused for movement is over its limit, has no copy and is given its own numbers.
+  claim if fails TooMuchMoved { moving, covered, .. } {
+    twins.check_none returned _ and any shot_set.shared_header(_) returned header {
+      was_counted(moving, header)
+        and covered == (header.width - 1) * (header.height - 1)
+        and movement.is_too_much(moving, header, request.max_moved)
+    }
+  }
+
+  // One that's over its limit saves at most one file, and only where it found none.
+  claim before Draft.commit(_) {
+    was_within(request.max_moved) or (Draft.commit never called and last io.exists returned false)
   }
 
   check_separate_files(request)
@@ -67,6 +99,13 @@ pub fn run(request: Request, band_pixels: Int = combine.least_band_pixels) -> Su
       // Both files have to be on the disk before either replaces an old one, or a full disk could
       // leave a new photo beside an old map.
       claim before Draft.commit(_) { Disk.sync(map.file()) returned :done }
+
+      // A set that's over its limit gets no photo.
+      claim before Draft.commit(_) {
+        any write_rows(_, _, _) returned found {
+          not movement.is_too_much(found.moving, header, request.max_moved)
+        }
+      }
 
       found = write_rows(Images.begin(job, photo, map), edit shots, band_pixels) catch e {
         // A shot that's being overwritten can look damaged or busy.

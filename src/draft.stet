@@ -80,6 +80,11 @@ pub fn Draft.commit(self) {
 // Commits the draft unless its file already exists, and returns whether it did. No other run can
 // make that file in between, as a file has only one draft at a time.
 pub fn Draft.commit_if_new(self) -> Bool {
+  claim before Draft.commit(_) { io.exists(@path) returned false }
+  claim if succeeds {
+    result == (Draft.commit returned _) and result == (io.exists(@path) returned false)
+  }
+
   if io.exists(@path) { return false }
   @commit()
   true

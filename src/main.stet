@@ -62,6 +62,11 @@ claim before Images.begin(job, _, _) {
   }
 }
 
+// A set is held to the limit that the user gave, or to none.
+claim before develop.run(request, _) {
+  any cli.read<Options>(_, _, _, _, _) returned options { request.max_moved == options.max_moved }
+}
+
 // A run with --measure changes no file.
 claim never uses files except [files.read, develop.run]
 

@@ -18,5 +18,13 @@ pub TooMuchMoved is Shown {
 pub fn covered_points(header: Header) -> Int { (header.width - 1) * (header.height - 1) }
 
 pub fn is_too_much(moving: Int, header: Header, limit: Percent?) -> Bool {
+  claim result
+    == (limit is some(percent)
+      and 100 * moving > percent * (header.width - 1) * (header.height - 1))
+
+  // A still set is never refused, nor any at 100%. Below that, one that all moved never passes.
+  claim if moving == 0 or (limit == 100 and moving <= covered_points(header)) { not result }
+  claim if limit is some(0..=99) and moving == covered_points(header) { result }
+
   limit is some(percent) and 100 * i128(moving) > i128(percent) * covered_points(header)
 }
