@@ -40,5 +40,6 @@
 - The top row and the left column are gray in the map even beside movement, and aren't in the printed count.
 - An estimate at a border mirrors the shot across it.
 - The outputs have to be ordinary files. Both are written in full, and then the photo replaces its old file, and then the map. A disk error between those two steps can leave the new photo beside the old map, as a crash can.
+- Just before the photo is replaced, a run is refused if either output can't be, such as a colleague's file in a folder where only its owner may remove it. If neither can, the photo is named. That comes after every other refusal, so a set in which too much moved still exits with 3.
 - A run is refused as busy while another is writing one of its outputs.
 - An output is written under a hidden name beside its file. When the shots are ordinary files, that takes its full size on the disk from the start. A run that's killed leaves it there until the next run with that output, which is refused if it can't remove it. So a shot or an output whose file has such a name, as in `.photo.ppm.0123456789abcdef.saving~`, is refused, or it could be removed too.

@@ -100,6 +100,9 @@ pub fn run(request: Request, band_pixels: Int = combine.least_band_pixels) -> Su
       // leave a new photo beside an old map.
       claim before Draft.commit(_) { Disk.sync(map.file()) returned :done }
 
+      // Nor may the map be one that can't be replaced.
+      claim before Draft.commit(_) { Draft.check_replaceable(map) returned _ }
+
       // A set that's over its limit gets no photo.
       claim before Draft.commit(_) {
         any write_rows(_, _, _) returned found {
@@ -118,7 +121,11 @@ pub fn run(request: Request, band_pixels: Int = combine.least_band_pixels) -> Su
       moving = found.moving
       is_refused = movement.is_too_much(moving, header, request.max_moved)
       map.sync()
-      if not is_refused { photo.commit() }
+      if not is_refused {
+        photo.check_replaceable()
+        map.check_replaceable()
+        photo.commit()
+      }
     })
 
     if is_refused {

@@ -3,9 +3,10 @@
 import file_changes
 import file_details
 import io
-import system { FileId }
+import system { FileId, FileName }
 
-pub type Draft { id: FileId, path: Path }
+// `name` is the file's name in `folder`.
+pub type Draft { id: FileId, path: Path, folder: FileId, name: FileName }
 
 pub spec fn Draft.file(self) -> FileId { @id }
 
@@ -46,7 +47,7 @@ pub fn with_draft<E>(path: Path, fill: fn(Draft) fails E | io.Error) {
   }
 
   _removal = Removal { draft: file.id() }
-  fill(Draft { id: file.id(), path: target })
+  fill(Draft { id: file.id(), path: target, folder: folder.id(), name })
 }
 
 // Sets aside the disk space, which makes the writes quicker. It's only an optimization: on a disk
@@ -63,6 +64,35 @@ pub fn Draft.write_at(self, at: Size, bytes: [u8]) {
 
 pub fn Draft.sync(self) {
   if Disk.sync(@id, true) is :failed(reason) { fail io.error(@path, reason) }
+}
+
+// Fails if the system would now refuse to give the draft its file's name, and changes nothing. A
+// file that may be written can't always be replaced, as in a folder where only its owner may.
+pub fn Draft.check_replaceable(self) {
+  if FileControl.check_write_access_in(@folder, @name.bytes, false) is :failed(reason) {
+    fail io.error(@path, reason)
+  }
+
+  earlier = io.stat(@path) else return
+  if earlier.kind == :folder { fail io.error(@path, :is_folder) }
+  if @is_file_protected() { fail io.error(@path, :denied) }
+  if @is_file_mounted() { fail io.error(@path, :busy) }
+}
+
+// Owners and modes don't settle this, so ask the system to remove the file as a folder. That can't
+// succeed, but Linux first applies the same rules as for a rename, and says EPERM if they forbid
+// it. Another denial may be a sandbox's, which is only about folders.
+fn Draft.is_file_protected(self) -> Bool {
+  FileInfo.forget_causes()
+  FileControl.remove_folder_in(@folder, @name.bytes) is :failed(:denied)
+    and FileInfo.take_cause(:denied)?.name() == "EPERM"
+}
+
+// Whether the file is a mount of its own, as one that's lent to a container is.
+fn Draft.is_file_mounted(self) -> Bool {
+  file = io.open(@path) catch io.Error { reason: :denied | :missing, .. } { return false }
+  (FileInfo.id_of(file.handle), FileInfo.id_of(@id)) is (:ok(earlier), :ok(draft))
+    and earlier.mount != draft.mount
 }
 
 // Syncs the draft, and gives it the file's name.

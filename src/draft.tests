@@ -1,4 +1,5 @@
 import system { FakeDisk }
+import unix { FileIdentity, SystemError }
 
 with Fs, Disk, FileInfo, FileControl = FakeDisk.new()
 
@@ -85,6 +86,39 @@ test "a folder's name is refused" {
   io.make_folders("photos")
   expect save("photos", "new") fails io.Error { path: "photos", reason: :is_folder, .. }
   expect save("new/", "new") fails io.Error { path: "new/", reason: :invalid, .. }
+}
+
+test "asking whether a file can be replaced changes nothing" {
+  has_file = each(true, false)
+  if has_file { io.save("out", "old") }
+  with_draft("out", draft => draft.check_replaceable())
+  expect io.list_names(".") == if has_file { ["out"] } else { [] }
+  if has_file { expect io.read_text("out") == "old" }
+}
+
+test "a protected file can't be replaced, but one in a sandbox that keeps folders can" {
+  io.save("out", "old")
+  (not_permitted, no_access) = (SystemError { number: 1 }, SystemError { number: 13 })
+  with_draft("out", draft => {
+    FileControl.remove_folder_in.answer_next(:failed(:denied))
+    FileInfo.take_cause.answer_next(not_permitted)
+    expect draft.check_replaceable() fails io.Error { path: "out", reason: :denied, .. }
+
+    FileControl.remove_folder_in.answer_next(:failed(:denied))
+    FileInfo.take_cause.answer_next(no_access)
+    draft.check_replaceable()
+  })
+}
+
+test "a file that's a mount of its own can't be replaced" {
+  io.save("out", "old")
+  with_draft("out", draft => {
+    for mount in [1, 2] {
+      FileInfo.id_of.answer_next(:ok(FileIdentity { mount, created: none }))
+    }
+
+    expect draft.check_replaceable() fails io.Error { path: "out", reason: :busy, .. }
+  })
 }
 
 test "a file has one draft at a time" {
