@@ -735,3 +735,18 @@ test "a run that's over its limit never replaces the map of one that runs beside
   (first, second) = if each(true, false) { (accepted, refused) } else { (refused, accepted) }
   with_tool(() => scenarios.check_concurrent(first, second, busy: ["busy"]))
 }
+
+const photo_warning = "the photo may have been saved"
+const map_warning = "the map may have been saved"
+
+test "if the map's rename or the last sync fails, the message says what may have been saved"
+    with scenarios {
+  fault = each("error(Disk.publish, 2, failed(full))", "error(Disk.sync_yielding, 2, failed(full))")
+  with_tool(() => {
+    result = simulate(replay: fault, () => run_command(command))
+    stderr = "sensor-shift: \"map\": the disk is full ({photo_warning}, and {map_warning})\n"
+    expect result == CommandResult { exit_code: 1, stderr }
+    expect read_file("photo") != "old photo"
+    expect (read_file("map") == "old map") == fault.contains("publish")
+  })
+}
