@@ -750,3 +750,48 @@ test "if the map's rename or the last sync fails, the message says what may have
     expect (read_file("map") == "old map") == fault.contains("publish")
   })
 }
+
+// The ways in which a run puts files in place. The last is on a disk that ignores case.
+table Ending | photo: Str | map: Str  | options: Str {
+  replacing  | "photo"    | "map"     | ""
+  making     | "new.ppm"  | "new.pgm" | ""
+  moved      | "photo"    | "new.pgm" | "--threshold 2 --max-moved 99"
+  one_name   | "é"        | "É"       | ""
+}
+
+// If the run exits with 1, it has to warn of each output that changed, and of none if it never
+// tried to put one in place.
+fn expect_true_warnings(ending: Ending, run: fn(Str) -> CommandResult) {
+  main_host().edit_disk((edit disk) => { disk.ignores_case = ending == :one_name })
+  (old_photo, old_map) = (read_file_bytes(ending.photo), read_file_bytes(ending.map))
+  result = run("{shots} -o {ending.photo} -m {ending.map} {ending.options}")
+  if Stderr.write.calls.any(call => call.result is some(:failed(_))) { return }
+
+  (of_photo, of_map) = (result.stderr.contains(photo_warning), result.stderr.contains(map_warning))
+  if result.exit_code != 1 or Disk.publish.calls.is_empty() {
+    expect not of_photo and not of_map
+  } else {
+    expect of_photo or read_file_bytes(ending.photo) == old_photo
+    expect of_map or read_file_bytes(ending.map) == old_map or ending == :one_name
+    expect not of_photo or ending != :moved
+  }
+}
+
+test "whatever fails, a run that exits with 1 says which outputs may have changed" with scenarios {
+  ending = each(Ending.all)
+  with_tool(() => expect_true_warnings(ending, arguments => simulate(() => run_command(arguments))))
+}
+
+test "so does one in which any one call to the disk fails" with scenarios {
+  (ending, passing) = (each(Ending.all), each(0..=most_operations))
+  with_tool(() => expect_true_warnings(ending, arguments => {
+    main_host().edit_disk((edit disk) => { disk.failing_calls = [passing] })
+    result = run_command(arguments)
+    main_host().edit_disk((edit disk) => {
+      if passing == most_operations { expect not disk.failing_calls.is_empty() }
+      disk.failing_calls = []
+    })
+
+    result
+  }))
+}
