@@ -9,7 +9,7 @@
 3. Color is estimated only at or beside a pixel whose greens differ by more than the threshold, and at the edges that some shot didn't cover. There it always is, and from one shot alone. With a curve, the threshold is its value at the smaller of the two greens.
 4. The map shows exactly the pixels that were estimated.
 5. A set with a missing or repeated shift is refused, and a full set is accepted in any order, unless rule 7, 8 or 12 refuses it.
-6. A run never harms my shots, and one that's refused leaves my earlier photo and map as they were.
+6. A run never harms my shots, and one that's refused leaves my earlier photo and map as they were. If a disk error prevents that, its message says which may have been saved.
 7. A set is refused as having a copy if and only if it has no other fault and two of its shots agree in every sample, however many cores are used.
 8. Shots with a maximum of 65535 are never combined with a threshold that I didn't give.
 9. A refusal under rule 7 or 8 leaves no new file.
@@ -25,7 +25,7 @@
 - Of several faults in the shots' rows, the one nearest the top is reported, however many cores are used.
 - A copy is known only after the last row, so an output that can't be written is reported ahead of it, as is any other fault in a shot.
 - Of several copies, the message names the first shot that has a twin, and then its first twin, in the order 0,0 1,0 0,1 1,1.
-- One file given for two shifts is refused as the same file, even through a link. So are outputs that are a shot or each other. If only the disk knows that a new photo's name is also the map's, as when it ignores case, the run is refused as busy, or else that photo is kept and no map is written. If too much moved as well, it's the map that's kept.
+- One file given for two shifts is refused as the same file, even through a link. So are outputs that are a shot or each other. If only the disk knows that a new photo's name is also the map's, as when it ignores case, the run is refused as busy, or else that photo is kept and no map is written. If too much moved as well, it's the map that's kept. The message says that the kept one may have been saved.
 - Pipes are read side by side, so one writer that fills them one after another waits forever.
 - If the summary line can't be printed, the exit code is 101, though both outputs are saved. It's 101 too if a measured curve can't be printed.
 - The default threshold is rounded down.
@@ -40,6 +40,7 @@
 - The top row and the left column are gray in the map even beside movement, and aren't in the printed count.
 - An estimate at a border mirrors the shot across it.
 - The outputs have to be ordinary files. Both are written in full, and then the photo replaces its old file, and then the map. A disk error between those two steps can leave the new photo beside the old map, as a crash can.
+- An output "may have been saved" once the run has tried to rename it into place, even if the system said that the rename failed, as a network disk can say so wrongly.
 - Just before the photo is replaced, a run is refused if either output can't be, such as a colleague's file in a folder where only its owner may remove it. If neither can, the photo is named. That comes after every other refusal, so a set in which too much moved still exits with 3.
 - A run is refused as busy while another is writing one of its outputs.
 - An output is written under a hidden name beside its file. When the shots are ordinary files, that takes its full size on the disk from the start. A run that's killed leaves it there until the next run with that output, which is refused if it can't remove it. So a shot or an output whose file has such a name, as in `.photo.ppm.0123456789abcdef.saving~`, is refused, or it could be removed too.

@@ -37,6 +37,18 @@ pub NeedsThreshold is Shown {
   }
 }
 
+// A run failed after it had tried to put the photo in place, or the map, or both.
+pub data MaybeSaved { cause: Text, photo: Bool, map: Bool } where photo or map
+
+pub MaybeSaved is Shown {
+  fn text(self) -> Text {
+    var warnings = List<Text>()
+    if @photo { warnings.push("the photo may have been saved") }
+    if @map { warnings.push("the map may have been saved") }
+    "{@cause} ({warnings.join(", and ")})"
+  }
+}
+
 const same_outputs = SameFile { first: "the photo", second: "the map" }
 
 // Whether the shots have this header, and writing their rows found this many moving pixels.
@@ -55,13 +67,13 @@ pub fn run(request: Request, band_pixels: Int = combine.least_band_pixels) -> Su
   require band_pixels > 0
 
   // No old output is replaced until the names have been checked and all the rows are written.
-  claim before Draft.commit(_) {
+  claim before Draft.commit(_, _) {
     check_separate_files returned _
       and (Images.write_in_bands returned _ or Images.write_in_order returned _)
   }
 
   // Nor if two shots were found to be twins.
-  claim before Draft.commit(_) {
+  claim before Draft.commit(_, _) {
     any write_rows(_, _, _) returned found { found.twins.is_empty() }
   }
 
@@ -81,9 +93,12 @@ pub fn run(request: Request, band_pixels: Int = combine.least_band_pixels) -> Su
   }
 
   // One that's over its limit saves at most one file, and only where it found none.
-  claim before Draft.commit(_) {
+  claim before Draft.commit(_, _) {
     was_within(request.max_moved) or (Draft.commit never called and last io.exists returned false)
   }
+
+  // Any other failure warns that an output may have been saved just if one may have.
+  claim if fails and not fails TooMuchMoved { (fails MaybeSaved) == (Disk.publish called) }
 
   check_separate_files(request)
 
@@ -93,18 +108,18 @@ pub fn run(request: Request, band_pixels: Int = combine.least_band_pixels) -> Su
   job = combine.Job { header, pattern: request.pattern, threshold }
 
   // The map's draft is held until both outputs are in place, so no other run can come between them.
-  var moving = 0, is_refused = false
+  var moving = 0, is_refused = false, is_photo_tried = false, is_map_tried = false
   with_draft(request.map, map => {
     with_draft(request.photo, photo => {
       // Both files have to be on the disk before either replaces an old one, or a full disk could
       // leave a new photo beside an old map.
-      claim before Draft.commit(_) { Disk.sync(map.file()) returned :done }
+      claim before Draft.commit(_, _) { Disk.sync(map.file()) returned :done }
 
       // Nor may the map be one that can't be replaced.
-      claim before Draft.commit(_) { Draft.check_replaceable(map) returned _ }
+      claim before Draft.commit(_, _) { Draft.check_replaceable(map) returned _ }
 
       // A set that's over its limit gets no photo.
-      claim before Draft.commit(_) {
+      claim before Draft.commit(_, _) {
         any write_rows(_, _, _) returned found {
           not movement.is_too_much(found.moving, header, request.max_moved)
         }
@@ -124,20 +139,23 @@ pub fn run(request: Request, band_pixels: Int = combine.least_band_pixels) -> Su
       if not is_refused {
         photo.check_replaceable()
         map.check_replaceable()
-        photo.commit()
+        photo.commit(edit is_photo_tried)
       }
     })
 
     if is_refused {
       // Like any refusal, this leaves an earlier map as it was.
-      is_map_saved = map.commit_if_new()
+      is_map_saved = map.commit_if_new(edit is_map_tried)
       check_separate_outputs(request)
       fail TooMuchMoved { moving, covered: movement.covered_points(header), is_map_saved }
     }
 
     check_separate_outputs(request)
-    map.commit()
-  })
+    map.commit(edit is_map_tried)
+  }) catch e {
+    if e is TooMuchMoved(_) or not (is_photo_tried or is_map_tried) { fail e }
+    fail MaybeSaved { cause: "{e}", photo: is_photo_tried, map: is_map_tried }
+  }
 
   Summary { header, threshold, moving }
 }

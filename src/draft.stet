@@ -28,8 +28,7 @@ unique type Removal { draft: FileId } cleanup Disk.unlink(draft)
 // permissions and refusals are those of `io.save_with`, except that a file has only one draft at a
 // time. So this fails with `busy` while another run is writing that file.
 pub fn with_draft<E>(path: Path, fill: fn(Draft) fails E | io.Error) {
-  // Only an ordinary save knows all the places that can't be saved to, so begin one and give it up.
-  file_changes.save_by_writer(path, (edit _) => fail Abandoned {}) catch Abandoned(_) {}
+  check_savable(path)
 
   // The user gave this path in full, so its links are the user's own.
   target = file_details.resolve_link(path)
@@ -48,6 +47,13 @@ pub fn with_draft<E>(path: Path, fill: fn(Draft) fails E | io.Error) {
 
   _removal = Removal { draft: file.id() }
   fill(Draft { id: file.id(), path: target, folder: folder.id(), name })
+}
+
+// Only an ordinary save knows all the places that can't be saved to, so begin one and give it up.
+fn check_savable(path: Path) {
+  claim Disk.publish never called
+
+  file_changes.save_by_writer(path, (edit _) => fail Abandoned {}) catch Abandoned(_) {}
 }
 
 // Sets aside the disk space, which makes the writes quicker. It's only an optimization: on a disk
@@ -95,11 +101,14 @@ fn Draft.is_file_mounted(self) -> Bool {
     and earlier.mount != draft.mount
 }
 
-// Syncs the draft, and gives it the file's name.
-pub fn Draft.commit(self) {
+// Syncs the draft, and gives it the file's name. It sets `is_tried` as it gets to that step, since
+// from there on the file may have changed even if this fails.
+pub fn Draft.commit(self, edit is_tried: Bool) {
   claim before Disk.publish(file, _, _) { Disk.sync(file) returned :done }
+  claim is_tried == (old is_tried or Disk.publish called)
 
   @sync()
+  is_tried = true
   match Disk.publish(@id, false, true) {
     :done => io.sync_parent(@path)
     :failed(reason) => fail io.error(@path, reason)
@@ -109,14 +118,15 @@ pub fn Draft.commit(self) {
 
 // Commits the draft unless its file already exists, and returns whether it did. No other run can
 // make that file in between, as a file has only one draft at a time.
-pub fn Draft.commit_if_new(self) -> Bool {
-  claim before Draft.commit(_) { io.exists(@path) returned false }
+pub fn Draft.commit_if_new(self, edit is_tried: Bool) -> Bool {
+  claim before Draft.commit(_, _) { io.exists(@path) returned false }
+  claim is_tried == (old is_tried or Disk.publish called)
   claim if succeeds {
     result == (Draft.commit returned _) and result == (io.exists(@path) returned false)
   }
 
   if io.exists(@path) { return false }
-  @commit()
+  @commit(edit is_tried)
   true
 }
 

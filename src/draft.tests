@@ -8,12 +8,18 @@ fn Section.add(edit self, bytes: [u8]) {
   @advance(bytes.size)
 }
 
+fn commit(draft: Draft) {
+  var is_tried = false
+  draft.commit(edit is_tried)
+  expect is_tried
+}
+
 fn save(path: Path, bytes: [u8]) {
   with_draft(path, draft => {
     var section = draft.section(0, 4, bytes.size)
     section.add(bytes)
     section.finish()
-    draft.commit()
+    commit(draft)
   })
 }
 
@@ -28,7 +34,7 @@ test "sections hold what was added, whatever its pieces and the chunks' size" (
     later.finish()
     earlier.add("abc")
     earlier.finish()
-    draft.commit()
+    commit(draft)
   })
 
   expect io.read("out") == concat(["abc", pieces.flatten()])
@@ -56,7 +62,9 @@ test "a draft can be committed only if its file is new, even through a link" {
   for contents in ["first", "second"] {
     with_draft(path, draft => {
       draft.write_at(0, contents)
-      expect draft.commit_if_new() == (contents == "first")
+      var is_tried = false
+      expect draft.commit_if_new(edit is_tried) == (contents == "first")
+      expect is_tried == (contents == "first")
     })
 
     expect io.read_text("out") == "first" and io.list_names(".") == ["link", "out"]
@@ -125,7 +133,7 @@ test "a file has one draft at a time" {
   with_draft("out", draft => {
     expect save("out", "second") fails io.Error { path: "out", reason: :busy, .. }
     draft.write_at(0, "first")
-    draft.commit()
+    commit(draft)
   })
 
   expect io.read_text("out") == "first"

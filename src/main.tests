@@ -678,7 +678,10 @@ test "so are outputs that only the disk knows to have one name" with scenarios {
     })
   }
 
-  expect results[0].exit_code == 1 and results[1] == results[0]
+  // Unless the run was refused as busy, it has saved one output, and says which.
+  expect results[0].exit_code == 1
+  stderr = results[0].stderr.replace(photo_warning, map_warning)
+  expect results[1] == CommandResult { ..results[0], stderr }
 }
 
 test "a bad limit exits with 2, as does one with --measure" with scenarios {
@@ -741,13 +744,17 @@ const map_warning = "the map may have been saved"
 
 test "if the map's rename or the last sync fails, the message says what may have been saved"
     with scenarios {
-  fault = each("error(Disk.publish, 2, failed(full))", "error(Disk.sync_yielding, 2, failed(full))")
+  (fault, reason) = each(
+    ("error(Disk.publish, 2, failed(full))", "the disk is full"),
+    ("error(Disk.sync_yielding, 2, failed(other))", "the system reported an error"),
+  )
   with_tool(() => {
     result = simulate(replay: fault, () => run_command(command))
-    stderr = "sensor-shift: \"map\": the disk is full ({photo_warning}, and {map_warning})\n"
+    stderr = "sensor-shift: \"map\": {reason} ({photo_warning}, and {map_warning})\n"
     expect result == CommandResult { exit_code: 1, stderr }
-    expect read_file("photo") != "old photo"
-    expect (read_file("map") == "old map") == fault.contains("publish")
+
+    // A simulation cuts the power after a failed sync, which undoes the map's rename.
+    expect read_file("photo") != "old photo" and read_file("map") == "old map"
   })
 }
 
