@@ -574,9 +574,9 @@ test "whenever a shot is overwritten, one version of it is measured, or none" wi
   })
 }
 
-fn write_set(side: Int, samples: [Str]) {
+fn write_set(side: Int, samples: [Str], max_value: Int = 255) {
   for number, name in ["a", "b", "c", "d"] {
-    write_file(name, "P5 {side} {side} 255 {samples[number]}")
+    write_file(name, "P5 {side} {side} {max_value} {samples[number]}")
   }
 }
 
@@ -801,4 +801,69 @@ test "so does one in which any one call to the disk fails" with scenarios {
 
     result
   }))
+}
+
+// A cloth with 3-pixel checks, which lies 2 pixels aside in the shots whose numbers are given.
+fn write_checked_cloth(slipped: [Int]) {
+  shoot = model.shoot(100, 100, "rggb", (number, x, y, _) => {
+    aside = if slipped.has(number) { 2 } else { 0 }
+    u16(number + if ((x + aside) / 3 + y / 3) % 2 == 0 { 500 } else { 2500 })
+  })
+
+  write_shots(shoot, 4095)
+}
+
+fn not_still(max_value: Int) -> Text {
+  "the set is not still enough to measure: its noise is over half of its maximum of {max_value}"
+}
+
+test "a cloth that slipped isn't measured" with scenarios {
+  with_tool(() => {
+    write_checked_cloth([2, 3])
+    expect_refusal(measuring, 3, not_still(4095))
+  })
+}
+
+test "noise of exactly half the maximum is measured, whatever the flicker" with scenarios {
+  with_tool(() => {
+    samples = ["abcd", "efgh", "iukl", "mnop"]
+    write_set(2, samples, 240)
+    expect run_command(measuring) == CommandResult { stdout: "103:120\n" }
+    expect run_command("{measuring} --flicker 100") == CommandResult { stdout: "103:223\n" }
+
+    write_set(2, samples, 239)
+    expect_refusal(measuring, 3, not_still(239))
+  })
+}
+
+test "one wide difference doesn't make a group noisy" with scenarios {
+  with_tool(() => {
+    for (name, samples) in [
+      ("a", "aaaaaada"),
+      ("b", "bbbbAbdb"),
+      ("c", "c~cfcccc"),
+      ("d", "dedddddd"),
+    ] {
+      write_file(name, "P5 4 2 255 {samples}")
+    }
+
+    expect run_command(measuring) == CommandResult { stdout: "100:24\n" }
+  })
+}
+
+test "a copy is refused ahead of a set that's not still enough" with scenarios {
+  with_tool(() => {
+    write_set(2, ["abcd", "efAh", "i~kl", "abcd"])
+    expect_refusal(measuring, 1, "shot 0,0 and shot 1,1 have the same samples")
+  })
+}
+
+test "a curve that's too loose to be measured can still be given" with scenarios {
+  with_tool(() => {
+    write_set(2, ["abcd", "efAh", "i~kl", "mnop"])
+    expect_refusal(measuring, 3, not_still(255))
+    expect_refusal("{command} --max-moved 0", 3, "too much moved: 1 of 1 {map_not_saved}")
+    expect run_command("{command} --threshold 65:496 --max-moved 0")
+      == CommandResult { stdout: "2x2, threshold curve: 0 pixels estimated because of movement\n" }
+  })
 }
