@@ -5,7 +5,7 @@ import server/scenarios {
   CommandResult, main_host, read_file, read_file_bytes, run_command, write_file,
 }
 import sim
-import ./model { Shoot, image_file }
+import ./model { Shoot, image_file, not_still }
 
 const shots = "--shot 0,0 a --shot 1,0 b --shot 0,1 c --shot 1,1 d"
 const command = "{shots} --out photo --map map"
@@ -811,10 +811,6 @@ fn write_checked_cloth(slipped: [Int]) {
   })
 
   write_shots(shoot, 4095)
-}
-
-fn not_still(max_value: Int) -> Text {
-  "the set is not still enough to measure: its noise is over half of its maximum of {max_value}"
 }
 
 test "a cloth that slipped isn't measured" with scenarios {

@@ -2,6 +2,7 @@
 
 import cores
 import ./combine { Band }
+import ./curve_rules
 import ./netpbm { Header }
 import ./recent { Recent, were_read }
 import ./rules { Shots }
@@ -34,9 +35,30 @@ spec fn Findings.are_of(self, shots: Shots, start: Int, end: Int) -> Bool {
   }
 }
 
+// Whether a group that remains of the points that were read has a noise of more than half of the
+// shots' maximum, or else whether none has.
+spec fn was_found(is_noisy: Bool) -> Bool {
+  any shot_set.shared_header(_) returned header {
+    any Job.read_rows(_, _, _) returned found {
+      is_noisy
+        == (2 * curve_rules.noise(found.tally.points, found.tally.black, 13) > header.max_value)
+    }
+  }
+}
+
 pub fn run(request: Request, band_pixels: Int = combine.least_band_pixels) -> Curve {
   require band_pixels > 0
   claim never uses files except [files.read]
+
+  // A set that's measured has no group whose noise is more than half of its maximum.
+  claim if succeeds { was_found(is_noisy: false) }
+
+  // So unless flicker is allowed for, its curve sees a change of over half of the range.
+  claim if succeeds and request.flicker == 0 {
+    any shot_set.shared_header(_) returned header {
+      every knot in result.knots { 2 * knot.limit <= header.max_value }
+    }
+  }
 
   shot_set.check_different_files(request.shots)
   for path in request.shots { shot_set.check_not_a_draft(path) }

@@ -14,7 +14,10 @@ fn save(shoot: Shoot, max_value: u16 = 1000) {
   }
 }
 
-// Four shots, 3 pixels wide and 9 high, with a maximum of 1000.
+// With a maximum of this, `noise` is still enough to measure.
+const roomy: u16 = 16_383
+
+// Four shots, 3 pixels wide and 9 high, with samples up to 1000.
 fn noise() -> Shoot {
   var rng = random.new(1)
   model.shoot(3, 9, "rggb", (_, _, _, _) => u16(rng.below(1001)))
@@ -45,23 +48,67 @@ test "any shots give the model's curve" (
     u16(rng.below(1 << rng.below(bits + 1)))
   })
 
-  save(shoot, u16((1 << bits) - 1))
-  expect answer(pattern, black, flicker)
-    == (shoot.copy_refusal() else shoot.measured(black, flicker))
+  // That's mostly too noisy to measure, so also try a still scene, with a 16th of the noise.
+  scene = List.filled_by((width + 1) * (height + 1), _ => rng.below(1 << rng.below(bits + 1)))
+  still = model.shoot(width, height, pattern.name, (_, x, y, _) => {
+    u16(scene[y * (width + 1) + x] ^ rng.below(1 << rng.below(bits - 3)))
+  })
+
+  max_value = u16((1 << bits) - 1)
+  for set in [shoot, still] {
+    save(set, max_value)
+    expect answer(pattern, black, flicker)
+      == (set.copy_refusal() else set.measured(max_value, black, flicker))
+  }
+}
+
+test "a set is refused just if its noise is over half of its maximum" (
+  width: Width,
+  height: Height,
+  black: u8,
+  flicker: Percent,
+  seed: u32,
+) {
+  var rng = random.new(seed)
+  most = 1 << rng.below(12)
+  shoot = model.shoot(width, height, "rggb", (_, _, _, _) => u16(rng.below(most + 1)))
+  largest = shoot.shots.flatten().max() else panic("a shot has samples")
+
+  // Try the maximums on each side of the line, if the samples fit in them.
+  line = 2 * shoot.noise(black)
+  for max_value in [line - 1, line].filter(max_value => max_value >= largest) {
+    save(shoot, u16(max_value))
+    expect answer(:rggb, black, flicker)
+      == (shoot.copy_refusal() else shoot.measured(max_value, black, flicker))
+  }
+}
+
+test "a maximum below 16 can't be measured" {
+  max_value = u16(each(3..=16))
+  save(
+    model.shoot(
+      3,
+      3,
+      "rggb",
+      (number, _, _, channel) => u16(if channel == 1 { 1 } else { number }),
+    ),
+    max_value,
+  )
+  expect answer() == if max_value == 16 { "1:8" } else { model.not_still(max_value) }
 }
 
 test "bands that are read at the same time give the model's curve" {
-  save(noise())
-  simulate(only: [], () => { expect answer() == noise().measured(0, 0) })
+  save(noise(), roomy)
+  simulate(only: [], () => { expect answer() == noise().measured(roomy) })
 }
 
 test "a failing disk never gives a wrong curve" {
-  save(noise())
+  save(noise(), roomy)
   shots: List<Path> = ["a", "b", "c", "d"]
   request = Request { shots, pattern: :rggb, black: 0, flicker: 0 }
   simulate(() => {
     curve = run(request, band_pixels: 1) catch _ { return }
-    expect "{curve}" == noise().measured(0, 0)
+    expect "{curve}" == noise().measured(roomy)
   })
 
   expect io.list_names(".") == names
@@ -89,10 +136,10 @@ test "a copy is refused, unless one sample anywhere differs" {
   var shoot = noise()
   (original, twin) = each((0, 1), (0, 2), (0, 3), (1, 2), (1, 3), (2, 3))
   shoot.shots[twin] = shoot.shots[original]
-  save(shoot, 1023)
+  save(shoot, roomy)
   expect shoot.copy_refusal() == answer()
 
   shoot.shots[twin][each(0..27)] ^= 1
-  save(shoot, 1023)
-  expect answer() == shoot.measured(0, 0)
+  save(shoot, roomy)
+  expect answer() == shoot.measured(roomy)
 }

@@ -137,7 +137,7 @@ pub fn measured_curve(points: [(Int, Int)], black: Int, flicker: Int) -> List<(I
   curve
 }
 
-pub fn Shoot.measured(self, black: Int, flicker: Int) -> Text {
+fn Shoot.points(self) -> List<(Int, Int)> {
   var points = List<(Int, Int)>()
   for y in 0..@height {
     for x in 0..@width {
@@ -146,7 +146,23 @@ pub fn Shoot.measured(self, black: Int, flicker: Int) -> Text {
     }
   }
 
-  curve_text(measured_curve(points, black, flicker))
+  points
+}
+
+// The largest noise of the groups that remain. Without flicker, that's the last N.
+pub fn Shoot.noise(self, black: Int) -> Int {
+  curve = measured_curve(@points(), black, 0)
+  curve[curve.size - 1].1
+}
+
+// The curve, or else why the set isn't measured.
+pub fn Shoot.measured(self, max_value: Int, black: Int = 0, flicker: Int = 0) -> Text {
+  if @noise(black) > max_value - @noise(black) { return not_still(max_value) }
+  curve_text(measured_curve(@points(), black, flicker))
+}
+
+pub fn not_still(max_value: Int) -> Text {
+  "the set is not still enough to measure: its noise is over half of its maximum of {max_value}"
 }
 
 // Why the set has to be refused, if two of its shots have all the same samples.

@@ -75,6 +75,10 @@ class Plain:
         points = [self.readings(x, y, 1) for y in range(1, self.height) for x in range(1, self.width)]
         return measured_curve(points, black, flicker)
 
+    def noise(self, black):
+        """The largest of the remaining groups' noises."""
+        return max(n for _, n in self.measured(black, flicker=0))
+
     def pixel(self, x, y):
         """Returns the photo's red, green and blue, and the map's gray."""
         is_near = any(self.has_moved(*point) for point in square_around(x, y))
