@@ -8,7 +8,7 @@
 2. Where nothing moved, my green is the average of the two readings, with a half rounded up.
 3. Color is estimated only at or beside a pixel whose greens differ by more than the threshold, and at the edges that some shot didn't cover. There it always is, and from one shot alone. With a curve, the threshold is its value at the smaller of the two greens.
 4. The map shows exactly the pixels that were estimated.
-5. A set with a missing or repeated shift is refused, and a full set is accepted in any order, unless rule 7, 8 or 12 refuses it.
+5. A set with a missing or repeated shift is refused, and a full set is accepted in any order, unless rule 7, 8, 12 or 14 refuses it.
 6. A run never harms my shots, and one that's refused leaves my earlier photo and map as they were. If a disk error prevents that, its message says which may have been saved.
 7. A set is refused as having a copy if and only if it has no other fault and two of its shots agree in every sample, however many cores are used.
 8. Shots with a maximum of 65535 are never combined with a threshold that I didn't give.
@@ -17,6 +17,7 @@
 11. Measuring changes no file. It prints a curve that `--threshold` accepts, and the same one on any number of cores or through pipes.
 12. With `--max-moved P`, a set with nothing else wrong is refused for movement if and only if more than P% of its covered points are estimated, on any number of cores or through pipes. It gets no photo. Its map is saved, unless that would replace an earlier one (rule 6).
 13. A set within that limit gives the same photo, map and summary as it does without the option.
+14. `--measure` refuses a set with nothing else wrong if and only if a remaining group's noise is more than half of the maximum, on any number of cores or through pipes.
 
 ## Other rules
 - The four shots must agree in width, height and maximum value. A side is from 2 to 2,147,483,647 pixels.
@@ -31,7 +32,7 @@
 - The default threshold is rounded down.
 - A curve's numbers are digits alone, with no sign or space. Its levels and Ns may be above the shots' maximum, and so may `--black`.
 - One pair is a curve too, so its summary says `threshold curve`.
-- Measuring refuses the same shots as combining, with the same messages and in the same order. That includes a fault in a sample that no covered point uses, and a shot that's named like a draft.
+- Apart from rule 14, measuring refuses the same shots as combining, with the same messages and in the same order. That includes a fault in a sample that no covered point uses, and a shot that's named like a draft.
 - `--black` and `--flicker` are refused without `--measure` even if they're 0. Of several options that don't belong, one is named, and that comes ahead of a missing output or a bad shift.
 - A missing `--threshold` is reported once the four shots are open and their headers agree, so ahead of a copy or a fault in the rows. Opening a shot includes finding one whole row in it.
 - When a set is refused for movement, any file that `--map` leads to counts as an earlier map, even an empty one or another refused set's. The exit code is 3 whether or not the map is saved. An earlier photo alone doesn't stop the map from being saved.

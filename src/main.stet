@@ -2,7 +2,7 @@
 // sensor-shift --shot X,Y FILE (four times) --measure
 //
 // Exits with 2 for a mistake in the command line, with 1 for a file that can't be used, and with 3
-// for a set in which too much moved.
+// for a set in which too much moved to combine it or to measure it.
 import cli
 import io
 import ./develop
@@ -105,7 +105,10 @@ fn print_curve(options: Options) -> u8 {
     flicker: options.flicker else 0,
   }
 
-  curve = measure.run(request) catch e { return report(1, "{e}") }
+  curve = measure.run(request) catch e {
+    return report(if e is measure.NotStill(_) { 3 } else { 1 }, "{e}")
+  }
+
   Console.print("{curve}")
   0
 }

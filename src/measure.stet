@@ -19,6 +19,15 @@ import ./weave { Pattern, Readings }
 pub data Request { shots: List<Path>, pattern: Pattern, black: u16, flicker: Percent }
   where shots.size == 4
 
+// A set's noise is over half of `max_value`, so its curve would hide the movement in later sets.
+pub data NotStill { max_value: u16 }
+
+pub NotStill is Shown {
+  fn text(self) -> Text {
+    "the set is not still enough to measure: its noise is over half of its maximum of {@max_value}"
+  }
+}
+
 data Job { header: Header, pattern: Pattern, black: u16 }
 
 // What some rows showed. `twins` are the shots that have the same samples in all of them.
@@ -60,6 +69,9 @@ pub fn run(request: Request, band_pixels: Int = combine.least_band_pixels) -> Cu
     }
   }
 
+  // One that's refused as not still has such a group, and has no copy.
+  claim if fails NotStill(_) { was_found(is_noisy: true) and twins.check_none returned _ }
+
   shot_set.check_different_files(request.shots)
   for path in request.shots { shot_set.check_not_a_draft(path) }
 
@@ -73,6 +85,7 @@ pub fn run(request: Request, band_pixels: Int = combine.least_band_pixels) -> Cu
 
   shot_set.check_unchanged(shots)
   twins.check_none(found.twins)
+  if 2 * found.tally.noise() > header.max_value { fail NotStill { max_value: header.max_value } }
   found.tally.curve(request.flicker)
 }
 

@@ -143,12 +143,35 @@ fn Group.median(self) -> Int {
   widest
 }
 
+fn Group.noise(self) -> Int { 8 * (@median() + 1) }
+
+// A group remains if it has at least this many points.
+fn Tally.least_group_size(self) -> Int { @size().ceil_div(rarest_share) }
+
+// The largest noise of the groups that remain, or 65536 if it's more than that.
+pub fn Tally.noise(self) -> Int {
+  claim result == min(rules.noise(@points, @black, 13), 65_536)
+
+  least = @least_group_size()
+  var noise = 0
+  for number, group in @groups {
+    invariant noise == min(rules.noise(@points, @black, number), 8 * (widest + 1))
+
+    if group.size() >= least { noise = max(noise, group.noise()) }
+  }
+
+  noise
+}
+
 // `flicker` is how far the flashes may differ.
 pub fn Tally.curve(self, flicker: Percent) -> Curve {
   require @size() > 0
   claim pairs_of(result.knots) == rules.pairs(@points, @black, flicker, 13)
+  claim if flicker == 0 {
+    every knot in result.knots { knot.limit <= rules.noise(@points, @black, 13) }
+  }
 
-  least = @size().ceil_div(rarest_share)
+  least = @least_group_size()
   var knots = List<Knot>(), noise = 0
   for number, group in @groups {
     invariant noise == min(rules.noise(@points, @black, number), 8 * (widest + 1))
@@ -157,12 +180,13 @@ pub fn Tally.curve(self, flicker: Percent) -> Curve {
     if group.size() < least { continue }
 
     level = group.highest_level
-    noise = max(noise, 8 * (group.median() + 1))
+    noise = max(noise, group.noise())
     limit = min(noise + flicker * light(level, @black) / 100, 65_535)
     knots.push(Knot { level, limit: u16(limit) })
   }
 
   proof pairs_are_a_curve(@points, @black, flicker, knots)
+  proof pairs_rise(@points, @black, flicker, group_count)
   Curve(knots)
 }
 

@@ -1,4 +1,5 @@
 """A slow and obvious combiner, written from the spec. It can give any one pixel by itself."""
+import functools
 import itertools
 import statistics
 from dataclasses import dataclass
@@ -71,9 +72,12 @@ class Plain:
         first, second = self.readings(x, y, 1)
         return abs(first - second) > value_at(self.threshold, min(first, second))
 
+    @functools.cached_property
+    def points(self):
+        return [self.readings(x, y, 1) for y in range(1, self.height) for x in range(1, self.width)]
+
     def measured(self, black, flicker):
-        points = [self.readings(x, y, 1) for y in range(1, self.height) for x in range(1, self.width)]
-        return measured_curve(points, black, flicker)
+        return measured_curve(self.points, black, flicker)
 
     def noise(self, black):
         """The largest of the remaining groups' noises."""

@@ -54,6 +54,10 @@ proof fn pairs_rise(points: [Point], black: u16, flicker: Percent, count: Int) {
       and limit <= rules.noise(points, black, count) + flicker * rules.light(level, black) / 100
   }
 
+  claim if flicker == 0 {
+    every pair in pairs { pair.1 <= rules.noise(points, black, count) }
+  }
+
   if count > 0 { pairs_rise(points, black, flicker, count - 1) }
 }
 
