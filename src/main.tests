@@ -221,6 +221,14 @@ test "a file that can't be opened is named" with scenarios {
   })
 }
 
+test "a bad shot is reported ahead of a later one that can't be opened" with scenarios {
+  with_tool(() => {
+    write_file("b", "P5 2 2 255 e")
+    arguments = each(command, measuring).replace("1,1 d", "1,1 e")
+    expect_refusal(arguments, 1, `"b": it ends before its last row`)
+  })
+}
+
 test "a bad option exits with 2" with scenarios {
   option = each("-t -1", "-t 65536", "-t 1.5", "-p rgbg", "extra")
   with_tool(() => { expect run_command("{command} {option}").exit_code == 2 })
