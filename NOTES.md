@@ -18,6 +18,7 @@
 12. With `--max-moved P`, a set with nothing else wrong is refused for movement if and only if more than P% of its covered points are estimated, on any number of cores or through pipes. It gets no photo. Its map is saved, unless that would replace an earlier one (rule 6).
 13. A set within that limit gives the same photo, map and summary as it does without the option.
 14. `--measure` refuses a set with nothing else wrong if and only if a remaining group's noise is more than half of the maximum, on any number of cores or through pipes.
+15. Shots sent side by side through pipes give the same answer as from files, in whatever order the writer opens the pipes and serves them, up to 16,000 pixels wide.
 
 ## Other rules
 - The four shots must agree in width, height and maximum value. A side is from 2 to 2,147,483,647 pixels.
@@ -27,7 +28,7 @@
 - A copy is known only after the last row, so an output that can't be written is reported ahead of it, as is any other fault in a shot.
 - Of several copies, the message names the first shot that has a twin, and then its first twin, in the order 0,0 1,0 0,1 1,1.
 - One file given for two shifts is refused as the same file, even through a link. So are outputs that are a shot or each other. If only the disk knows that a new photo's name is also the map's, as when it ignores case, the run is refused as busy, or else that photo is kept and no map is written. If too much moved as well, it's the map that's kept. The message says that the kept one may have been saved.
-- Pipes are read side by side, so one writer that fills them one after another waits forever.
+- If a shot can't be opened, a fault in an earlier shot's header or first row is reported instead. An earlier pipe gets one second to send those, since its writer may be waiting for the pipe that failed.
 - If the summary line can't be printed, the exit code is 101, though both outputs are saved. It's 101 too if a measured curve can't be printed.
 - The default threshold is rounded down.
 - A curve's numbers are digits alone, with no sign or space. Its levels and Ns may be above the shots' maximum, and so may `--black`.

@@ -7,7 +7,7 @@ import ./draft { Draft, with_draft }
 import ./images { Findings, Images }
 import ./movement { TooMuchMoved }
 import ./netpbm { Header }
-import ./shot_file { ShotFile }
+import ./shot_file { ShotFiles }
 import ./shot_set { SameFile }
 import ./tally { Percent }
 import ./thresholds { Threshold }
@@ -102,8 +102,8 @@ pub fn run(request: Request, band_pixels: Int = combine.least_band_pixels) -> Su
 
   check_separate_files(request)
 
-  var shots = request.shots.map(path => shot_file.open(path))
-  header = shot_set.shared_header(shots)
+  var shots = shot_file.open(request.shots)
+  header = shot_set.shared_header(shots.all)
   threshold = request.threshold else default_threshold(header)
   job = combine.Job { header, pattern: request.pattern, threshold }
 
@@ -127,11 +127,11 @@ pub fn run(request: Request, band_pixels: Int = combine.least_band_pixels) -> Su
 
       found = write_rows(Images.begin(job, photo, map), edit shots, band_pixels) catch e {
         // A shot that's being overwritten can look damaged or busy.
-        shot_set.check_unchanged(shots)
+        shot_set.check_unchanged(shots.all)
         fail e
       }
 
-      shot_set.check_unchanged(shots)
+      shot_set.check_unchanged(shots.all)
       twins.check_none(found.twins)
       moving = found.moving
       is_refused = movement.is_too_much(moving, header, request.max_moved)
@@ -166,9 +166,9 @@ fn default_threshold(header: Header) -> Threshold {
   :plain(header.max_value / 50)
 }
 
-fn write_rows(output: Images, edit shots: [ShotFile], band_pixels: Int) -> Findings {
-  stored = shots.filter_map(shot => shot.as_stored())
-  if stored.size == shots.size {
+fn write_rows(output: Images, edit shots: ShotFiles, band_pixels: Int) -> Findings {
+  stored = shots.all.filter_map(shot => shot.as_stored())
+  if stored.size == shots.all.size {
     output.write_in_bands(stored, band_pixels)
   } else {
     output.write_in_order(edit shots)

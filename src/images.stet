@@ -11,7 +11,7 @@ import ./recent { were_read }
 import ./rules { Shots }
 import ./samples { BlockNumber, block_size }
 import ./shifts { Shift }
-import ./shot_file { BadShot, ShotFile, StoredShot }
+import ./shot_file { BadShot, ShotFiles, StoredShot }
 import ./twins { Pair }
 
 // Smaller chunks take longer to write, and larger ones only take more memory.
@@ -170,7 +170,7 @@ fn Images.write_stored_band(self, band: Band, shots: [StoredShot]) -> Findings {
 
 // Like `write_in_bands`, for shots that can only be read from the top, and may not be as long as
 // they should.
-pub fn Images.write_in_order(self, edit shots: [ShotFile]) -> Findings {
+pub fn Images.write_in_order(self, edit shots: ShotFiles) -> Findings {
   claim every seen: Shots {
     if succeeds and seen.job == @job and were_read(seen) {
       @has_written(seen, 0, @job.header.height) and result.are_of(seen, 0, @job.header.height)
@@ -178,8 +178,8 @@ pub fn Images.write_in_order(self, edit shots: [ShotFile]) -> Findings {
   }
 
   whole = Band { start: 0, end: @job.header.height }
-  found = @write_band(whole, (shift, y, edit row) => shots[Int(shift)].read_row(y, edit row))
-  for edit shot in shots { shot.expect_end() }
+  found = @write_band(whole, (shift, y, edit row) => shots.read_row(Int(shift), y, edit row))
+  shots.expect_ends()
   found
 }
 

@@ -8,7 +8,7 @@ import ./recent { Recent, were_read }
 import ./rules { Shots }
 import ./samples { block_size }
 import ./shifts { Shift }
-import ./shot_file { ShotFile, StoredShot }
+import ./shot_file { ShotFiles, StoredShot }
 import ./shot_set
 import ./tally { Percent, Point, Tally }
 import ./thresholds { Curve }
@@ -75,27 +75,28 @@ pub fn run(request: Request, band_pixels: Int = combine.least_band_pixels) -> Cu
   shot_set.check_different_files(request.shots)
   for path in request.shots { shot_set.check_not_a_draft(path) }
 
-  var shots = request.shots.map(path => shot_file.open(path))
-  header = shot_set.shared_header(shots)
+  var shots = shot_file.open(request.shots)
+  header = shot_set.shared_header(shots.all)
   job = Job { header, pattern: request.pattern, black: request.black }
   found = job.read_rows(edit shots, band_pixels) catch e {
-    shot_set.check_unchanged(shots)  // A shot that's being overwritten can look damaged or busy.
+    // A shot that's being overwritten can look damaged or busy.
+    shot_set.check_unchanged(shots.all)
     fail e
   }
 
-  shot_set.check_unchanged(shots)
+  shot_set.check_unchanged(shots.all)
   twins.check_none(found.twins)
   if 2 * found.tally.noise() > header.max_value { fail NotStill { max_value: header.max_value } }
   found.tally.curve(request.flicker)
 }
 
-fn Job.read_rows(self, edit shots: [ShotFile], band_pixels: Int) -> Findings {
-  stored = shots.filter_map(shot => shot.as_stored())
-  if stored.size == shots.size { return @read_in_bands(stored, band_pixels) }
+fn Job.read_rows(self, edit shots: ShotFiles, band_pixels: Int) -> Findings {
+  stored = shots.all.filter_map(shot => shot.as_stored())
+  if stored.size == shots.all.size { return @read_in_bands(stored, band_pixels) }
 
   whole = Band { start: 0, end: @header.height }
-  found = @read_band(whole, (shift, y, edit row) => shots[Int(shift)].read_row(y, edit row))
-  for edit shot in shots { shot.expect_end() }
+  found = @read_band(whole, (shift, y, edit row) => shots.read_row(Int(shift), y, edit row))
+  shots.expect_ends()
   found
 }
 

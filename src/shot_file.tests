@@ -2,16 +2,22 @@ import system { FakeDisk }
 
 with Fs, Disk, FileInfo, FileControl = FakeDisk.new()
 
-fn read_all(file: [u8]) -> List<u8> {
+fn opened(file: [u8]) -> ShotFiles {
   Fs.files["a"] = copy file
-  var shot = open("a"), all = List<u8>()
-  var row = List.filled(shot.header.row_size(), u8(0))
-  for y in 0..shot.header.height {
-    shot.read_row(y, edit row)
+  paths: List<Path> = ["a"]
+  open(paths)
+}
+
+fn read_all(file: [u8]) -> List<u8> {
+  var shots = opened(file), all = List<u8>()
+  header = shots.all[0].header
+  var row = List.filled(header.row_size(), u8(0))
+  for y in 0..header.height {
+    shots.read_row(0, y, edit row)
     all.extend(row)
   }
 
-  shot.expect_end()
+  shots.expect_ends()
   all
 }
 
@@ -41,20 +47,15 @@ test "a damaged shot is refused by name" {
 }
 
 test "a huge width in a small file is refused as it's opened" {
-  Fs.files["a"] = copy "P5 2147483647 2147483647 65535 abcd".bytes
-  expect open("a") fails BadShot { reason: "it ends before its last row", .. }
-}
-
-fn opened(file: [u8]) -> ShotFile {
-  Fs.files["a"] = copy file
-  open("a")
+  file = "P5 2147483647 2147483647 65535 abcd"
+  expect opened(file) fails BadShot { reason: "it ends before its last row", .. }
 }
 
 test "a stored shot is read from any row, however many rows a batch holds" {
   width = each(2, batch_size / 2, batch_size + 1)
   bytes = List.filled_by(5 * width, at => u8(at % 251))
-  file = opened(concat(["P5 {width} 5 255 ", bytes]))
-  shot = file.as_stored() else panic("it's whole")
+  files = opened(concat(["P5 {width} 5 255 ", bytes]))
+  shot = files.all[0].as_stored() else panic("it's whole")
 
   first = each(0, 3, 4)
   var batch = Batch(), row = List.filled(width, u8(0))
@@ -66,22 +67,22 @@ test "a stored shot is read from any row, however many rows a batch holds" {
 }
 
 test "a file of the wrong length has to be read in order" {
-  expect opened(each("P5 2 2 255 abc", "P5 2 2 255 abcde")).as_stored() is none
+  expect opened(each("P5 2 2 255 abc", "P5 2 2 255 abcde")).all[0].as_stored() is none
 }
 
 test "a shot whose name has gone to another file is still read as it was" {
-  file = opened("P5 2 2 255 abcd")
+  files = opened("P5 2 2 255 abcd")
   io.save("a", each("P5 2 3 255 ABCDEF", "P5 2 2 255 ABCD"))
-  shot = file.as_stored() else panic("it's whole")
+  shot = files.all[0].as_stored() else panic("it's whole")
   var batch = Batch(), row = [u8(0); 2]
   shot.read_row(1, edit batch, edit row)
   expect row == ['c', 'd']
-  file.check_unchanged()
+  files.all[0].check_unchanged()
 }
 
 test "a stored shot that's cut short as it's read is refused" {
-  file = opened("P5 2 2 255 abcd")
-  shot = file.as_stored() else panic("it's whole")
+  files = opened("P5 2 2 255 abcd")
+  shot = files.all[0].as_stored() else panic("it's whole")
   io.open_to_write("a").resize(13)
   var batch = Batch(), row = [u8(0); 2]
   expect shot.read_row(0, edit batch, edit row) fails io.Error { path: "a", reason: :busy, .. }

@@ -7,6 +7,7 @@ import multiprocessing
 import os
 import random
 import subprocess
+import time
 from pathlib import Path
 
 from pnm import NAMES, command, header, measuring, read
@@ -68,6 +69,7 @@ def some_writer():
 
         def pipe(number):
             if number not in pipes:
+                time.sleep(0.01)  # A pipe that has no writer yet mustn't look empty.
                 pipes[number] = open(NAMES[number], "wb", buffering=0)
                 if is_pipe_small:
                     fcntl.fcntl(pipes[number], fcntl.F_SETPIPE_SZ, 4096)
