@@ -38,7 +38,6 @@
 - A missing `--threshold` is reported once the four shots are open and their headers agree, so ahead of a copy or a fault in the rows. Opening a shot includes finding one whole row in it.
 - When a set is refused for movement, any file that `--map` leads to counts as an earlier map, even an empty one or another refused set's. The exit code is 3 whether or not the map is saved. An earlier photo alone doesn't stop the map from being saved.
 - Too much movement is known only once both outputs have been written under their hidden names. So an output that can't be written is reported ahead of it, with exit code 1, as is a disk error in saving the refused set's map.
-- Only greens are compared, so movement that changes just red or blue isn't seen.
 - The top row and the left column are gray in the map even beside movement, and aren't in the printed count.
 - An estimate at a border mirrors the shot across it.
 - The outputs have to be ordinary files. Both are written in full, and then the photo replaces its old file, and then the map. A disk error between those two steps can leave the new photo beside the old map, as a crash can.

@@ -871,3 +871,12 @@ test "a curve that's too loose to be measured can still be given" with scenarios
       == CommandResult { stdout: "2x2, threshold curve: 0 pixels estimated because of movement\n" }
   })
 }
+
+test "in the order that README.md advises, a slip is seen whichever shot it follows"
+    with scenarios {
+  with_tool(() => {
+    write_checked_cloth([1, 2, 3][each(0..3)..])
+    result = run_command("{command} --max-moved 0")
+    expect result.exit_code == 3 and result.stderr.contains("too much moved")
+  })
+}
