@@ -1,7 +1,7 @@
 # Notes
 
 ## Open questions about the spec
-- May a set that's refused for movement replace an earlier map? The ticket for `--max-moved` says to save its map, but rule 6 says that a refused run leaves an earlier map as it was, and the ticket doesn't name that rule. So rule 6 is kept: the map is saved only if there's no file at `--map` yet, and otherwise the message says that it wasn't saved. Replacing it would leave an earlier photo beside another set's map, with its own lost.
+None.
 
 ## Rules that must always hold
 1. Where nothing moved, my red and blue are exactly what the sensor measured at that point.
