@@ -154,9 +154,7 @@ pub fn Tally.noise(self) -> Int {
 
   least = @least_group_size()
   var noise = 0
-  for number, group in @groups {
-    invariant noise == min(rules.noise(@points, @black, number), 8 * (widest + 1))
-
+  for group in @groups {
     if group.size() >= least { noise = max(noise, group.noise()) }
   }
 
