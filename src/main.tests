@@ -880,3 +880,37 @@ test "in the order that README.md advises, a slip is seen whichever shot it foll
     expect result.exit_code == 3 and result.stderr.contains("too much moved")
   })
 }
+
+test "a set with its own pattern and threshold is combined, in any order of shots" with scenarios {
+  with_tool(() => {
+    write_file("a", `P5 7 5 255 P0P0P0PxPxPxPxP0P0P0PxPxPxPxP0P0P0P`)
+    write_file("b", `P5 7 5 255 Q1Q1Q1QyQyQyQyQ1Q1Q1QyQyQyQyQ1Q1Q1Q`)
+    write_file("c", `P5 7 5 255 R2R2R2RzRzRzRzR2R2R2RzRzRzRzR2R2R2R`)
+    write_file("d", `P5 7 5 255 S3S3S3S{S{S{S{S3S3S3S{S{S{Z{S3S3S3S`)
+    shuffled = "--shot 1,1 d --shot 0,1 c --shot 0,0 a --shot 1,0 b"
+    expect run_command("{shuffled} -p gbrg -t 3 -o new.ppm -m new.pgm")
+      == CommandResult { stdout: "7x5, threshold 3: 4 pixels estimated because of movement\n" }
+    expect read_file_bytes("new.ppm") is not none and read_file_bytes("new.pgm") is not none
+  })
+}
+
+test "the summary has the default threshold rounded down, and commas in thousands" with scenarios {
+  with_tool(() => {
+    for (name, sample) in [("a", "A"), ("b", "J"), ("c", "S"), ("d", "b")] {
+      write_file(name, "P5\n# shot {name}\n41 26\n149\n{sample.repeat(41 * 26)}")
+    }
+
+    summary = "41x26, threshold 2: 1,000 pixels estimated because of movement\n"
+    expect run_command("{shots} -o new.ppm -m new.pgm") == CommandResult { stdout: summary }
+    expect read_file_bytes("new.ppm") is not none and read_file_bytes("new.pgm") is not none
+  })
+}
+
+test "measuring names a repeated shift, and a shot of another size" with scenarios {
+  with_tool(() => {
+    repeated = "--shot 0,0 a --shot 1,0 b --shot 1,1 d --shot 1,0 c --measure"
+    expect_refusal(repeated, 2, "shift 1,0 is repeated")
+    write_file("c", "P5 3 2 255 ijklmn")
+    expect_refusal(measuring, 1, "\"c\": {Damage.other_size.reason}")
+  })
+}

@@ -20,3 +20,12 @@ with tempfile.TemporaryFile(dir=".") as deleted:
         subprocess.run([os.environ["PROGRAM"], *ARGUMENTS], check=True, **source)
         assert read("photo") == b"P6\n2 2\n255\nacdabdacdmid"
         os.remove("photo")
+
+# A fault in such a shot is reported ahead of a copy among the others, and leaves no new file.
+os.remove("map")
+with open("b", "wb") as file:
+    file.write(read("a"))
+
+run = subprocess.run([os.environ["PROGRAM"], *ARGUMENTS], input=LAST_SHOT + b"q", capture_output=True)
+assert (run.returncode, run.stdout) == (1, b"") and b"it has more data after its last row" in run.stderr, run
+assert sorted(os.listdir()) == ["a", "b", "c"]
