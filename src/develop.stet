@@ -1,14 +1,14 @@
 // Combines four shots' files, and saves the photo and the map.
 
-import file_details
 import io
 import ./combine
 import ./draft { Draft, with_draft }
+import ./file_names { same_outputs }
 import ./images { Findings, Images }
 import ./movement { TooMuchMoved }
 import ./netpbm { Header }
 import ./shot_file { ShotFiles }
-import ./shot_set { SameFile }
+import ./shot_set
 import ./tally { Percent }
 import ./thresholds { Threshold }
 import ./twins
@@ -49,8 +49,6 @@ pub MaybeSaved is Shown {
   }
 }
 
-const same_outputs = SameFile { first: "the photo", second: "the map" }
-
 // Whether the shots have this header, and writing their rows found this many moving pixels.
 spec fn was_counted(moving: Int, header: Header) -> Bool {
   (any shot_set.shared_header(_) returned shared { shared == header })
@@ -68,7 +66,7 @@ pub fn run(request: Request, band_pixels: Int = combine.least_band_pixels) -> Su
 
   // No old output is replaced until the names have been checked and all the rows are written.
   claim before Draft.commit(_, _) {
-    check_separate_files returned _
+    file_names.check returned _
       and (Images.write_in_bands returned _ or Images.write_in_order returned _)
   }
 
@@ -100,10 +98,8 @@ pub fn run(request: Request, band_pixels: Int = combine.least_band_pixels) -> Su
   // Any other failure warns that an output may have been saved just if one may have.
   claim if fails and not fails TooMuchMoved { (fails MaybeSaved) == (Disk.publish called) }
 
-  check_separate_files(request)
-
-  var shots = shot_file.open(request.shots)
-  header = shot_set.shared_header(shots.all)
+  var shots = shot_set.open(request.shots, outputs: [request.photo, request.map])
+  header = shots.header
   threshold = request.threshold else default_threshold(header)
   job = combine.Job { header, pattern: request.pattern, threshold }
 
@@ -125,13 +121,13 @@ pub fn run(request: Request, band_pixels: Int = combine.least_band_pixels) -> Su
         }
       }
 
-      found = write_rows(Images.begin(job, photo, map), edit shots, band_pixels) catch e {
+      found = write_rows(Images.begin(job, photo, map), edit shots.files, band_pixels) catch e {
         // A shot that's being overwritten can look damaged or busy.
-        shot_set.check_unchanged(shots.all)
+        shot_set.check_unchanged(shots.files.all)
         fail e
       }
 
-      shot_set.check_unchanged(shots.all)
+      shot_set.check_unchanged(shots.files.all)
       twins.check_none(found.twins)
       moving = found.moving
       is_refused = movement.is_too_much(moving, header, request.max_moved)
@@ -173,19 +169,6 @@ fn write_rows(output: Images, edit shots: ShotFiles, band_pixels: Int) -> Findin
   } else {
     output.write_in_order(edit shots)
   }
-}
-
-// One file under two shifts is a repeated shot, and an output or its draft mustn't replace a shot
-// or the other output.
-fn check_separate_files(request: Request) {
-  paths = request.shots + [request.photo, request.map]
-  shot_set.check_different_files(paths, later_roles: ["the photo", "the map"])
-
-  // Unlike `is_same_file`, this sees two names for a file that's yet to be made.
-  (photo, map) = (file_details.resolve_link(request.photo), file_details.resolve_link(request.map))
-  if io.is_within(photo, map) and io.is_within(map, photo) { fail same_outputs }
-
-  for path in request.shots + [photo, map] { shot_set.check_not_a_draft(path) }
 }
 
 // A disk may take two spellings for one name, which can only be seen once that file exists.

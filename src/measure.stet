@@ -72,19 +72,16 @@ pub fn run(request: Request, band_pixels: Int = combine.least_band_pixels) -> Cu
   // One that's refused as not still has such a group, and has no copy.
   claim if fails NotStill(_) { was_found(is_noisy: true) and twins.check_none returned _ }
 
-  shot_set.check_different_files(request.shots)
-  for path in request.shots { shot_set.check_not_a_draft(path) }
-
-  var shots = shot_file.open(request.shots)
-  header = shot_set.shared_header(shots.all)
+  var shots = shot_set.open(request.shots)
+  header = shots.header
   job = Job { header, pattern: request.pattern, black: request.black }
-  found = job.read_rows(edit shots, band_pixels) catch e {
+  found = job.read_rows(edit shots.files, band_pixels) catch e {
     // A shot that's being overwritten can look damaged or busy.
-    shot_set.check_unchanged(shots.all)
+    shot_set.check_unchanged(shots.files.all)
     fail e
   }
 
-  shot_set.check_unchanged(shots.all)
+  shot_set.check_unchanged(shots.files.all)
   twins.check_none(found.twins)
   if 2 * found.tally.noise() > header.max_value { fail NotStill { max_value: header.max_value } }
   found.tally.curve(request.flicker)

@@ -1,49 +1,20 @@
-// The checks on a set of shots' files, which are the same whether it's combined or measured.
+// Opens a set of four shots, in the same way whether it's combined or measured.
 
-import file_trees
-import io
+import ./file_names
 import ./netpbm { Header }
-import ./shifts { Shift }
-import ./shot_file { BadShot, ShotFile }
+import ./shot_file { BadShot, ShotFile, ShotFiles }
 
-// Two of the names in a request lead to one file.
-pub data SameFile { first: Text, second: Text }
+pub type ShotSet { pub readonly header: Header, pub files: ShotFiles }
 
-pub SameFile is Shown {
-  fn text(self) -> Text { "{@first} and {@second} are the same file" }
+// `shots` are in the order of `Shift.all`. `outputs` are the photo and the map, if the run has
+// them.
+pub fn open(shots: [Path], outputs: [Path] = []) -> ShotSet {
+  file_names.check(shots, outputs)
+  files = shot_file.open(shots)
+  ShotSet { header: shared_header(files.all), files }
 }
 
-// A shot or an output has a name of the kind that's kept for drafts.
-pub data DraftName { name: Text }
-
-pub DraftName is Shown {
-  fn text(self) -> Text {
-    "\"{@name}\": it's named like an unfinished save, so rename it"
-  }
-}
-
-// `paths` are the shots in the order of `Shift.all`, and then a file for each of `later_roles`.
-pub fn check_different_files(paths: [Path], later_roles: [Text] = []) {
-  roles = Shift.all.map(shift => "shot {shift}") + later_roles
-  for later in 1..paths.size {
-    for earlier in 0..later {
-      if io.is_same_file(paths[earlier], paths[later]) {
-        fail SameFile { first: roles[earlier], second: roles[later] }
-      }
-    }
-  }
-}
-
-// Saving an output removes any draft of it that a killed run left, and knows one only by its name.
-pub fn check_not_a_draft(path: Path) {
-  // A pipe or a missing file has no real path, and a folder above the file may be closed to us.
-  real = io.real_path(path) catch io.Error { reason: :missing | :denied, .. } { path.display() }
-  if file_trees.is_unfinished(real.cut_last('/').1 else real) {
-    fail DraftName { name: path.display() }
-  }
-}
-
-pub fn shared_header(shots: [ShotFile]) -> Header {
+fn shared_header(shots: [ShotFile]) -> Header {
   require shots.size > 0
 
   header = shots[0].header
