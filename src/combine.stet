@@ -10,7 +10,6 @@ import ./rules { Shots }
 import ./samples { BlockNumber, Colors, Mask, block_size, has_column }
 import ./shifts { Shift }
 import ./thresholds { Threshold }
-import ./twins { Pair }
 import ./weave { Filter, Pattern, Readings }
 
 pub data Job { header: Header, pattern: Pattern, threshold: Threshold }
@@ -161,7 +160,7 @@ pub fn PhotoRow.mark(self, edit grays: [u8]) -> Int {
 pub type Combiner {
   pub readonly job: Job,
   pub readonly next: Size,
-  recent: Recent,
+  pub readonly recent: Recent,
   moved: [List<Mask>; 3],
   estimated: List<Mask>,
 }
@@ -268,7 +267,7 @@ pub fn Combiner.advance<E>(edit self, read_row: fn(Shift, Size, edit [u8]) fails
   claim if succeeds { @job == old @job and @next == old @next + 1 }
   claim every shots: Shots {
     if succeeds and were_read(shots) and (old self).follows(shots) {
-      @follows(shots) and @has_row_ready(shots)
+      @follows(shots) and @has_row_ready(shots) and @recent.has_all(shots, old @next)
     }
   }
 
@@ -310,28 +309,6 @@ pub fn Combiner.row(self) -> PhotoRow {
   }
 
   row
-}
-
-// Whether two shots have the same samples in their own row `next - 1`, which `advance` has read.
-pub fn Combiner.has_same_row(self, pair: Pair) -> Bool {
-  require 0 < @next <= @job.header.height
-  claim every shots: Shots {
-    if @has_row_ready(shots) {
-      result == shots.agree_in_row(pair.first, pair.second, @next - 1)
-    }
-  }
-
-  y = @next - 1
-  (first, second) = (@recent.row(pair.first, y), @recent.row(pair.second, y))
-  prove every shots: Shots {
-    if @has_row_ready(shots) {
-      first.agrees_with(second) == shots.agree_in_row(pair.first, pair.second, y)
-    }
-  } by {
-    sameness_agrees(first, second, shots, pair, y)
-  }
-
-  first.has_same_samples(second)
 }
 
 // The rows above and below `y`. At the top and the bottom, one stands in for the other.

@@ -4,7 +4,8 @@ import io
 import ./combine
 import ./draft { Draft, with_draft }
 import ./file_names { same_outputs }
-import ./images { Findings, Images }
+import ./findings { Findings }
+import ./images { Images }
 import ./movement { TooMuchMoved }
 import ./netpbm { Header }
 import ./shot_file { ShotFiles }
@@ -52,12 +53,14 @@ pub MaybeSaved is Shown {
 // Whether the shots have this header, and writing their rows found this many moving pixels.
 spec fn was_counted(moving: Int, header: Header) -> Bool {
   (any shot_set.shared_header(_) returned shared { shared == header })
-    and any write_rows(_, _, _) returned found { found.moving == moving }
+    and any write_rows(_, _, _) returned found { found.counted == moving }
 }
 
 spec fn was_within(limit: Percent?) -> Bool {
   any shot_set.shared_header(_) returned header {
-    any write_rows(_, _, _) returned found { not movement.is_too_much(found.moving, header, limit) }
+    any write_rows(_, _, _) returned found {
+      not movement.is_too_much(found.counted, header, limit)
+    }
   }
 }
 
@@ -117,7 +120,7 @@ pub fn run(request: Request, band_pixels: Int = combine.least_band_pixels) -> Su
       // A set that's over its limit gets no photo.
       claim before Draft.commit(_, _) {
         any write_rows(_, _, _) returned found {
-          not movement.is_too_much(found.moving, header, request.max_moved)
+          not movement.is_too_much(found.counted, header, request.max_moved)
         }
       }
 
@@ -129,7 +132,7 @@ pub fn run(request: Request, band_pixels: Int = combine.least_band_pixels) -> Su
 
       shot_set.check_unchanged(shots.files.all)
       twins.check_none(found.twins)
-      moving = found.moving
+      moving = found.counted
       is_refused = movement.is_too_much(moving, header, request.max_moved)
       map.sync()
       if not is_refused {
@@ -162,7 +165,7 @@ fn default_threshold(header: Header) -> Threshold {
   :plain(header.max_value / 50)
 }
 
-fn write_rows(output: Images, edit shots: ShotFiles, band_pixels: Int) -> Findings {
+fn write_rows(output: Images, edit shots: ShotFiles, band_pixels: Int) -> Findings<Int> {
   stored = shots.all.filter_map(shot => shot.as_stored())
   if stored.size == shots.all.size {
     output.write_in_bands(stored, band_pixels)

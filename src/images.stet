@@ -6,6 +6,7 @@ import cores
 import io
 import ./combine { Band, Combiner, Job, PhotoRow }
 import ./draft { Draft, Section }
+import ./findings { Findings }
 import ./netpbm { Header }
 import ./recent { were_read }
 import ./rules { Shots }
@@ -23,15 +24,10 @@ const span_blocks = 32
 
 pub type Images { job: Job, photo: read Draft, map: read Draft }
 
-// What some rows showed. `moving` counts their pixels that were estimated because of movement, and
-// `twins` are the shots that have the same samples in all of them.
-pub data Findings { moving: Int = 0, twins: List<Pair> = copy Pair.all }
-
-// Whether these are what the rules give for the rows of `shots` from `start` up to `end`.
-spec fn Findings.are_of(self, shots: Shots, start: Int, end: Int) -> Bool {
-  @moving == shots.map_rows(start, end).count_of(255) and every pair: Pair {
-    @twins.has(pair) == shots.agree(pair.first, pair.second, start, end)
-  }
+// Whether `found` is what the rules give for the rows of `shots` from `start` up to `end`.
+spec fn is_found_in(found: Findings<Int>, shots: Shots, start: Int, end: Int) -> Bool {
+  found.counted == shots.map_rows(start, end).count_of(255)
+    and found.has_twins_of(shots, start, end)
 }
 
 // Whether the writes so far are just the rows from `start` up to `end` of the files that the rules
@@ -78,7 +74,7 @@ pub fn Images.begin(job: Job, photo: Draft, map: Draft) -> Images {
 }
 
 // Each core reads, combines and writes a band of its own, of about `band_pixels` or more.
-pub fn Images.write_in_bands(self, shots: [StoredShot], band_pixels: Int) -> Findings {
+pub fn Images.write_in_bands(self, shots: [StoredShot], band_pixels: Int) -> Findings<Int> {
   require band_pixels > 0
 
   height = @job.header.height
@@ -102,7 +98,7 @@ pub fn Images.write_in_bands(self, shots: [StoredShot], band_pixels: Int) -> Fin
 }
 
 // How a band ended.
-type Outcome = written(Findings) | refused(BadShot) | failed(io.Error)
+type Outcome = written(Findings<Int>) | refused(BadShot) | failed(io.Error)
 type OutcomeList { outcomes: List<Outcome?> }
 
 locked port Outcomes = OutcomeList { set, all }
@@ -110,11 +106,11 @@ locked port Outcomes = OutcomeList { set, all }
 fn OutcomeList.set(edit self, band: Size, take outcome: Outcome) { @outcomes[band] = outcome }
 fn OutcomeList.all(self) -> List<Outcome?> { @outcomes }
 
-fn total(outcomes: [Outcome]) -> Findings {
+fn total(outcomes: [Outcome]) -> Findings<Int> {
   claim succeeds == every outcome in outcomes { outcome is :written(_) }
   claim if succeeds {
-    result.moving
-      == outcomes.sum(outcome => if outcome is :written(found) { found.moving } else { 0 })
+    result.counted
+      == outcomes.sum(outcome => if outcome is :written(found) { found.counted } else { 0 })
   }
 
   claim every pair: Pair {
@@ -125,11 +121,11 @@ fn total(outcomes: [Outcome]) -> Findings {
   }
 
   // Going from the top gives the failure that reading in order would have met first.
-  var sum = Findings {}
+  var sum = Findings { counted: 0 }
   for outcome in outcomes {
     match outcome {
       :written(found) => {
-        sum.moving += found.moving
+        sum.counted += found.counted
         sum.twins.retain(pair => found.twins.has(pair))
       }
       :refused(refusal) => fail refusal
@@ -143,7 +139,7 @@ fn total(outcomes: [Outcome]) -> Findings {
 fn Images.try_band(self, band: Band, shots: [StoredShot]) -> Outcome {
   claim every seen: Shots {
     if result is :written(found) and seen.job == @job and were_read(seen) {
-      @has_written(seen, band.start, band.end) and found.are_of(seen, band.start, band.end)
+      @has_written(seen, band.start, band.end) and is_found_in(found, seen, band.start, band.end)
     }
   }
 
@@ -155,10 +151,10 @@ fn Images.try_band(self, band: Band, shots: [StoredShot]) -> Outcome {
   }
 }
 
-fn Images.write_stored_band(self, band: Band, shots: [StoredShot]) -> Findings {
+fn Images.write_stored_band(self, band: Band, shots: [StoredShot]) -> Findings<Int> {
   claim every seen: Shots {
     if succeeds and seen.job == @job and were_read(seen) {
-      @has_written(seen, band.start, band.end) and result.are_of(seen, band.start, band.end)
+      @has_written(seen, band.start, band.end) and is_found_in(result, seen, band.start, band.end)
     }
   }
 
@@ -170,10 +166,10 @@ fn Images.write_stored_band(self, band: Band, shots: [StoredShot]) -> Findings {
 
 // Like `write_in_bands`, for shots that can only be read from the top, and may not be as long as
 // they should.
-pub fn Images.write_in_order(self, edit shots: ShotFiles) -> Findings {
+pub fn Images.write_in_order(self, edit shots: ShotFiles) -> Findings<Int> {
   claim every seen: Shots {
     if succeeds and seen.job == @job and were_read(seen) {
-      @has_written(seen, 0, @job.header.height) and result.are_of(seen, 0, @job.header.height)
+      @has_written(seen, 0, @job.header.height) and is_found_in(result, seen, 0, @job.header.height)
     }
   }
 
@@ -187,11 +183,11 @@ fn Images.write_band<E>(
   self,
   band: Band,
   read_row: fn(Shift, Size, edit [u8]) fails E | io.Error,
-) -> Findings {
+) -> Findings<Int> {
   require band.end <= @job.header.height
   claim every shots: Shots {
     if succeeds and shots.job == @job and were_read(shots) {
-      @has_written(shots, band.start, band.end) and result.are_of(shots, band.start, band.end)
+      @has_written(shots, band.start, band.end) and is_found_in(result, shots, band.start, band.end)
     }
   }
 
@@ -202,7 +198,7 @@ fn Images.write_band<E>(
   spec empty_photo = photo
   spec empty_map = map
 
-  var combiner = Combiner(@job, band.start, read_row), found = Findings {}
+  var combiner = Combiner(@job, band.start, read_row), found = Findings { counted: 0 }
   for y in band.start..band.end {
     invariant combiner.job == @job and combiner.next == y
     invariant are_filled(photo, empty_photo, map, empty_map)
@@ -211,17 +207,15 @@ fn Images.write_band<E>(
         combiner.follows(shots)
           and photo.added() == shots.photo_rows(band.start, y)
           and map.added() == shots.map_rows(band.start, y)
-          and found.are_of(shots, band.start, y)
+          and is_found_in(found, shots, band.start, y)
       }
     }
 
     combiner.advance(read_row)
     row = combiner.row()
     add_photo_row(row, header, edit photo)
-    found.moving += add_map_row(row, header, edit map)
-
-    // Real shots all differ in a band's first row, so the rest of it compares nothing.
-    found.twins.retain(pair => combiner.has_same_row(pair))
+    found.counted += add_map_row(row, header, edit map)
+    found.compare_row(combiner.recent, y)
     prove every shots: Shots {
       shots.photo_rows(band.start, y + 1)
           == shots.photo_rows(band.start, y) + shots.pixels(y, 0, shots.job.header.width)

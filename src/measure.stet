@@ -3,6 +3,7 @@
 import cores
 import ./combine { Band }
 import ./curve_rules
+import ./findings { Findings }
 import ./netpbm { Header }
 import ./recent { Recent, were_read }
 import ./rules { Shots }
@@ -28,29 +29,25 @@ pub NotStill is Shown {
   }
 }
 
-data Job { header: Header, pattern: Pattern, black: u16 }
+// Tallies the points of a set's rows.
+data Survey { header: Header, pattern: Pattern, black: u16 }
 
-// What some rows showed. `twins` are the shots that have the same samples in all of them.
-data Findings { tally: Tally, twins: List<Pair> = copy Pair.all }
-
-spec fn Job.is_for(self, shots: Shots) -> Bool {
+spec fn Survey.is_for(self, shots: Shots) -> Bool {
   shots.job.header == @header and shots.job.pattern == @pattern
 }
 
-// Whether these are what the rules give for the rows of `shots` from `start` up to `end`.
-spec fn Findings.are_of(self, shots: Shots, start: Int, end: Int) -> Bool {
-  @tally.points == shots.points(start, end) and every pair: Pair {
-    @twins.has(pair) == shots.agree(pair.first, pair.second, start, end)
-  }
+// Whether `found` is what the rules give for the rows of `shots` from `start` up to `end`.
+spec fn is_found_in(found: Findings<Tally>, shots: Shots, start: Int, end: Int) -> Bool {
+  found.counted.points == shots.points(start, end) and found.has_twins_of(shots, start, end)
 }
 
 // Whether a group that remains of the points that were read has a noise of more than half of the
 // shots' maximum, or else whether none has.
 spec fn was_found(is_noisy: Bool) -> Bool {
   any shot_set.shared_header(_) returned header {
-    any Job.read_rows(_, _, _) returned found {
+    any Survey.read_rows(_, _, _) returned found {
       is_noisy
-        == (2 * curve_rules.noise(found.tally.points, found.tally.black, 13) > header.max_value)
+        == (2 * curve_rules.noise(found.counted.points, found.counted.black, 13) > header.max_value)
     }
   }
 }
@@ -74,8 +71,8 @@ pub fn run(request: Request, band_pixels: Int = combine.least_band_pixels) -> Cu
 
   var shots = shot_set.open(request.shots)
   header = shots.header
-  job = Job { header, pattern: request.pattern, black: request.black }
-  found = job.read_rows(edit shots.files, band_pixels) catch e {
+  survey = Survey { header, pattern: request.pattern, black: request.black }
+  found = survey.read_rows(edit shots.files, band_pixels) catch e {
     // A shot that's being overwritten can look damaged or busy.
     shot_set.check_unchanged(shots.files.all)
     fail e
@@ -83,11 +80,11 @@ pub fn run(request: Request, band_pixels: Int = combine.least_band_pixels) -> Cu
 
   shot_set.check_unchanged(shots.files.all)
   twins.check_none(found.twins)
-  if 2 * found.tally.noise() > header.max_value { fail NotStill { max_value: header.max_value } }
-  found.tally.curve(request.flicker)
+  if 2 * found.counted.noise() > header.max_value { fail NotStill { max_value: header.max_value } }
+  found.counted.curve(request.flicker)
 }
 
-fn Job.read_rows(self, edit shots: ShotFiles, band_pixels: Int) -> Findings {
+fn Survey.read_rows(self, edit shots: ShotFiles, band_pixels: Int) -> Findings<Tally> {
   stored = shots.all.filter_map(shot => shot.as_stored())
   if stored.size == shots.all.size { return @read_in_bands(stored, band_pixels) }
 
@@ -99,63 +96,63 @@ fn Job.read_rows(self, edit shots: ShotFiles, band_pixels: Int) -> Findings {
 
 // A fold that's in order waits for the bands above a failure, so the fault nearest the top is
 // reported. `cores.map` would cancel them.
-fn Job.read_in_bands(self, shots: [StoredShot], band_pixels: Int) -> Findings {
+fn Survey.read_in_bands(self, shots: [StoredShot], band_pixels: Int) -> Findings<Tally> {
   cores.fold(
     combine.bands_for(@header, band_pixels, cores.count()),
     :in_order,
-    Findings { tally: Tally(@black) },
+    Findings { counted: Tally(@black) },
     band => @read_stored_band(band, shots),
-    (edit sum, take found) => sum.join(found),
+    (edit sum, take found) => join(edit sum, found),
   )
 }
 
-fn Findings.join(edit self, other: Findings) {
-  claim @tally.points == (old self).tally.points + other.tally.points
+fn join(edit sum: Findings<Tally>, other: Findings<Tally>) {
+  claim sum.counted.points == (old sum).counted.points + other.counted.points
   claim every pair: Pair {
-    @twins.has(pair) == ((old self).twins.has(pair) and other.twins.has(pair))
+    sum.twins.has(pair) == ((old sum).twins.has(pair) and other.twins.has(pair))
   }
 
-  @tally.join(other.tally)
-  @twins.retain(pair => other.twins.has(pair))
+  sum.counted.join(other.counted)
+  sum.twins.retain(pair => other.twins.has(pair))
 }
 
-fn Job.read_stored_band(self, band: Band, shots: [StoredShot]) -> Findings {
+fn Survey.read_stored_band(self, band: Band, shots: [StoredShot]) -> Findings<Tally> {
   var batches = shots.map(_ => shot_file.Batch())
   @read_band(band, (shift, y, edit row) => {
     shots[Int(shift)].read_row(y, edit batches[Int(shift)], edit row)
   })
 }
 
-fn Job.read_band<E>(self, band: Band, read_row: fn(Shift, Size, edit [u8]) fails E) -> Findings {
+fn Survey.read_band<E>(
+  self,
+  band: Band,
+  read_row: fn(Shift, Size, edit [u8]) fails E,
+) -> Findings<Tally> {
   require band.end <= @header.height
   claim every shots: Shots {
     if succeeds and @is_for(shots) and were_read(shots) {
-      result.are_of(shots, band.start, band.end)
+      is_found_in(result, shots, band.start, band.end)
     }
   }
 
   // The shots that were moved down saw the band's first row with the row above it.
-  var rows = Recent.new(@header), found = Findings { tally: Tally(@black) }
+  var rows = Recent.new(@header), found = Findings { counted: Tally(@black) }
   if band.start > 0 { load_all(edit rows, band.start - 1, read_row) }
 
   for y in band.start..band.end {
     invariant rows.fits(@header)
     invariant every shots: Shots {
       if @is_for(shots) and were_read(shots) {
-        found.are_of(shots, band.start, y) and (y == 0 or has_all(rows, shots, y - 1))
+        is_found_in(found, shots, band.start, y) and (y == 0 or rows.has_all(shots, y - 1))
       }
     }
 
     load_all(edit rows, y, read_row)
-    found.twins.retain(pair => have_same_row(rows, pair, y))
-    if y > 0 { add_row(rows.readings(@pattern, y), edit found.tally) }
+    found.compare_row(rows, y)
+    if y > 0 { add_row(rows.readings(@pattern, y), edit found.counted) }
   }
 
   found
-}
-
-spec fn has_all(rows: Recent, shots: Shots, y: Int) -> Bool {
-  every shift: Shift { rows.has(shots, shift, y) }
 }
 
 fn load_all<E>(edit rows: Recent, y: Size, read_row: fn(Shift, Size, edit [u8]) fails E) {
@@ -165,7 +162,7 @@ fn load_all<E>(edit rows: Recent, y: Size, read_row: fn(Shift, Size, edit [u8]) 
 
   claim every shots: Shots {
     if succeeds and were_read(shots) and (old rows).fits(shots.job.header) {
-      has_all(rows, shots, y) and has_all(rows, shots, y - 1) == has_all(old rows, shots, y - 1)
+      rows.has_all(shots, y) and rows.has_all(shots, y - 1) == (old rows).has_all(shots, y - 1)
     }
   }
 
@@ -173,16 +170,6 @@ fn load_all<E>(edit rows: Recent, y: Size, read_row: fn(Shift, Size, edit [u8]) 
   rows.load(:right, y, read_row)
   rows.load(:down, y, read_row)
   rows.load(:diagonal, y, read_row)
-}
-
-fn have_same_row(rows: Recent, pair: Pair, y: Size) -> Bool {
-  claim every shots: Shots {
-    if rows.fits(shots.job.header) and has_all(rows, shots, y) {
-      result == shots.agree_in_row(pair.first, pair.second, y)
-    }
-  }
-
-  rows.row(pair.first, y).has_same_samples(rows.row(pair.second, y))
 }
 
 // Column 0 is left out, as the shifted shots don't cover it.

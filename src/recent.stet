@@ -4,6 +4,7 @@ import ./netpbm { Header }
 import ./rules { Shots }
 import ./samples { Row }
 import ./shifts { Shift }
+import ./twins { Pair }
 import ./weave { Pattern, Readings, RowPair }
 
 pub type Recent { home: List<Row>, others: List<List<Row>> }
@@ -40,6 +41,10 @@ pub spec fn Recent.fits(self, header: Header) -> Bool {
 
 pub spec fn Recent.has(self, shots: Shots, shift: Shift, y: Int) -> Bool {
   is_row_of(@row(shift, y), shots, shift, y)
+}
+
+pub spec fn Recent.has_all(self, shots: Shots, y: Int) -> Bool {
+  every shift: Shift { @has(shots, shift, y) }
 }
 
 pub spec fn Recent.has_rows(self, shots: Shots, shift: Shift, first: Int, last: Int) -> Bool {
@@ -98,6 +103,17 @@ pub inline fn Recent.load<E>(
   }
 
   load_row(edit @row(shift, y), shift, y, read_row)
+}
+
+// Whether two shots have the same samples in their own row `y`.
+pub fn Recent.has_same_row(self, pair: Pair, y: Size) -> Bool {
+  claim every shots: Shots {
+    if @fits(shots.job.header) and @has_all(shots, y) {
+      result == shots.agree_in_row(pair.first, pair.second, y)
+    }
+  }
+
+  @row(pair.first, y).has_same_samples(@row(pair.second, y))
 }
 
 // The shots that were moved down saw a row of the photo with their previous row of pixels.

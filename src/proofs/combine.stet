@@ -69,20 +69,6 @@ proof fn estimates_agree(home: Window, shots: Shots, y: Int) {
   }
 }
 
-pub proof fn sameness_agrees(
-  first: samples.Row,
-  second: samples.Row,
-  shots: Shots,
-  pair: Pair,
-  y: Int,
-) {
-  require first.width == shots.job.header.width
-  require recent.is_row_of(first, shots, pair.first, y)
-  require recent.is_row_of(second, shots, pair.second, y)
-
-  claim first.agrees_with(second) == shots.agree_in_row(pair.first, pair.second, y)
-}
-
 pub proof fn painted_bytes_are_pixels(
   row: PhotoRow,
   shots: Shots,
