@@ -19,6 +19,8 @@ pub fn Job.map_header(self) -> Header { Header { ..@header, max_value: 255 } }
 // The rows of the photo from `start` up to `end`.
 pub data Band { start: Size, end: Size } where start < end
 
+pub fn Band.whole(header: Header) -> Band { Band { start: 0, end: header.height } }
+
 // A smaller band wouldn't pay for starting a core.
 pub const least_band_pixels = 1 << 19
 

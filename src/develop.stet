@@ -8,8 +8,7 @@ import ./findings { Findings }
 import ./images { Images }
 import ./movement { TooMuchMoved }
 import ./netpbm { Header }
-import ./shot_file { ShotFiles }
-import ./shot_set
+import ./shot_set { ShotSet }
 import ./tally { Percent }
 import ./thresholds { Threshold }
 import ./twins
@@ -124,15 +123,7 @@ pub fn run(request: Request, band_pixels: Int = combine.least_band_pixels) -> Su
         }
       }
 
-      found = write_rows(Images.begin(job, photo, map), edit shots.files, band_pixels) catch e {
-        // A shot that's being overwritten can look damaged or busy.
-        shot_set.check_unchanged(shots.files.all)
-        fail e
-      }
-
-      shot_set.check_unchanged(shots.files.all)
-      twins.check_none(found.twins)
-      moving = found.counted
+      moving = write_rows(Images.begin(job, photo, map), edit shots, band_pixels).counted
       is_refused = movement.is_too_much(moving, header, request.max_moved)
       map.sync()
       if not is_refused {
@@ -165,13 +156,11 @@ fn default_threshold(header: Header) -> Threshold {
   :plain(header.max_value / 50)
 }
 
-fn write_rows(output: Images, edit shots: ShotFiles, band_pixels: Int) -> Findings<Int> {
-  stored = shots.all.filter_map(shot => shot.as_stored())
-  if stored.size == shots.all.size {
-    output.write_in_bands(stored, band_pixels)
-  } else {
-    output.write_in_order(edit shots)
-  }
+fn write_rows(output: Images, edit shots: ShotSet, band_pixels: Int) -> Findings<Int> {
+  shots.scan(
+    in_bands: stored => output.write_in_bands(stored, band_pixels),
+    in_order: (edit streams) => output.write_in_order(edit streams),
+  )
 }
 
 // A disk may take two spellings for one name, which can only be seen once that file exists.

@@ -10,6 +10,7 @@ pub data Findings<T> { counted: T, twins: List<Pair> = copy Pair.all }
 
 // Whether its twins are just the shots that agree in the rows from `start` up to `end`.
 pub spec fn Findings.has_twins_of(self, shots: Shots, start: Int, end: Int) -> Bool {
+  opaque
   every pair: Pair {
     @twins.has(pair) == shots.agree(pair.first, pair.second, start, end)
   }
@@ -18,5 +19,16 @@ pub spec fn Findings.has_twins_of(self, shots: Shots, start: Int, end: Int) -> B
 // Drops the twins that differ in their own row `y`. Real shots all differ in a band's first row, so
 // the rest of it compares nothing.
 pub fn Findings.compare_row(edit self, rows: Recent, y: Size) {
+  claim every shots: Shots {
+    every start: Size {
+      if start <= y
+          and rows.fits(shots.job.header)
+          and rows.has_all(shots, y)
+          and (old self).has_twins_of(shots, start, y) {
+        @has_twins_of(shots, start, y + 1)
+      }
+    }
+  }
+
   @twins.retain(pair => rows.has_same_row(pair, y))
 }

@@ -13,6 +13,7 @@ import ./rules { Shots }
 import ./samples { BlockNumber, block_size }
 import ./shifts { Shift }
 import ./shot_file { BadShot, ShotFiles, StoredShot }
+import ./shot_set { BandReader }
 import ./twins { Pair }
 
 // Smaller chunks take longer to write, and larger ones only take more memory.
@@ -158,14 +159,11 @@ fn Images.write_stored_band(self, band: Band, shots: [StoredShot]) -> Findings<I
     }
   }
 
-  var batches = shots.map(_ => shot_file.Batch())
-  @write_band(band, (shift, y, edit row) => {
-    shots[Int(shift)].read_row(y, edit batches[Int(shift)], edit row)
-  })
+  var reader = BandReader(shots)
+  @write_band(band, (shift, y, edit row) => reader.read_row(shift, y, edit row))
 }
 
-// Like `write_in_bands`, for shots that can only be read from the top, and may not be as long as
-// they should.
+// Like `write_in_bands`, for shots that can only be read from the top.
 pub fn Images.write_in_order(self, edit shots: ShotFiles) -> Findings<Int> {
   claim every seen: Shots {
     if succeeds and seen.job == @job and were_read(seen) {
@@ -173,10 +171,8 @@ pub fn Images.write_in_order(self, edit shots: ShotFiles) -> Findings<Int> {
     }
   }
 
-  whole = Band { start: 0, end: @job.header.height }
-  found = @write_band(whole, (shift, y, edit row) => shots.read_row(Int(shift), y, edit row))
-  shots.expect_ends()
-  found
+  whole = Band.whole(@job.header)
+  @write_band(whole, (shift, y, edit row) => shots.read_row(Int(shift), y, edit row))
 }
 
 fn Images.write_band<E>(

@@ -9,8 +9,8 @@ import ./recent { Recent, were_read }
 import ./rules { Shots }
 import ./samples { block_size }
 import ./shifts { Shift }
-import ./shot_file { ShotFiles, StoredShot }
-import ./shot_set
+import ./shot_file { StoredShot }
+import ./shot_set { BandReader, ShotSet }
 import ./tally { Percent, Point, Tally }
 import ./thresholds { Curve }
 import ./twins { Pair }
@@ -72,26 +72,16 @@ pub fn run(request: Request, band_pixels: Int = combine.least_band_pixels) -> Cu
   var shots = shot_set.open(request.shots)
   header = shots.header
   survey = Survey { header, pattern: request.pattern, black: request.black }
-  found = survey.read_rows(edit shots.files, band_pixels) catch e {
-    // A shot that's being overwritten can look damaged or busy.
-    shot_set.check_unchanged(shots.files.all)
-    fail e
-  }
-
-  shot_set.check_unchanged(shots.files.all)
-  twins.check_none(found.twins)
-  if 2 * found.counted.noise() > header.max_value { fail NotStill { max_value: header.max_value } }
-  found.counted.curve(request.flicker)
+  counts = survey.read_rows(edit shots, band_pixels).counted
+  if 2 * counts.noise() > header.max_value { fail NotStill { max_value: header.max_value } }
+  counts.curve(request.flicker)
 }
 
-fn Survey.read_rows(self, edit shots: ShotFiles, band_pixels: Int) -> Findings<Tally> {
-  stored = shots.all.filter_map(shot => shot.as_stored())
-  if stored.size == shots.all.size { return @read_in_bands(stored, band_pixels) }
-
-  whole = Band { start: 0, end: @header.height }
-  found = @read_band(whole, (shift, y, edit row) => shots.read_row(Int(shift), y, edit row))
-  shots.expect_ends()
-  found
+fn Survey.read_rows(self, edit shots: ShotSet, band_pixels: Int) -> Findings<Tally> {
+  shots.scan(in_bands: stored => @read_in_bands(stored, band_pixels), in_order: (edit streams) => {
+    whole = Band.whole(@header)
+    @read_band(whole, (shift, y, edit row) => streams.read_row(Int(shift), y, edit row))
+  })
 }
 
 // A fold that's in order waits for the bands above a failure, so the fault nearest the top is
@@ -101,7 +91,10 @@ fn Survey.read_in_bands(self, shots: [StoredShot], band_pixels: Int) -> Findings
     combine.bands_for(@header, band_pixels, cores.count()),
     :in_order,
     Findings { counted: Tally(@black) },
-    band => @read_stored_band(band, shots),
+    band => {
+      var reader = BandReader(shots)
+      @read_band(band, (shift, y, edit row) => reader.read_row(shift, y, edit row))
+    },
     (edit sum, take found) => join(edit sum, found),
   )
 }
@@ -114,13 +107,6 @@ fn join(edit sum: Findings<Tally>, other: Findings<Tally>) {
 
   sum.counted.join(other.counted)
   sum.twins.retain(pair => other.twins.has(pair))
-}
-
-fn Survey.read_stored_band(self, band: Band, shots: [StoredShot]) -> Findings<Tally> {
-  var batches = shots.map(_ => shot_file.Batch())
-  @read_band(band, (shift, y, edit row) => {
-    shots[Int(shift)].read_row(y, edit batches[Int(shift)], edit row)
-  })
 }
 
 fn Survey.read_band<E>(

@@ -1,10 +1,15 @@
-// Opens a set of four shots, in the same way whether it's combined or measured.
+// Opens and reads a set of four shots, in the same way whether it's combined or measured. So both
+// refuse the same sets, in the order that `open` and then `ShotSet.scan` give.
 
+import io
 import ./file_names
+import ./findings { Findings }
 import ./netpbm { Header }
-import ./shot_file { BadShot, ShotFile, ShotFiles }
+import ./shifts { Shift }
+import ./shot_file { BadShot, Batch, ShotFile, ShotFiles, StoredShot }
+import ./twins
 
-pub type ShotSet { pub readonly header: Header, pub files: ShotFiles }
+pub type ShotSet { pub readonly header: Header, files: ShotFiles }
 
 // `shots` are in the order of `Shift.all`. `outputs` are the photo and the map, if the run has
 // them.
@@ -27,6 +32,44 @@ fn shared_header(shots: [ShotFile]) -> Header {
   header
 }
 
-pub fn check_unchanged(shots: [ShotFile]) {
-  for shot in shots { shot.check_unchanged() }
+// Has all of the rows read, and then refuses a shot that has changed or is a copy. If the shots are
+// stored in files, `in_bands` reads them. Otherwise `in_order` does, from the top.
+pub fn ShotSet.scan<T: Owned>(
+  edit self,
+  in_bands: fn([StoredShot]) -> Findings<T> fails BadShot | io.Error,
+  in_order: fn(edit ShotFiles) -> Findings<T> fails BadShot | io.Error,
+) -> Findings<T> {
+  found = {
+    stored = @files.all.filter_map(shot => shot.as_stored())
+    if stored.size == @files.all.size {
+      in_bands(stored)
+    } else {
+      all = in_order(edit @files)
+      @files.expect_ends()
+      all
+    }
+  } catch e {
+    // A shot that's being overwritten can look damaged or busy.
+    @check_unchanged()
+    fail e
+  }
+
+  @check_unchanged()
+  twins.check_none(found.twins)
+  found
+}
+
+fn ShotSet.check_unchanged(self) {
+  for shot in @files.all { shot.check_unchanged() }
+}
+
+// Reads any rows of a set's stored shots. Each core needs its own.
+pub type BandReader { shots: [StoredShot], batches: List<Batch> }
+
+pub fn BandReader.new(shots: [StoredShot]) -> BandReader {
+  BandReader { shots, batches: shots.map(_ => Batch()) }
+}
+
+pub fn BandReader.read_row(edit self, shift: Shift, y: Size, edit row: [u8]) {
+  @shots[Int(shift)].read_row(y, edit @batches[Int(shift)], edit row)
 }
