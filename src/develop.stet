@@ -2,12 +2,13 @@
 
 import io
 import ./combine
-import ./draft { Draft, with_draft }
-import ./file_names { same_outputs }
+import ./draft { Draft }
+import ./file_names
 import ./findings { Findings }
 import ./images { Images }
 import ./movement { TooMuchMoved }
 import ./netpbm { Header }
+import ./outputs { MaybeSaved, Outputs }
 import ./shot_set { ShotSet }
 import ./tally { Percent }
 import ./thresholds { Threshold }
@@ -37,18 +38,6 @@ pub NeedsThreshold is Shown {
   }
 }
 
-// A run failed after it had tried to put the photo in place, or the map, or both.
-pub data MaybeSaved { cause: Text, photo: Bool, map: Bool } where photo or map
-
-pub MaybeSaved is Shown {
-  fn text(self) -> Text {
-    var warnings = List<Text>()
-    if @photo { warnings.push("the photo may have been saved") }
-    if @map { warnings.push("the map may have been saved") }
-    "{@cause} ({warnings.join(", and ")})"
-  }
-}
-
 // Whether the shots have this header, and writing their rows found this many moving pixels.
 spec fn was_counted(moving: Int, header: Header) -> Bool {
   (any shot_set.shared_header(_) returned shared { shared == header })
@@ -63,18 +52,19 @@ spec fn was_within(limit: Percent?) -> Bool {
   }
 }
 
+spec fn is_the_map(saved: Draft) -> Bool {
+  any Outputs.open(_, _) returned outputs { saved.file() == outputs.map.file() }
+}
+
 pub fn run(request: Request, band_pixels: Int = combine.least_band_pixels) -> Summary {
   require band_pixels > 0
 
-  // No old output is replaced until the names have been checked and all the rows are written.
+  // No old output is replaced until the names have been checked, all the rows are written and no
+  // two shots were found to be twins.
   claim before Draft.commit(_, _) {
     file_names.check returned _
       and (Images.write_in_bands returned _ or Images.write_in_order returned _)
-  }
-
-  // Nor if two shots were found to be twins.
-  claim before Draft.commit(_, _) {
-    any write_rows(_, _, _) returned found { found.twins.is_empty() }
+      and any write_rows(_, _, _) returned found { found.twins.is_empty() }
   }
 
   // A set that's accepted is within its limit.
@@ -92,9 +82,11 @@ pub fn run(request: Request, band_pixels: Int = combine.least_band_pixels) -> Su
     }
   }
 
-  // One that's over its limit saves at most one file, and only where it found none.
-  claim before Draft.commit(_, _) {
-    was_within(request.max_moved) or (Draft.commit never called and last io.exists returned false)
+  // One that's over its limit gets no photo. It saves at most its map, and only where it found
+  // none.
+  claim before Draft.commit(saved, _) {
+    was_within(request.max_moved)
+      or (is_the_map(saved) and Draft.commit never called and last io.exists returned false)
   }
 
   // Any other failure warns that an output may have been saved just if one may have.
@@ -105,48 +97,15 @@ pub fn run(request: Request, band_pixels: Int = combine.least_band_pixels) -> Su
   threshold = request.threshold else default_threshold(header)
   job = combine.Job { header, pattern: request.pattern, threshold }
 
-  // The map's draft is held until both outputs are in place, so no other run can come between them.
-  var moving = 0, is_refused = false, is_photo_tried = false, is_map_tried = false
-  with_draft(request.map, map => {
-    with_draft(request.photo, photo => {
-      // Both files have to be on the disk before either replaces an old one, or a full disk could
-      // leave a new photo beside an old map.
-      claim before Draft.commit(_, _) { Disk.sync(map.file()) returned :done }
-
-      // Nor may the map be one that can't be replaced.
-      claim before Draft.commit(_, _) { Draft.check_replaceable(map) returned _ }
-
-      // A set that's over its limit gets no photo.
-      claim before Draft.commit(_, _) {
-        any write_rows(_, _, _) returned found {
-          not movement.is_too_much(found.counted, header, request.max_moved)
-        }
-      }
-
-      moving = write_rows(Images.begin(job, photo, map), edit shots, band_pixels).counted
-      is_refused = movement.is_too_much(moving, header, request.max_moved)
-      map.sync()
-      if not is_refused {
-        photo.check_replaceable()
-        map.check_replaceable()
-        photo.commit(edit is_photo_tried)
-      }
-    })
-
-    if is_refused {
-      // Like any refusal, this leaves an earlier map as it was.
-      is_map_saved = map.commit_if_new(edit is_map_tried)
-      check_separate_outputs(request)
-      fail TooMuchMoved { moving, covered: movement.covered_points(header), is_map_saved }
-    }
-
-    check_separate_outputs(request)
-    map.commit(edit is_map_tried)
-  }) catch e {
-    if e is TooMuchMoved(_) or not (is_photo_tried or is_map_tried) { fail e }
-    fail MaybeSaved { cause: "{e}", photo: is_photo_tried, map: is_map_tried }
+  outputs = Outputs.open(request.photo, request.map)
+  images = Images.begin(job, outputs.photo, outputs.map)
+  moving = write_rows(images, edit shots, band_pixels).counted
+  if movement.is_too_much(moving, header, request.max_moved) {
+    is_map_saved = outputs.save_map_if_new()
+    fail TooMuchMoved { moving, covered: movement.covered_points(header), is_map_saved }
   }
 
+  outputs.save_both()
   Summary { header, threshold, moving }
 }
 
@@ -161,9 +120,4 @@ fn write_rows(output: Images, edit shots: ShotSet, band_pixels: Int) -> Findings
     in_bands: stored => output.write_in_bands(stored, band_pixels),
     in_order: (edit streams) => output.write_in_order(edit streams),
   )
-}
-
-// A disk may take two spellings for one name, which can only be seen once that file exists.
-fn check_separate_outputs(request: Request) {
-  if io.is_same_file(request.photo, request.map) { fail same_outputs }
 }

@@ -3,10 +3,12 @@
 import file_changes
 import file_details
 import io
-import system { FileId, FileName }
+import system { FileId, FileName, OpenFile }
 
-// `name` is the file's name in `folder`.
-pub type Draft { id: FileId, path: Path, folder: FileId, name: FileName }
+// It's removed when it's dropped, unless it has been committed. `name` is the file's name in
+// `folder`.
+pub unique type Draft { id: FileId, path: Path, name: FileName, _file: OpenFile, folder: OpenFile }
+  cleanup Disk.unlink(id)
 
 pub spec fn Draft.file(self) -> FileId { @id }
 
@@ -21,13 +23,10 @@ pub spec fn Draft.has_no_gap(self, start: Int, end: Int) -> Bool {
 
 type Abandoned {}
 
-// Removes a draft when it's dropped. That does nothing to one that has been committed.
-unique type Removal { draft: FileId } cleanup Disk.unlink(draft)
-
-// Calls `fill` with an empty draft for `path`, which is dropped unless `fill` commits it. Links,
-// permissions and refusals are those of `io.save_with`, except that a file has only one draft at a
-// time. So this fails with `busy` while another run is writing that file.
-pub fn with_draft<E>(path: Path, fill: fn(Draft) fails E | io.Error) {
+// Makes an empty draft for `path`. Links, permissions and refusals are those of `io.save_with`,
+// except that a file has only one draft at a time. So this fails with `busy` while another run is
+// writing that file.
+pub fn Draft.open(path: Path) -> Draft {
   check_savable(path)
 
   // The user gave this path in full, so its links are the user's own.
@@ -45,8 +44,7 @@ pub fn with_draft<E>(path: Path, fill: fn(Draft) fails E | io.Error) {
     :failed(reason) => fail io.error(target, reason)
   }
 
-  _removal = Removal { draft: file.id() }
-  fill(Draft { id: file.id(), path: target, folder: folder.id(), name })
+  Draft { id: file.id(), path: target, name, _file: file, folder }
 }
 
 // Only an ordinary save knows all the places that can't be saved to, so begin one and give it up.

@@ -15,44 +15,41 @@ fn commit(draft: Draft) {
 }
 
 fn save(path: Path, bytes: [u8]) {
-  with_draft(path, draft => {
-    var section = draft.section(0, 4, bytes.size)
-    section.add(bytes)
-    section.finish()
-    commit(draft)
-  })
+  draft = Draft.open(path)
+  var section = draft.section(0, 4, bytes.size)
+  section.add(bytes)
+  section.finish()
+  commit(draft)
 }
 
 test "sections hold what was added, whatever its pieces and the chunks' size" (
   pieces: List<List<u8>>,
   chunk: u8,
 ) {
-  with_draft("out", draft => {
-    var later = draft.section(3, chunk % 16 + 1, pieces.map(piece => piece.size).max() else 0)
-    var earlier = draft.section(0, chunk % 16 + 1, 3)
-    for piece in pieces { later.add(piece) }
-    later.finish()
-    earlier.add("abc")
-    earlier.finish()
-    commit(draft)
-  })
+  draft = Draft.open("out")
+  var later = draft.section(3, chunk % 16 + 1, pieces.map(piece => piece.size).max() else 0)
+  var earlier = draft.section(0, chunk % 16 + 1, 3)
+  for piece in pieces { later.add(piece) }
+  later.finish()
+  earlier.add("abc")
+  earlier.finish()
+  commit(draft)
 
   expect io.read("out") == concat(["abc", pieces.flatten()])
 }
 
 test "every write but a section's last ends at a multiple of the chunk size" {
-  with_draft("out", draft => {
-    var section = draft.section(5, 8, 6)
-    for _ in 0..4 { section.add("abcdef") }
-    section.finish()
-  })
+  draft = Draft.open("out")
+  var section = draft.section(5, 8, 6)
+  for _ in 0..4 { section.add("abcdef") }
+  section.finish()
 
   expect Disk.write_at.calls.map(call => call.args.at) == [5, 8, 16, 24]
 }
 
 test "a draft that isn't committed leaves nothing behind" {
   io.save("out", "old")
-  with_draft("out", draft => draft.write_at(0, "new"))
+  Draft.open("out").write_at(0, "new")
   expect io.read_text("out") == "old" and io.list_names(".") == ["out"]
 }
 
@@ -60,12 +57,12 @@ test "a draft can be committed only if its file is new, even through a link" {
   file_details.make_symlink("out", "link")
   path: Path = if each(true, false) { "out" } else { "link" }
   for contents in ["first", "second"] {
-    with_draft(path, draft => {
-      draft.write_at(0, contents)
-      var is_tried = false
-      expect draft.commit_if_new(edit is_tried) == (contents == "first")
-      expect is_tried == (contents == "first")
-    })
+    draft = Draft.open(path)
+    draft.write_at(0, contents)
+    var is_tried = false
+    expect draft.commit_if_new(edit is_tried) == (contents == "first")
+    expect is_tried == (contents == "first")
+    drop(draft)
 
     expect io.read_text("out") == "first" and io.list_names(".") == ["link", "out"]
   }
@@ -99,7 +96,7 @@ test "a folder's name is refused" {
 test "asking whether a file can be replaced changes nothing" {
   has_file = each(true, false)
   if has_file { io.save("out", "old") }
-  with_draft("out", draft => draft.check_replaceable())
+  Draft.open("out").check_replaceable()
   expect io.list_names(".") == if has_file { ["out"] } else { [] }
   if has_file { expect io.read_text("out") == "old" }
 }
@@ -107,34 +104,31 @@ test "asking whether a file can be replaced changes nothing" {
 test "a protected file can't be replaced, but one in a sandbox that keeps folders can" {
   io.save("out", "old")
   (not_permitted, no_access) = (SystemError { number: 1 }, SystemError { number: 13 })
-  with_draft("out", draft => {
-    FileControl.remove_folder_in.answer_next(:failed(:denied))
-    FileInfo.take_cause.answer_next(not_permitted)
-    expect draft.check_replaceable() fails io.Error { path: "out", reason: :denied, .. }
+  draft = Draft.open("out")
+  FileControl.remove_folder_in.answer_next(:failed(:denied))
+  FileInfo.take_cause.answer_next(not_permitted)
+  expect draft.check_replaceable() fails io.Error { path: "out", reason: :denied, .. }
 
-    FileControl.remove_folder_in.answer_next(:failed(:denied))
-    FileInfo.take_cause.answer_next(no_access)
-    draft.check_replaceable()
-  })
+  FileControl.remove_folder_in.answer_next(:failed(:denied))
+  FileInfo.take_cause.answer_next(no_access)
+  draft.check_replaceable()
 }
 
 test "a file that's a mount of its own can't be replaced" {
   io.save("out", "old")
-  with_draft("out", draft => {
-    for mount in [1, 2] {
-      FileInfo.id_of.answer_next(:ok(FileIdentity { mount, created: none }))
-    }
+  draft = Draft.open("out")
+  for mount in [1, 2] {
+    FileInfo.id_of.answer_next(:ok(FileIdentity { mount, created: none }))
+  }
 
-    expect draft.check_replaceable() fails io.Error { path: "out", reason: :busy, .. }
-  })
+  expect draft.check_replaceable() fails io.Error { path: "out", reason: :busy, .. }
 }
 
 test "a file has one draft at a time" {
-  with_draft("out", draft => {
-    expect save("out", "second") fails io.Error { path: "out", reason: :busy, .. }
-    draft.write_at(0, "first")
-    commit(draft)
-  })
+  draft = Draft.open("out")
+  expect save("out", "second") fails io.Error { path: "out", reason: :busy, .. }
+  draft.write_at(0, "first")
+  commit(draft)
 
   expect io.read_text("out") == "first"
 }
