@@ -64,7 +64,7 @@ test "any four shots give the model's photo and map" (
   expect combined(shoot, threshold) == shoot.combined(threshold)
 }
 
-test "so do rows of several blocks, in any number of bands" (
+test "rows of several blocks give the model's photo and map, in any number of bands" (
   width: BlocksWide,
   height: SmallSide,
   band_count: SmallSide,
@@ -77,7 +77,7 @@ test "so do rows of several blocks, in any number of bands" (
   expect combined(shoot, 48_000, band_count) == shoot.combined(48_000)
 }
 
-test "so does any curve" (
+test "any curve gives the model's photo and map" (
   width: BlocksWide,
   height: SmallSide,
   band_count: SmallSide,

@@ -153,7 +153,7 @@ test "a disk that can't sync a folder, or has no flock, still takes a file" {
   expect io.read_text("out") == "new"
 }
 
-test "so does a folder that can be written but not read" {
+test "a folder that can be written but not read still takes a file" {
   io.make_folders("drop")
   file_details.chmod("drop", 0o300)
   save("drop/out", "new")

@@ -9,6 +9,20 @@ import ./model { Shoot, image_file, not_still }
 
 const shots = "--shot 0,0 a --shot 1,0 b --shot 0,1 c --shot 1,1 d"
 const command = "{shots} --out photo --map map"
+const measuring = "{shots} --measure"
+
+// The hidden name of an output that's named p.
+const draft_of_p = ".p.af63ed4c8602096f.saving~"
+
+const first_shot = "P5 2 2 255 abcd"
+
+// What the tiny set in `with_tool` gives. The last pixel has the red m, the greens g and j, and the
+// blue d. The rest come from "abcd".
+const still_photo = "P6\n2 2\n255\nacdabdacdmid"
+const still_map: List<u8> = concat(["P5\n2 2\n255\n", [128, 128, 128, 0]])
+
+// At a threshold of 2, its last pixel has moved.
+const moved_map: List<u8> = concat(["P5\n2 2\n255\n", [128, 128, 128, 255]])
 
 // The machine starts with a still set of 2x2 shots, and the output of an earlier run.
 fn with_tool(scene: fn()) {
@@ -16,7 +30,7 @@ fn with_tool(scene: fn()) {
     main,
     autostart: false,
     files: [
-      ("a", "P5 2 2 255 abcd"),
+      ("a", first_shot),
       ("b", "P5 # A comment\n2 2 255 efgh"),
       ("c", "P5 2 2 255 ijkl"),
       ("d", "P5 2 2 255 mnop"),
@@ -27,24 +41,33 @@ fn with_tool(scene: fn()) {
   )
 }
 
-fn expect_refusal(arguments: Str, exit_code: u8, message: Str) {
-  expect run_command(arguments) == CommandResult { exit_code, stderr: "sensor-shift: {message}\n" }
-  expect read_file("photo") == "old photo" and read_file("map") == "old map"
+fn has_old_outputs() -> Bool {
+  read_file("photo") == "old photo" and read_file("map") == "old map"
 }
 
-test "a small set, worked by hand" with scenarios {
+fn make_link(target: Path, name: Path) {
+  main_host().edit_disk((edit disk) => {
+    with Fs, Disk, FileInfo, FileControl = edit disk { file_details.make_symlink(target, name) }
+  })
+}
+
+fn expect_refusal(arguments: Str, exit_code: u8, message: Str) {
+  expect run_command(arguments) == CommandResult { exit_code, stderr: "sensor-shift: {message}\n" }
+  expect has_old_outputs()
+}
+
+test "a tiny set gives the photo and map that were worked out by hand" with scenarios {
   with_tool(() => {
     expect run_command(command)
       == CommandResult { stdout: "2x2, threshold 5: 0 pixels estimated because of movement\n" }
 
-    // The last pixel has the red m, the greens g and j, and the blue d. The rest come from "abcd".
-    expect read_file("photo") == "P6\n2 2\n255\nacdabdacdmid"
-    expect read_file_bytes("map") == concat(["P5\n2 2\n255\n", [128, 128, 128, 0]])
+    expect read_file("photo") == still_photo
+    expect read_file_bytes("map") == still_map
 
     expect run_command("{command} --threshold 2")
       == CommandResult { stdout: "2x2, threshold 2: 1 pixel estimated because of movement\n" }
     expect read_file("photo") == "P6\n2 2\n255\nacdabdacdacd"
-    expect read_file_bytes("map") == concat(["P5\n2 2\n255\n", [128, 128, 128, 255]])
+    expect read_file_bytes("map") == moved_map
   })
 }
 
@@ -131,7 +154,7 @@ test "a curve is a given threshold, and is taken at the smaller green" with scen
   })
 }
 
-test "points below, along and above a curve" with scenarios {
+test "a curve applies to points below, along and above its pairs" with scenarios {
   with_tool(() => {
     write_file("a", `P5 21 2 255 aaaaaaaaaaaaaaaaaaaaaaaFa$aFaFa^aFaFa{aFaF`)
     write_file("b", `P5 21 2 255 bbbbbbbbbbbbbbbbbbbbb!bFbFbPbFbFbfbFbFb5bb`)
@@ -146,7 +169,7 @@ test "a bad curve exits with 2, and the option is named" with scenarios {
   with_tool(() => {
     result = run_command("{command} --threshold {each("100:9,110:8", "9:1,9:2", "1:65536", "1:")}")
     expect result.exit_code == 2 and result.stdout == "" and result.stderr.contains("--threshold")
-    expect read_file("photo") == "old photo" and read_file("map") == "old map"
+    expect has_old_outputs()
   })
 }
 
@@ -281,28 +304,24 @@ test "an output can't replace a shot or the other output" with scenarios {
     expect_refusal("{shots} -o photo -m ./d", 1, "shot 1,1 and the map are the same file")
     expect_refusal("{shots} -o photo -m photo", 1, "the photo and the map are the same file")
     expect_refusal("{shots} -o new -m ./new", 1, "the photo and the map are the same file")
-    expect read_file("a") == "P5 2 2 255 abcd" and read_file("d") == "P5 2 2 255 mnop"
+    expect read_file("a") == first_shot and read_file("d") == "P5 2 2 255 mnop"
     expect read_file("new") is none
   })
 }
 
 test "a shot that's named like a leftover draft isn't removed" with scenarios {
-  target: Path = ".p.af63ed4c8602096f.saving~"
-  draft = target.display()
-  name = each(draft, "link")
+  name = each(draft_of_p, "link")
   with_tool(() => {
-    write_file(draft, "P5 2 2 255 mnop")
-    main_host().edit_disk((edit disk) => {
-      with Fs, Disk, FileInfo, FileControl = edit disk { file_details.make_symlink(target, "link") }
-    })
+    write_file(draft_of_p, "P5 2 2 255 mnop")
+    make_link(draft_of_p, "link")
 
     arguments = "{shots.replace("1,1 d", "1,1 {name}")} -o p -m map"
     expect_refusal(arguments, 1, "\"{name}\": it's named like an unfinished save, so rename it")
-    expect read_file(draft) == "P5 2 2 255 mnop"
+    expect read_file(draft_of_p) == "P5 2 2 255 mnop"
   })
 }
 
-test "nor is an old map with such a name" with scenarios {
+test "an old map that's named like a leftover draft isn't removed" with scenarios {
   with_tool(() => {
     write_file(draft_of_p, "old map")
     write_file("d", "P5 2 2 255 mno")
@@ -313,10 +332,7 @@ test "nor is an old map with such a name" with scenarios {
 
 test "a map that's a link to the new photo is refused before either is made" with scenarios {
   with_tool(() => {
-    main_host().edit_disk((edit disk) => {
-      with Fs, Disk, FileInfo, FileControl = edit disk { file_details.make_symlink("new", "link") }
-    })
-
+    make_link("new", "link")
     expect_refusal("{shots} -o new -m link", 1, "the photo and the map are the same file")
     expect read_file("new") is none
   })
@@ -329,8 +345,6 @@ test "a map that's the new photo's name in another case is refused" with scenari
     expect read_file("new") is none and read_file("NEW") is none
   })
 }
-
-const draft_of_p = ".p.af63ed4c8602096f.saving~"
 
 // Names to give an output, and the files that they lead to.
 const output_names: List<(Text, Text)> = [
@@ -347,15 +361,11 @@ const output_names: List<(Text, Text)> = [
 ]
 
 fn make_links() {
-  main_host().edit_disk((edit disk) => {
-    with Fs, Disk, FileInfo, FileControl = edit disk {
-      file_details.make_symlink("a", "to_a")
-      file_details.make_symlink("photo", "to_photo")
-      file_details.make_symlink("p", "to_p")
-      file_details.make_symlink("to_p", "to_to_p")
-      file_details.make_symlink(".p.af63ed4c8602096f.saving~", "to_draft")
-    }
-  })
+  make_link("a", "to_a")
+  make_link("photo", "to_photo")
+  make_link("p", "to_p")
+  make_link("to_p", "to_to_p")
+  make_link(draft_of_p, "to_draft")
 }
 
 test "whatever the outputs are named, both are saved or no file changes" with scenarios {
@@ -369,9 +379,9 @@ test "whatever the outputs are named, both are saved or no file changes" with sc
 
     result = run_command("{shots} -o {photo} -m {map}")
     if result.exit_code == 0 {
-      expect read_file(photo_file) == "P6\n2 2\n255\nacdabdacdmid"
-      expect read_file_bytes(map_file) == concat(["P5\n2 2\n255\n", [128, 128, 128, 0]])
-      expect read_file("a") == "P5 2 2 255 abcd"
+      expect read_file(photo_file) == still_photo
+      expect read_file_bytes(map_file) == still_map
+      expect read_file("a") == first_shot
     } else {
       expect result.exit_code == 1
       expect output_names.map(((_, file)) => read_file_bytes(file)) == earlier
@@ -385,7 +395,7 @@ test "a disk with no room for both outputs replaces neither" with scenarios {
   with_tool(() => {
     main_host().edit_disk((edit disk) => { disk.free_bytes = room })
     expect run_command(command).exit_code == 1
-    expect read_file("photo") == "old photo" and read_file("map") == "old map"
+    expect has_old_outputs()
   })
 }
 
@@ -394,20 +404,20 @@ test "a kill, a power cut or a failing disk leaves each output whole" with scena
     simulate(() => { _ = run_command(command) })
 
     is_new = read_file("photo") != "old photo"
-    new_map = concat(["P5\n2 2\n255\n", [128, 128, 128, 0]])
-    expect not is_new or read_file("photo") == "P6\n2 2\n255\nacdabdacdmid"
-    expect read_file("map") == "old map" or (is_new and read_file_bytes("map") == new_map)
-    expect read_file("a") == "P5 2 2 255 abcd"
+    expect not is_new or read_file("photo") == still_photo
+    expect read_file("map") == "old map" or (is_new and read_file_bytes("map") == still_map)
+    expect read_file("a") == first_shot
   })
 }
 
-test "running the command again after any of those mends both, and leaves no draft" with scenarios {
+test "after a crash or a failing disk, a second run mends both outputs and leaves no draft"
+    with scenarios {
   with_tool(() => {
     simulate(() => { _ = run_command(command) })
 
     expect run_command(command).exit_code == 0
-    expect read_file("photo") == "P6\n2 2\n255\nacdabdacdmid"
-    expect read_file_bytes("map") == concat(["P5\n2 2\n255\n", [128, 128, 128, 0]])
+    expect read_file("photo") == still_photo
+    expect read_file_bytes("map") == still_map
     main_host().edit_disk((edit disk) => {
       expect disk.files.keys().sorted() == ["a", "b", "c", "d", "map", "photo"]
     })
@@ -442,7 +452,7 @@ test "whenever a shot is overwritten, a run uses one version of it or is refused
     if operation == most_operations { expect rewritten is none }
     if result.exit_code != 0 {
       expect result.exit_code == 1 and rewritten is not none
-      expect read_file("photo") == "old photo" and read_file("map") == "old map"
+      expect has_old_outputs()
       expect result.stderr.contains("\"{name}\": ") or result == run_command(command)
     } else if outputs() != first {
       during = outputs()
@@ -457,8 +467,6 @@ test "two runs that share an output end as if one had followed the other" with s
     "busy",
   ]))
 }
-
-const measuring = "{shots} --measure"
 
 test "measuring prints a curve that combining accepts, and changes no file" with scenarios {
   with_tool(() => {
@@ -632,7 +640,7 @@ test "a set that's over its limit leaves an earlier map, and says so" with scena
   })
 }
 
-test "the limit works with a curve" with scenarios {
+test "the limit on movement works with a curve" with scenarios {
   with_tool(() => {
     write_set(4, ["FeHgfqhsJiLkjuln", "GfIhgritKjMlkvdo", "HgJihsjuLkNplnep", "IhKjitkvMlFedofq"])
     arguments = "{shots} -o new.ppm -m new.pgm --threshold 90:4,130:12"
@@ -662,7 +670,7 @@ test "a copy is refused ahead of movement, and gets no map" with scenarios {
   })
 }
 
-test "so is a bad shot, a bad output or a missing threshold" with scenarios {
+test "a bad shot, a bad output or a missing threshold is refused ahead of movement" with scenarios {
   damage = each(Damage.all)
   arguments = "{shots} -m new.pgm --max-moved 0"
   with_tool(() => {
@@ -676,7 +684,8 @@ test "so is a bad shot, a bad output or a missing threshold" with scenarios {
   })
 }
 
-test "so are outputs that only the disk knows to have one name" with scenarios {
+test "outputs that only the disk knows to have one name are refused ahead of movement"
+    with scenarios {
   (photo, map) = each(("new", "NEW"), ("é", "É"), ("é", "e\u{301}"))
   var results = List<CommandResult>()
   for limit in ["", "--max-moved 0"] {
@@ -692,7 +701,7 @@ test "so are outputs that only the disk knows to have one name" with scenarios {
   expect results[1] == CommandResult { ..results[0], stderr }
 }
 
-test "a bad limit exits with 2, as does one with --measure" with scenarios {
+test "a bad limit on movement exits with 2, as does one with --measure" with scenarios {
   with_tool(() => {
     for bad in ["101", "-1", "1.5", "5%", "1e1", "half", "", "99999999999999999999"] {
       result = run_command("{command} --max-moved={bad}")
@@ -706,7 +715,7 @@ test "a bad limit exits with 2, as does one with --measure" with scenarios {
   })
 }
 
-test "the help has the limit and its exit code" with scenarios {
+test "the help has the limit on movement and its exit code" with scenarios {
   with_tool(() => {
     help = run_command("--help").stdout
     expect help.contains("--max-moved P") and help.contains("exit with 3")
@@ -724,8 +733,8 @@ test "whatever fails, a set that's over its limit replaces nothing, and its mess
       result = run_command("{shots} -o photo -m {map} {over_limit}")
     })
 
-    expect read_file("photo") == "old photo" and read_file("map") == "old map"
-    is_saved = read_file_bytes("new.pgm") == concat(["P5\n2 2\n255\n", [128, 128, 128, 255]])
+    expect has_old_outputs()
+    is_saved = read_file_bytes("new.pgm") == moved_map
     expect is_saved or read_file_bytes("new.pgm") is none
     expect result.exit_code != 0 and result.stdout == ""
     if result.exit_code == 3 {
@@ -797,7 +806,8 @@ test "whatever fails, a run that exits with 1 says which outputs may have change
   with_tool(() => expect_true_warnings(ending, arguments => simulate(() => run_command(arguments))))
 }
 
-test "so does one in which any one call to the disk fails" with scenarios {
+test "whichever one call to the disk fails, the run says which outputs may have changed"
+    with scenarios {
   (ending, passing) = (each(Ending.all), each(0..=most_operations))
   with_tool(() => expect_true_warnings(ending, arguments => {
     main_host().edit_disk((edit disk) => { disk.failing_calls = [passing] })

@@ -29,11 +29,11 @@ test "a header that's cut anywhere is refused" {
   expect parse(text[..each(2..text.size)]) fails BadHeader.cut_short
 }
 
-test "other formats are refused" {
+test "formats other than binary PGM are refused" {
   expect parse(each("", "P", "P2 3 2 255 ", "P6 3 2 255 ", "P53 2 255 ")) fails BadHeader.not_pgm
 }
 
-test "numbers are checked" {
+test "a header's numbers have to be whole and in range" {
   expect parse(each("P5 -3 2 255 ", "P5 3x2 255 ", "P5 3 2 2.5 ")) fails BadHeader.not_a_number
   side = each("0", "1", "2147483648", "99999999999999999999999")
   expect parse("P5 {side} 2 255 ") fails BadHeader.bad_side

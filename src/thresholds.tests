@@ -32,4 +32,6 @@ const not_thresholds: List<Text> = [
   "1:99999999999999999999", "5:1,5:1", "5:1,5:2", "5:1,4:2", "4:2,5:1", "1:1,3:3,2:4",
 ]
 
-test "nothing else is a threshold" { expect Threshold.read(each(not_thresholds)) is none }
+test "text that's neither a number nor a curve isn't a threshold" {
+  expect Threshold.read(each(not_thresholds)) is none
+}
