@@ -1,18 +1,18 @@
-// These tests run the real main on a simulated machine.
+// These tests run the real main on a simulated machine, as do those in runs/.
 import file_details
 import random
+import sim
 import server/scenarios {
   CommandResult, main_host, read_file, read_file_bytes, run_command, write_file,
 }
-import sim
-import ./model { Shoot, image_file, not_still }
+import ./model { Shoot, image_file }
 
-const shots = "--shot 0,0 a --shot 1,0 b --shot 0,1 c --shot 1,1 d"
-const command = "{shots} --out photo --map map"
-const measuring = "{shots} --measure"
+pub const shots = "--shot 0,0 a --shot 1,0 b --shot 0,1 c --shot 1,1 d"
+pub const command = "{shots} --out photo --map map"
+pub const measuring = "{shots} --measure"
 
 // The hidden name of an output that's named p.
-const draft_of_p = ".p.af63ed4c8602096f.saving~"
+pub const draft_of_p = ".p.af63ed4c8602096f.saving~"
 
 const first_shot = "P5 2 2 255 abcd"
 
@@ -25,7 +25,7 @@ const still_map: List<u8> = concat(["P5\n2 2\n255\n", [128, 128, 128, 0]])
 const moved_map: List<u8> = concat(["P5\n2 2\n255\n", [128, 128, 128, 255]])
 
 // The machine starts with a still set of 2x2 shots, and the output of an earlier run.
-fn with_tool(scene: fn()) {
+pub fn with_tool(scene: fn()) {
   scenarios.run(
     main,
     autostart: false,
@@ -51,7 +51,7 @@ fn make_link(target: Path, name: Path) {
   })
 }
 
-fn expect_refusal(arguments: Str, exit_code: u8, message: Str) {
+pub fn expect_refusal(arguments: Str, exit_code: u8, message: Str) {
   expect run_command(arguments) == CommandResult { exit_code, stderr: "sensor-shift: {message}\n" }
   expect has_old_outputs()
 }
@@ -122,7 +122,7 @@ test "the files match the model, with the shots in any order" (
 }
 
 // A 12-bit set whose greens at (1, 1) are 1800 and 600.
-fn write_twelve_bit_shots(max_value: u16) {
+pub fn write_twelve_bit_shots(max_value: u16) {
   write_file("a", "P5 2 2 {max_value} \u{7}A\u{7}B\u{7}C\u{7}D")
   write_file("b", "P5 2 2 {max_value} \u{7}E\u{7}F\u{7}\u{8}\u{7}G")
   write_file("c", "P5 2 2 {max_value} \u{7}H\u{2}X\u{7}I\u{7}J")
@@ -210,12 +210,12 @@ test "a set with a missing, repeated or unknown shift is refused" with scenarios
   })
 }
 
-table Damage  | file: Str           | reason: Str {
-  other_size  | "P5 3 2 255 abcdef" | "it's 3x2 with a maximum of 255, but shot 0,0 is 2x2 with a maximum of 255"
-  other_depth | "P5 2 2 200 abcd"   | "it's 2x2 with a maximum of 200, but shot 0,0 is 2x2 with a maximum of 255"
-  short       | "P5 2 2 255 abc"    | "it ends before its last row"
-  long        | "P5 2 2 255 abcde"  | "it has more data after its last row"
-  color       | "P6 2 2 255 abcd"   | "it isn't a binary PGM (P5) file"
+pub table Damage | file: Str           | reason: Str {
+  other_size     | "P5 3 2 255 abcdef" | "it's 3x2 with a maximum of 255, but shot 0,0 is 2x2 with a maximum of 255"
+  other_depth    | "P5 2 2 200 abcd"   | "it's 2x2 with a maximum of 200, but shot 0,0 is 2x2 with a maximum of 255"
+  short          | "P5 2 2 255 abc"    | "it ends before its last row"
+  long           | "P5 2 2 255 abcde"  | "it has more data after its last row"
+  color          | "P6 2 2 255 abcd"   | "it isn't a binary PGM (P5) file"
 }
 
 test "a bad shot leaves the old photo and map" with scenarios {
@@ -425,12 +425,12 @@ test "after a crash or a failing disk, a second run mends both outputs and leave
 }
 
 // More file operations than a run makes.
-const most_operations = 150
+pub const most_operations = 150
 
-table Rewrite | file: Str {
-  same_size   | "P5 2 2 200 ABCD"
-  longer      | "P5  2  2  255 ABCD"
-  emptied     | ""
+pub table Rewrite | file: Str {
+  same_size       | "P5 2 2 200 ABCD"
+  longer          | "P5  2  2  255 ABCD"
+  emptied         | ""
 }
 
 fn outputs() -> (List<u8>?, List<u8>?) { (read_file_bytes("photo"), read_file_bytes("map")) }
@@ -466,40 +466,6 @@ test "two runs that share an output end as if one had followed the other" with s
   with_tool(() => scenarios.check_concurrent(command, "{shots} {names} --threshold 2", busy: [
     "busy",
   ]))
-}
-
-test "measuring prints a curve that combining accepts, and changes no file" with scenarios {
-  with_tool(() => {
-    write_file("a", "P5 11 2 255 aaaaaaaaaaaa#a7a8a<aha")
-    write_file("b", "P5 11 2 255 bbbbbbbbbbbb)b2bKbHb~b")
-    write_file("c", "P5 11 2 255 cc(c-cGcIcwccccccccccc")
-    write_file("d", "P5 11 2 255 #d9d;dEdnddddddddddddd")
-    var before = Map<Text, List<u8>>()
-    main_host().edit_disk((edit disk) => { before = disk.files })
-
-    result = run_command("{measuring} --pattern grbg --black 40 --flicker 10")
-    expect result == CommandResult { stdout: "55:17,71:43,72:43,119:63\n" }
-    main_host().edit_disk((edit disk) => { expect disk.files == before })
-    expect run_command("{command} --pattern grbg --threshold {result.stdout.trim()}")
-      == CommandResult { stdout: "11x2, threshold curve: 0 pixels estimated because of movement\n" }
-  })
-}
-
-test "measuring needs no threshold at a maximum of 65535" with scenarios {
-  with_tool(() => {
-    write_twelve_bit_shots(65_535)
-    expect run_command(measuring) == CommandResult { stdout: "600:9608\n" }
-  })
-}
-
-test "one stray point in 1,001 doesn't shape the curve" with scenarios {
-  with_tool(() => {
-    write_file("a", "P5 1002 2 255 {"a".repeat(1002)}{"da".repeat(501)}")
-    write_file("b", "P5 1002 2 255 {"b".repeat(1002)}(b{"db".repeat(500)}")
-    write_file("c", "P5 1002 2 255 cZ{"ce".repeat(500)}{"c".repeat(1002)}")
-    write_file("d", "P5 1002 2 255 {"de".repeat(501)}{"d".repeat(1002)}")
-    expect run_command(measuring) == CommandResult { stdout: "100:16\n" }
-  })
 }
 
 test "measuring and combining refuse each other's options" with scenarios {
@@ -543,54 +509,7 @@ test "the help has curves and the options for measuring" with scenarios {
   })
 }
 
-test "measuring refuses the shifts and shots that combining does" with scenarios {
-  last_shot = each(
-    "",
-    "--shot 1,0 d",
-    "--shot 2,2 d",
-    "--shot 1,1 ./b",
-    "--shot 1,1 e",
-    "--shot 1,1 {draft_of_p}",
-  )
-  with_tool(() => {
-    write_file(draft_of_p, "P5 2 2 255 mnop")
-    arguments = shots.replace("--shot 1,1 d", last_shot)
-    refusal = run_command("{arguments} -o photo -m map")
-    expect refusal.exit_code != 0 and run_command("{arguments} --measure") == refusal
-  })
-}
-
-test "measuring refuses a copy, and a bad shot ahead of it" with scenarios {
-  damage = each(Damage.all)
-  with_tool(() => {
-    write_file("d", "P5 2 2 255 efgh")
-    expect_refusal(measuring, 1, "shot 1,0 and shot 1,1 have the same samples")
-    write_file("c", damage.file)
-    expect_refusal(measuring, 1, "\"c\": {damage.reason}")
-  })
-}
-
-test "whenever a shot is overwritten, one version of it is measured, or none" with scenarios {
-  (rewrite, operation) = (each(Rewrite.all), each(1..=most_operations))
-  with_tool(() => {
-    first = run_command(measuring)
-    scenarios.wait(1s)
-
-    (result, rewritten) = sim.pause_at_file_operation(
-      operation,
-      1m,
-      () => run_command(measuring),
-      _ => write_file("b", rewrite.file),
-    )
-
-    if operation == most_operations { expect rewritten is none }
-    if result != first and result != run_command(measuring) {
-      expect result.exit_code == 1 and result.stdout == "" and result.stderr.contains(`"b": `)
-    }
-  })
-}
-
-fn write_set(side: Int, samples: [Str], max_value: Int = 255) {
+pub fn write_set(side: Int, samples: [Str], max_value: Int = 255) {
   for number, name in ["a", "b", "c", "d"] {
     write_file(name, "P5 {side} {side} {max_value} {samples[number]}")
   }
@@ -606,7 +525,7 @@ fn write_swaying_set() {
   ])
 }
 
-const map_not_saved = "(its map wasn't saved, as that would replace an earlier one)"
+pub const map_not_saved = "(its map wasn't saved, as that would replace an earlier one)"
 
 test "a set that's exactly at its limit is combined as it is without one" with scenarios {
   with_tool(() => {
@@ -822,64 +741,13 @@ test "whichever one call to the disk fails, the run says which outputs may have 
 }
 
 // A cloth with 3-pixel checks, which lies 2 pixels aside in the shots whose numbers are given.
-fn write_checked_cloth(slipped: [Int]) {
+pub fn write_checked_cloth(slipped: [Int]) {
   shoot = model.shoot(100, 100, "rggb", (number, x, y, _) => {
     aside = if slipped.has(number) { 2 } else { 0 }
     u16(number + if ((x + aside) / 3 + y / 3) % 2 == 0 { 500 } else { 2500 })
   })
 
   write_shots(shoot, 4095)
-}
-
-test "a cloth that slipped isn't measured" with scenarios {
-  with_tool(() => {
-    write_checked_cloth([2, 3])
-    expect_refusal(measuring, 3, not_still(4095))
-  })
-}
-
-test "noise of exactly half the maximum is measured, whatever the flicker" with scenarios {
-  with_tool(() => {
-    samples = ["abcd", "efgh", "iukl", "mnop"]
-    write_set(2, samples, 240)
-    expect run_command(measuring) == CommandResult { stdout: "103:120\n" }
-    expect run_command("{measuring} --flicker 100") == CommandResult { stdout: "103:223\n" }
-
-    write_set(2, samples, 239)
-    expect_refusal(measuring, 3, not_still(239))
-  })
-}
-
-test "one wide difference doesn't make a group noisy" with scenarios {
-  with_tool(() => {
-    for (name, samples) in [
-      ("a", "aaaaaada"),
-      ("b", "bbbbAbdb"),
-      ("c", "c~cfcccc"),
-      ("d", "dedddddd"),
-    ] {
-      write_file(name, "P5 4 2 255 {samples}")
-    }
-
-    expect run_command(measuring) == CommandResult { stdout: "100:24\n" }
-  })
-}
-
-test "a copy is refused ahead of a set that's not still enough" with scenarios {
-  with_tool(() => {
-    write_set(2, ["abcd", "efAh", "i~kl", "abcd"])
-    expect_refusal(measuring, 1, "shot 0,0 and shot 1,1 have the same samples")
-  })
-}
-
-test "a curve that's too loose to be measured can still be given" with scenarios {
-  with_tool(() => {
-    write_set(2, ["abcd", "efAh", "i~kl", "mnop"])
-    expect_refusal(measuring, 3, not_still(255))
-    expect_refusal("{command} --max-moved 0", 3, "too much moved: 1 of 1 {map_not_saved}")
-    expect run_command("{command} --threshold 65:496 --max-moved 0")
-      == CommandResult { stdout: "2x2, threshold curve: 0 pixels estimated because of movement\n" }
-  })
 }
 
 test "in the order that README.md advises, a slip is seen whichever shot it follows"
@@ -913,14 +781,5 @@ test "the summary has the default threshold rounded down, and commas in thousand
     summary = "41x26, threshold 2: 1,000 pixels estimated because of movement\n"
     expect run_command("{shots} -o new.ppm -m new.pgm") == CommandResult { stdout: summary }
     expect read_file_bytes("new.ppm") is not none and read_file_bytes("new.pgm") is not none
-  })
-}
-
-test "measuring names a repeated shift, and a shot of another size" with scenarios {
-  with_tool(() => {
-    repeated = "--shot 0,0 a --shot 1,0 b --shot 1,1 d --shot 1,0 c --measure"
-    expect_refusal(repeated, 2, "shift 1,0 is repeated")
-    write_file("c", "P5 3 2 255 ijklmn")
-    expect_refusal(measuring, 1, "\"c\": {Damage.other_size.reason}")
   })
 }
