@@ -14,15 +14,15 @@ pub const measuring = "{shots} --measure"
 // The hidden name of an output that's named p.
 pub const draft_of_p = ".p.af63ed4c8602096f.saving~"
 
-const first_shot = "P5 2 2 255 abcd"
+pub const first_shot = "P5 2 2 255 abcd"
 
 // What the tiny set in `with_tool` gives. The last pixel has the red m, the greens g and j, and the
 // blue d. The rest come from "abcd".
-const still_photo = "P6\n2 2\n255\nacdabdacdmid"
-const still_map: List<u8> = concat(["P5\n2 2\n255\n", [128, 128, 128, 0]])
+pub const still_photo = "P6\n2 2\n255\nacdabdacdmid"
+pub const still_map: List<u8> = concat(["P5\n2 2\n255\n", [128, 128, 128, 0]])
 
 // At a threshold of 2, its last pixel has moved.
-const moved_map: List<u8> = concat(["P5\n2 2\n255\n", [128, 128, 128, 255]])
+pub const moved_map: List<u8> = concat(["P5\n2 2\n255\n", [128, 128, 128, 255]])
 
 // The machine starts with a still set of 2x2 shots, and the output of an earlier run.
 pub fn with_tool(scene: fn()) {
@@ -41,7 +41,7 @@ pub fn with_tool(scene: fn()) {
   )
 }
 
-fn has_old_outputs() -> Bool {
+pub fn has_old_outputs() -> Bool {
   read_file("photo") == "old photo" and read_file("map") == "old map"
 }
 
@@ -129,7 +129,7 @@ pub fn write_twelve_bit_shots(max_value: u16) {
   write_file("d", "P5 2 2 {max_value} \u{7}K\u{7}L\u{7}M\u{7}N")
 }
 
-const needs_threshold = "--threshold is required when the shots' maximum is 65535: "
+pub const needs_threshold = "--threshold is required when the shots' maximum is 65535: "
   + "try 81 for a 12-bit sensor, 327 for 14 bits or 1310 for 16"
 
 test "a maximum of 65535 needs a threshold" with scenarios {
@@ -390,40 +390,6 @@ test "whatever the outputs are named, both are saved or no file changes" with sc
   })
 }
 
-test "a disk with no room for both outputs replaces neither" with scenarios {
-  room = each(0..38)  // The photo takes 23 bytes, and the map 15.
-  with_tool(() => {
-    main_host().edit_disk((edit disk) => { disk.free_bytes = room })
-    expect run_command(command).exit_code == 1
-    expect has_old_outputs()
-  })
-}
-
-test "a kill, a power cut or a failing disk leaves each output whole" with scenarios {
-  with_tool(() => {
-    simulate(() => { _ = run_command(command) })
-
-    is_new = read_file("photo") != "old photo"
-    expect not is_new or read_file("photo") == still_photo
-    expect read_file("map") == "old map" or (is_new and read_file_bytes("map") == still_map)
-    expect read_file("a") == first_shot
-  })
-}
-
-test "after a crash or a failing disk, a second run mends both outputs and leaves no draft"
-    with scenarios {
-  with_tool(() => {
-    simulate(() => { _ = run_command(command) })
-
-    expect run_command(command).exit_code == 0
-    expect read_file("photo") == still_photo
-    expect read_file_bytes("map") == still_map
-    main_host().edit_disk((edit disk) => {
-      expect disk.files.keys().sorted() == ["a", "b", "c", "d", "map", "photo"]
-    })
-  })
-}
-
 // More file operations than a run makes.
 pub const most_operations = 150
 
@@ -433,7 +399,7 @@ pub table Rewrite | file: Str {
   emptied         | ""
 }
 
-fn outputs() -> (List<u8>?, List<u8>?) { (read_file_bytes("photo"), read_file_bytes("map")) }
+pub fn outputs() -> (List<u8>?, List<u8>?) { (read_file_bytes("photo"), read_file_bytes("map")) }
 
 test "whenever a shot is overwritten, a run uses one version of it or is refused" with scenarios {
   (name, rewrite, operation) = (each("a", "d"), each(Rewrite.all), each(1..=most_operations))
@@ -515,110 +481,7 @@ pub fn write_set(side: Int, samples: [Str], max_value: Int = 255) {
   }
 }
 
-// With the default threshold, 9 of its 25 covered points are estimated.
-fn write_swaying_set() {
-  write_set(6, [
-    "FeHgJifqhsjuJiLkNdjulnepNdGfIhepgrit",
-    "GfIhKjgritkvKjMlFekvdofqFeHgJifqhsju",
-    "HgJiLkhsjulnLkNpGflnepgrGfIhKjgritkv",
-    "IhKjMlitkvdoMlFeHgdofqhsHgJiLkhsjuln",
-  ])
-}
-
 pub const map_not_saved = "(its map wasn't saved, as that would replace an earlier one)"
-
-test "a set that's exactly at its limit is combined as it is without one" with scenarios {
-  with_tool(() => {
-    write_swaying_set()
-    result = run_command("{command} --max-moved 36")
-    expect result
-      == CommandResult { stdout: "6x6, threshold 5: 9 pixels estimated because of movement\n" }
-    expect run_command("{shots} -o usual.ppm -m usual.pgm") == result
-    expect outputs() == (read_file_bytes("usual.ppm"), read_file_bytes("usual.pgm"))
-  })
-}
-
-test "a set that's over its limit exits with 3, and gets its map but no photo" with scenarios {
-  photo = each("photo", "new.ppm")
-  with_tool(() => {
-    write_swaying_set()
-    expect_refusal("{shots} -o {photo} -m new.pgm --max-moved 35", 3, "too much moved: 9 of 25")
-    expect read_file("new.ppm") is none
-    expect run_command(command).exit_code == 0
-    expect read_file_bytes("new.pgm") == read_file_bytes("map")
-  })
-}
-
-test "a set that's over its limit leaves an earlier map, and says so" with scenarios {
-  photo = each("photo", "new.ppm")
-  with_tool(() => {
-    write_swaying_set()
-    message = "too much moved: 9 of 25 {map_not_saved}"
-    expect_refusal("{shots} -o {photo} -m map --max-moved 35", 3, message)
-    expect read_file("new.ppm") is none
-  })
-}
-
-test "the limit on movement works with a curve" with scenarios {
-  with_tool(() => {
-    write_set(4, ["FeHgfqhsJiLkjuln", "GfIhgritKjMlkvdo", "HgJihsjuLkNplnep", "IhKjitkvMlFedofq"])
-    arguments = "{shots} -o new.ppm -m new.pgm --threshold 90:4,130:12"
-    expect_refusal("{arguments} --max-moved 44", 3, "too much moved: 4 of 9")
-    expect run_command("{arguments} --max-moved 45").exit_code == 0
-  })
-}
-
-test "a limit of 0 accepts a still set, and one of 100 a set that all moved" with scenarios {
-  with_tool(() => {
-    write_set(4, ["FeHgfqhsJiLkjuln", "GfIhgritKjMlkvdo", "HgJihsjuLkNdlnep", "IhKjitkvMlFedofq"])
-    expect run_command("{command} --threshold 0 --max-moved 0")
-      == CommandResult { stdout: "4x4, threshold 0: 0 pixels estimated because of movement\n" }
-
-    write_file("c", "P5 4 4 255 HgJihsvuLkNdlnep")
-    expect run_command("{command} --threshold 2 --max-moved 100")
-      == CommandResult { stdout: "4x4, threshold 2: 9 pixels estimated because of movement\n" }
-  })
-}
-
-test "a copy is refused ahead of movement, and gets no map" with scenarios {
-  with_tool(() => {
-    write_set(4, ["FeHgfqhsJiLkjuln", "GfIhgritKjMlkvdo", "HgJihsjuLkNdlnep", "GfIhgritKjMlkvdo"])
-    arguments = "{shots} -o new.ppm -m new.pgm --threshold 0 --max-moved 10"
-    expect_refusal(arguments, 1, "shot 1,0 and shot 1,1 have the same samples")
-    expect read_file("new.ppm") is none and read_file("new.pgm") is none
-  })
-}
-
-test "a bad shot, a bad output or a missing threshold is refused ahead of movement" with scenarios {
-  damage = each(Damage.all)
-  arguments = "{shots} -m new.pgm --max-moved 0"
-  with_tool(() => {
-    expect_refusal("{arguments} -t 0 -o no/photo", 1, `"no/photo": no such file or folder`)
-    expect_refusal("{arguments} -t 0 -o a", 1, "shot 0,0 and the photo are the same file")
-    write_file("d", damage.file)
-    expect_refusal("{arguments} -t 0 -o photo", 1, "\"d\": {damage.reason}")
-    write_twelve_bit_shots(65_535)
-    expect_refusal("{arguments} -o photo", 2, needs_threshold)
-    expect read_file("new.pgm") is none
-  })
-}
-
-test "outputs that only the disk knows to have one name are refused ahead of movement"
-    with scenarios {
-  (photo, map) = each(("new", "NEW"), ("é", "É"), ("é", "e\u{301}"))
-  var results = List<CommandResult>()
-  for limit in ["", "--max-moved 0"] {
-    with_tool(() => {
-      main_host().edit_disk((edit disk) => { disk.ignores_case = true })
-      results.push(run_command("{shots} -o {photo} -m {map} -t 0 {limit}"))
-    })
-  }
-
-  // Unless the run was refused as busy, it has saved one output, and says which.
-  expect results[0].exit_code == 1
-  stderr = results[0].stderr.replace(photo_warning, map_warning)
-  expect results[1] == CommandResult { ..results[0], stderr }
-}
 
 test "a bad limit on movement exits with 2, as does one with --measure" with scenarios {
   with_tool(() => {
@@ -641,104 +504,10 @@ test "the help has the limit on movement and its exit code" with scenarios {
   })
 }
 
-const over_limit = "--threshold 2 --max-moved 99"
+pub const over_limit = "--threshold 2 --max-moved 99"
 
-test "whatever fails, a set that's over its limit replaces nothing, and its message is true"
-    with scenarios {
-  map = each("map", "new.pgm")
-  with_tool(() => {
-    var result = CommandResult {}
-    simulate(() => {
-      result = run_command("{shots} -o photo -m {map} {over_limit}")
-    })
-
-    expect has_old_outputs()
-    is_saved = read_file_bytes("new.pgm") == moved_map
-    expect is_saved or read_file_bytes("new.pgm") is none
-    expect result.exit_code != 0 and result.stdout == ""
-    if result.exit_code == 3 {
-      expect is_saved == (map == "new.pgm")
-      if Stderr.write.calls.any(call => call.result is some(:failed(_))) {
-        expect result.stderr == ""
-      } else {
-        expect result.stderr.contains(map_not_saved) == not is_saved
-      }
-    }
-  })
-}
-
-test "a run that's over its limit never replaces the map of one that runs beside it"
-    with scenarios {
-  accepted = "{shots} -o {each("photo", "other")} -m new.pgm"
-  refused = "{shots} -o photo -m new.pgm {over_limit}"
-  (first, second) = if each(true, false) { (accepted, refused) } else { (refused, accepted) }
-  with_tool(() => scenarios.check_concurrent(first, second, busy: ["busy"]))
-}
-
-const photo_warning = "the photo may have been saved"
-const map_warning = "the map may have been saved"
-
-test "if the map's rename or the last sync fails, the message says what may have been saved"
-    with scenarios {
-  (fault, reason) = each(
-    ("error(Disk.publish, 2, failed(full))", "the disk is full"),
-    ("error(Disk.sync_yielding, 2, failed(other))", "the system reported an error"),
-  )
-  with_tool(() => {
-    result = simulate(replay: fault, () => run_command(command))
-    stderr = "sensor-shift: \"map\": {reason} ({photo_warning}, and {map_warning})\n"
-    expect result == CommandResult { exit_code: 1, stderr }
-
-    // A simulation cuts the power after a failed sync, which undoes the map's rename.
-    expect read_file("photo") != "old photo" and read_file("map") == "old map"
-  })
-}
-
-// The ways in which a run puts files in place. The last is on a disk that ignores case.
-table Ending | photo: Str | map: Str  | options: Str {
-  replacing  | "photo"    | "map"     | ""
-  making     | "new.ppm"  | "new.pgm" | ""
-  moved      | "photo"    | "new.pgm" | "--threshold 2 --max-moved 99"
-  one_name   | "é"        | "É"       | ""
-}
-
-// If the run exits with 1, it has to warn of each output that changed, and of none if it never
-// tried to put one in place.
-fn expect_true_warnings(ending: Ending, run: fn(Str) -> CommandResult) {
-  main_host().edit_disk((edit disk) => { disk.ignores_case = ending == :one_name })
-  (old_photo, old_map) = (read_file_bytes(ending.photo), read_file_bytes(ending.map))
-  result = run("{shots} -o {ending.photo} -m {ending.map} {ending.options}")
-  if Stderr.write.calls.any(call => call.result is some(:failed(_))) { return }
-
-  (of_photo, of_map) = (result.stderr.contains(photo_warning), result.stderr.contains(map_warning))
-  if result.exit_code != 1 or Disk.publish.calls.is_empty() {
-    expect not of_photo and not of_map
-  } else {
-    expect of_photo or read_file_bytes(ending.photo) == old_photo
-    expect of_map or read_file_bytes(ending.map) == old_map or ending == :one_name
-    expect not of_photo or ending != :moved
-  }
-}
-
-test "whatever fails, a run that exits with 1 says which outputs may have changed" with scenarios {
-  ending = each(Ending.all)
-  with_tool(() => expect_true_warnings(ending, arguments => simulate(() => run_command(arguments))))
-}
-
-test "whichever one call to the disk fails, the run says which outputs may have changed"
-    with scenarios {
-  (ending, passing) = (each(Ending.all), each(0..=most_operations))
-  with_tool(() => expect_true_warnings(ending, arguments => {
-    main_host().edit_disk((edit disk) => { disk.failing_calls = [passing] })
-    result = run_command(arguments)
-    main_host().edit_disk((edit disk) => {
-      if passing == most_operations { expect not disk.failing_calls.is_empty() }
-      disk.failing_calls = []
-    })
-
-    result
-  }))
-}
+pub const photo_warning = "the photo may have been saved"
+pub const map_warning = "the map may have been saved"
 
 // A cloth with 3-pixel checks, which lies 2 pixels aside in the shots whose numbers are given.
 pub fn write_checked_cloth(slipped: [Int]) {
@@ -748,15 +517,6 @@ pub fn write_checked_cloth(slipped: [Int]) {
   })
 
   write_shots(shoot, 4095)
-}
-
-test "in the order that README.md advises, a slip is seen whichever shot it follows"
-    with scenarios {
-  with_tool(() => {
-    write_checked_cloth([1, 2, 3][each(0..3)..])
-    result = run_command("{command} --max-moved 0")
-    expect result.exit_code == 3 and result.stderr.contains("too much moved")
-  })
 }
 
 test "a set with its own pattern and threshold is combined, in any order of shots" with scenarios {
