@@ -1,7 +1,6 @@
 // These tests run the real main on a simulated machine, as do those in runs/.
 import file_details
 import random
-import sim
 import server/scenarios {
   CommandResult, main_host, read_file, read_file_bytes, run_command, write_file,
 }
@@ -45,7 +44,7 @@ pub fn has_old_outputs() -> Bool {
   read_file("photo") == "old photo" and read_file("map") == "old map"
 }
 
-fn make_link(target: Path, name: Path) {
+pub fn make_link(target: Path, name: Path) {
   main_host().edit_disk((edit disk) => {
     with Fs, Disk, FileInfo, FileControl = edit disk { file_details.make_symlink(target, name) }
   })
@@ -218,176 +217,9 @@ pub table Damage | file: Str           | reason: Str {
   color          | "P6 2 2 255 abcd"   | "it isn't a binary PGM (P5) file"
 }
 
-test "a bad shot leaves the old photo and map" with scenarios {
-  damage = each(Damage.all)
-  name = each("b", "c", "d")
-  with_tool(() => {
-    write_file(name, damage.file)
-    expect_refusal(command, 1, "\"{name}\": {damage.reason}")
-  })
-}
-
-test "a bad shot is reported ahead of a copy" with scenarios {
-  damage = each(Damage.all)
-  with_tool(() => {
-    write_file("b", "P5 2 2 255 abcd")
-    write_file("d", damage.file)
-    expect_refusal(command, 1, "\"d\": {damage.reason}")
-  })
-}
-
-test "a file that can't be opened is named" with scenarios {
-  with_tool(() => {
-    expect_refusal(command.replace("1,1 d", "1,1 e"), 1, `"e": no such file or folder`)
-    expect_refusal("{shots} -o no/photo -m map", 1, `"no/photo": no such file or folder`)
-    expect_refusal("{shots} -o photo -m no/map", 1, `"no/map": no such file or folder`)
-  })
-}
-
-test "a bad shot is reported ahead of a later one that can't be opened" with scenarios {
-  with_tool(() => {
-    write_file("b", "P5 2 2 255 e")
-    arguments = each(command, measuring).replace("1,1 d", "1,1 e")
-    expect_refusal(arguments, 1, `"b": it ends before its last row`)
-  })
-}
-
 test "a bad option exits with 2" with scenarios {
   option = each("-t -1", "-t 65536", "-t 1.5", "-p rgbg", "extra")
   with_tool(() => { expect run_command("{command} {option}").exit_code == 2 })
-}
-
-test "one file can't be two shots" with scenarios {
-  with_tool(() => {
-    twice = command.replace("1,1 d", "1,1 ./b")
-    expect_refusal(twice, 1, "shot 1,0 and shot 1,1 are the same file")
-  })
-}
-
-test "a copy of a shot is refused, whatever its header's comments and spacing" with scenarios {
-  with_tool(() => {
-    write_file("d", "P5\n# exported again\n2 2\n255\nefgh")
-    expect_refusal(command, 1, "shot 1,0 and shot 1,1 have the same samples")
-  })
-}
-
-test "of two copies, the first shot's is named, whatever the order given" with scenarios {
-  with_tool(() => {
-    write_file("c", "P5 2 2 255 efgh")
-    write_file("d", "P5 2 2 255 abcd")
-    shuffled = "--shot 0,1 c --shot 1,0 b --shot 1,1 d --shot 0,0 a -o photo -m map"
-    expect_refusal(shuffled, 1, "shot 0,0 and shot 1,1 have the same samples")
-  })
-}
-
-test "a sample that the photo doesn't use makes two shots different" with scenarios {
-  with_tool(() => {
-    write_file("d", "P5 2 2 255 ijkm")
-    expect run_command("{command} --threshold 2")
-      == CommandResult { stdout: "2x2, threshold 2: 1 pixel estimated because of movement\n" }
-  })
-}
-
-test "a sample above the maximum is reported ahead of a copy" with scenarios {
-  with_tool(() => {
-    for (name, samples) in [("a", "abcd"), ("b", "abcd"), ("c", "ijkz"), ("d", "mnop")] {
-      write_file(name, "P5 2 2 120 {samples}")
-    }
-
-    expect_refusal(command, 1, `"c": it has a sample of 122, above its maximum of 120`)
-  })
-}
-
-test "an output can't replace a shot or the other output" with scenarios {
-  with_tool(() => {
-    expect_refusal("{shots} -o a -m map", 1, "shot 0,0 and the photo are the same file")
-    expect_refusal("{shots} -o photo -m ./d", 1, "shot 1,1 and the map are the same file")
-    expect_refusal("{shots} -o photo -m photo", 1, "the photo and the map are the same file")
-    expect_refusal("{shots} -o new -m ./new", 1, "the photo and the map are the same file")
-    expect read_file("a") == first_shot and read_file("d") == "P5 2 2 255 mnop"
-    expect read_file("new") is none
-  })
-}
-
-test "a shot that's named like a leftover draft isn't removed" with scenarios {
-  name = each(draft_of_p, "link")
-  with_tool(() => {
-    write_file(draft_of_p, "P5 2 2 255 mnop")
-    make_link(draft_of_p, "link")
-
-    arguments = "{shots.replace("1,1 d", "1,1 {name}")} -o p -m map"
-    expect_refusal(arguments, 1, "\"{name}\": it's named like an unfinished save, so rename it")
-    expect read_file(draft_of_p) == "P5 2 2 255 mnop"
-  })
-}
-
-test "an old map that's named like a leftover draft isn't removed" with scenarios {
-  with_tool(() => {
-    write_file(draft_of_p, "old map")
-    write_file("d", "P5 2 2 255 mno")
-    expect run_command("{shots} -o p -m {draft_of_p}").exit_code == 1
-    expect read_file(draft_of_p) == "old map"
-  })
-}
-
-test "a map that's a link to the new photo is refused before either is made" with scenarios {
-  with_tool(() => {
-    make_link("new", "link")
-    expect_refusal("{shots} -o new -m link", 1, "the photo and the map are the same file")
-    expect read_file("new") is none
-  })
-}
-
-test "a map that's the new photo's name in another case is refused" with scenarios {
-  with_tool(() => {
-    main_host().edit_disk((edit disk) => { disk.ignores_case = true })
-    expect_refusal("{shots} -o new -m NEW", 1, `"new": it's busy`)  // They share one draft.
-    expect read_file("new") is none and read_file("NEW") is none
-  })
-}
-
-// Names to give an output, and the files that they lead to.
-const output_names: List<(Text, Text)> = [
-  ("a", "a"),
-  ("to_a", "a"),
-  ("photo", "photo"),
-  ("to_photo", "photo"),
-  ("p", "p"),
-  ("./p", "p"),
-  ("to_p", "p"),
-  ("to_to_p", "p"),
-  (draft_of_p, draft_of_p),
-  ("to_draft", draft_of_p),
-]
-
-fn make_links() {
-  make_link("a", "to_a")
-  make_link("photo", "to_photo")
-  make_link("p", "to_p")
-  make_link("to_p", "to_to_p")
-  make_link(draft_of_p, "to_draft")
-}
-
-test "whatever the outputs are named, both are saved or no file changes" with scenarios {
-  (photo, photo_file) = each(output_names)
-  (map, map_file) = each(output_names)
-  has_draft = each(false, true)
-  with_tool(() => {
-    make_links()
-    if has_draft { write_file(draft_of_p, "old") }
-    earlier = output_names.map(((_, file)) => read_file_bytes(file))
-
-    result = run_command("{shots} -o {photo} -m {map}")
-    if result.exit_code == 0 {
-      expect read_file(photo_file) == still_photo
-      expect read_file_bytes(map_file) == still_map
-      expect read_file("a") == first_shot
-    } else {
-      expect result.exit_code == 1
-      expect output_names.map(((_, file)) => read_file_bytes(file)) == earlier
-      expect (photo_file, map_file) is not ("p", "photo") | ("photo", "p")
-    }
-  })
 }
 
 // More file operations than a run makes.
@@ -400,39 +232,6 @@ pub table Rewrite | file: Str {
 }
 
 pub fn outputs() -> (List<u8>?, List<u8>?) { (read_file_bytes("photo"), read_file_bytes("map")) }
-
-test "whenever a shot is overwritten, a run uses one version of it or is refused" with scenarios {
-  (name, rewrite, operation) = (each("a", "d"), each(Rewrite.all), each(1..=most_operations))
-  with_tool(() => {
-    expect run_command("{shots} -o first.ppm -m first.pgm").exit_code == 0
-    first = (read_file_bytes("first.ppm"), read_file_bytes("first.pgm"))
-    scenarios.wait(1s)
-
-    (result, rewritten) = sim.pause_at_file_operation(
-      operation,
-      1m,
-      () => run_command(command),
-      _ => write_file(name, rewrite.file),
-    )
-
-    if operation == most_operations { expect rewritten is none }
-    if result.exit_code != 0 {
-      expect result.exit_code == 1 and rewritten is not none
-      expect has_old_outputs()
-      expect result.stderr.contains("\"{name}\": ") or result == run_command(command)
-    } else if outputs() != first {
-      during = outputs()
-      expect run_command(command) == result and outputs() == during
-    }
-  })
-}
-
-test "two runs that share an output end as if one had followed the other" with scenarios {
-  names = each("-o photo -m map", "-o photo -m other", "-o other -m map", "-o map -m photo")
-  with_tool(() => scenarios.check_concurrent(command, "{shots} {names} --threshold 2", busy: [
-    "busy",
-  ]))
-}
 
 test "measuring and combining refuse each other's options" with scenarios {
   with_tool(() => {
