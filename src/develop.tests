@@ -2,17 +2,15 @@
 import random
 import system { FakeDisk }
 import ./model { Shoot, image_file }
+import ./saved_sets { names, noise, save, shot_paths }
 import ./shot_file { BadShot }
 
 with Fs, Disk, FileInfo, FileControl = FakeDisk.new()
 
-const names: List<Text> = ["a", "b", "c", "d"]
-
 fn run_in_bands(threshold: u16, max_moved: Percent? = none) -> Summary {
-  shots: List<Path> = ["a", "b", "c", "d"]
   run(
     Request {
-      shots,
+      shots: shot_paths(),
       photo: "photo",
       map: "map",
       pattern: :rggb,
@@ -23,22 +21,13 @@ fn run_in_bands(threshold: u16, max_moved: Percent? = none) -> Summary {
   )
 }
 
-// Saves four shots of noise, 3 pixels wide and 9 high, with a maximum of 1000.
-fn save_shots() -> Shoot {
-  var rng = random.new(1)
-  shoot = model.shoot(3, 9, "rggb", (_, _, _, _) => u16(rng.below(1001)))
-  save(shoot)
-  shoot
-}
-
-fn save(shoot: Shoot, max_value: u16 = 1000) {
-  for number, name in names {
-    Fs.files[name] = image_file("P5", shoot.width, shoot.height, max_value, shoot.shots[number])
-  }
+fn save_noise() -> Shoot {
+  save(noise())
+  noise()
 }
 
 test "bands that are written at the same time give the model's files" {
-  expected = save_shots().combined(700)
+  expected = save_noise().combined(700)
   simulate(only: [], () => {
     expect run_in_bands(700).moving == expected.map.count(gray => gray == 255)
   })
@@ -49,7 +38,7 @@ test "bands that are written at the same time give the model's files" {
 }
 
 test "of two bad samples in different bands, the earlier is reported" {
-  shoot = save_shots()
+  shoot = save_noise()
   var early = copy shoot.shots[3], late = copy shoot.shots[0]
   early[3 * each(0, 2, 5)] = 1001
   late[3 * 6] = 1002
@@ -71,7 +60,7 @@ fn expect_old_outputs() {
 }
 
 test "a band that can't be read or written is reported, and leaves the old photo and map" {
-  expected = save_shots().combined(700)
+  expected = save_noise().combined(700)
   save_old_outputs()
   var summary: Summary? = none
   simulate(() => {
@@ -94,7 +83,7 @@ test "a band that can't be read or written is reported, and leaves the old photo
 }
 
 test "whichever write fails, that failure is reported and no draft is left" {
-  _ = save_shots()
+  _ = save_noise()
   _ = run_in_bands(700)
   failing = each(1..=Disk.write_at.calls.size)
   save_old_outputs()
@@ -109,7 +98,7 @@ test "whichever write fails, that failure is reported and no draft is left" {
 
 test "a bad sample in any row of any shot is refused" {
   (number, y) = (each(0..4), each(0..9))
-  var shot = copy save_shots().shots[number]
+  var shot = copy save_noise().shots[number]
   shot[3 * y + 2] = 1001
   name = names[number]
   Fs.files[name] = image_file("P5", 3, 9, 1000, shot)
@@ -121,7 +110,7 @@ test "a bad sample in any row of any shot is refused" {
 }
 
 test "a disk that can't reserve space still takes the files" {
-  expected = save_shots().combined(700)
+  expected = save_noise().combined(700)
   Disk.reserve.answer_next(:failed(:unsupported))
   _ = run_in_bands(700)
   expect io.read("photo") == image_file("P6", 3, 9, 1000, expected.photo)
@@ -173,14 +162,14 @@ test "a set is refused just if two shots agree in every sample" (
 }
 
 test "however the shots repeat, the first with a twin is named, and then its first twin" {
-  shoot = save_shots()
+  shoot = save_noise()
   sources = [0, each(0..2), each(0..3), each(0..4)]
   shots = sources.map(source => shoot.shots[source])
   simulate(only: [], () => expect_as_the_model(Shoot { ..shoot, shots }))
 }
 
 test "one sample anywhere makes two shots different" {
-  var shoot = save_shots()
+  var shoot = save_noise()
   (original, twin) = each((0, 1), (0, 2), (0, 3), (1, 2), (1, 3), (2, 3))
   shoot.shots[twin] = shoot.shots[original]
   shoot.shots[twin][each(0..27)] ^= 1

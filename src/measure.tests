@@ -2,31 +2,18 @@
 import io
 import random
 import system { FakeDisk }
-import ./model { Shoot, image_file }
+import ./model
+import ./saved_sets { names, noise, save, shot_paths }
 
 with Fs, Disk, FileInfo, FileControl = FakeDisk.new()
-
-const names: List<Text> = ["a", "b", "c", "d"]
-
-fn save(shoot: Shoot, max_value: u16 = 1000) {
-  for number, name in names {
-    Fs.files[name] = image_file("P5", shoot.width, shoot.height, max_value, shoot.shots[number])
-  }
-}
 
 // With a maximum of this, `noise` is still enough to measure.
 const roomy: u16 = 16_383
 
-// Four shots, 3 pixels wide and 9 high, with samples up to 1000.
-fn noise() -> Shoot {
-  var rng = random.new(1)
-  model.shoot(3, 9, "rggb", (_, _, _, _) => u16(rng.below(1001)))
-}
-
 // The curve, or else the reason for refusing the shots.
 fn answer(pattern: Pattern = :rggb, black: u16 = 0, flicker: Percent = 0) -> Text {
-  shots: List<Path> = ["a", "b", "c", "d"]
-  curve = run(Request { shots, pattern, black, flicker }, band_pixels: 1) catch e { return "{e}" }
+  request = Request { shots: shot_paths(), pattern, black, flicker }
+  curve = run(request, band_pixels: 1) catch e { return "{e}" }
   "{curve}"
 }
 
@@ -104,8 +91,7 @@ test "bands that are read at the same time give the model's curve" {
 
 test "a failing disk never gives a wrong curve" {
   save(noise(), roomy)
-  shots: List<Path> = ["a", "b", "c", "d"]
-  request = Request { shots, pattern: :rggb, black: 0, flicker: 0 }
+  request = Request { shots: shot_paths(), pattern: :rggb, black: 0, flicker: 0 }
   simulate(() => {
     curve = run(request, band_pixels: 1) catch _ { return }
     expect "{curve}" == noise().measured(roomy)
