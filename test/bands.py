@@ -10,7 +10,8 @@ import os
 import random
 
 from plain import Plain
-from pnm import NAMES, SHIFTS, combine, header, pack, read
+from pnm import SHIFTS, header, pack, read, write_shots
+from program import combine
 
 # Each has just over 3 << 19 pixels, the least that's shared among four cores.
 SETS = [
@@ -38,9 +39,7 @@ for width, height, max_value, pattern in SETS:
     case = f"{width}x{height}, maximum {max_value}, {pattern}"
     threshold = max_value * 3 // 4  # This puts about half of the pixels near movement.
     shots = [[sample & max_value for sample in array.array("H", rng.randbytes(2 * width * height))] for _ in SHIFTS]
-    for name, shot in zip(NAMES, shots):
-        with open(name, "wb") as file:
-            file.write(header("P5", width, height, max_value) + pack(shot, max_value))
+    write_shots(shots, width, height, max_value)
 
     results = set()
     for cores in CORES:

@@ -12,7 +12,8 @@ import threading
 import time
 
 from plain import measured_curve, option_for
-from pnm import NAMES, SHIFTS, channel_at, combine, command, header, measuring, pack
+from pnm import NAMES, SHIFTS, channel_at, header, pack
+from program import combine, command, measuring
 
 WIDTH, HEIGHT, MAX_VALUE = 14204, 10652, 16383
 PERIOD = 14  # The scene repeats after this many rows, so that it's quick to make.

@@ -1,49 +1,27 @@
 #!/usr/bin/env python3
 """Measuring gives the plain version's curve or refusal on one to four cores or through a pipe, and changes no file."""
 import itertools
-import os
 import random
-import subprocess
-from pathlib import Path
 
 from plain import Plain, option_for
-from pnm import NAMES, SHIFTS, combine, header, measuring, pack, read
+from pnm import NAMES, SHIFTS, write_shots
+from program import combine, expect_everywhere, measuring, refusal
 
 rng = random.Random(1)
 
 
-def save(shots, width, height, max_value):
-    for name, shot in zip(NAMES, shots):
-        Path(name).write_bytes(header("P5", width, height, max_value) + pack(shot, max_value))
-
-
-def files():
-    return {name: (read(name), os.stat(name).st_mtime_ns) for name in os.listdir()}
-
-
-def expect_everywhere(options, expected, core_counts):
-    before = files()
-    from_files = measuring(*options)
-    from_a_pipe = ["/dev/stdin" if word == NAMES[3] else word for word in from_files]
-    for words, cores, piped in [(from_files, cores, b"") for cores in core_counts] + [(from_a_pipe, "4", read(NAMES[3]))]:
-        run = subprocess.run(words, input=piped, capture_output=True, env={**os.environ, "STET_CORES": cores})
-        assert (run.returncode, run.stdout.decode(), run.stderr.decode()) == expected, (cores, run, expected)
-
-    assert files() == before
-
-
 def not_still(max_value):
-    return 3, "", f"sensor-shift: the set is not still enough to measure: its noise is over half of its maximum of {max_value}\n"
+    return refusal(3, f"the set is not still enough to measure: its noise is over half of its maximum of {max_value}")
 
 
 def expect_the_plain_answer(shots, width, height, max_value, pattern, core_counts):
     black, flicker = rng.randrange(max_value // 16), rng.randint(0, 100)
     plain = Plain(shots, width, height, pattern, threshold=0)
     curve = option_for(plain.measured(black, flicker))
-    save(shots, width, height, max_value)
+    write_shots(shots, width, height, max_value)
     options = ["--pattern", pattern, "--black", str(black), "--flicker", str(flicker)]
     expected = not_still(max_value) if plain.noise(black) > max_value / 2 else (0, curve + "\n", "")
-    expect_everywhere(options, expected, core_counts)
+    expect_everywhere(measuring(*options), expected, core_counts=core_counts)
     assert ", threshold curve: " in combine("--pattern", pattern, "--threshold", curve)
 
 
@@ -59,8 +37,8 @@ for width, bits, pattern in itertools.product(widths, [8, 16], ["rggb", "grbg", 
     expect_the_plain_answer(shots, width, 3, 2**bits - 1, pattern, "1")
 
 # Only the darker of its two groups is noisy.
-save([b"aaaaad", b"bbb(bb", b"c7cccc", b"deddd!"], 3, 2, 255)
-expect_everywhere([], not_still(255), "1")
+write_shots([b"aaaaad", b"bbb(bb", b"c7cccc", b"deddd!"], 3, 2, 255)
+expect_everywhere(measuring(), not_still(255), core_counts="1")
 
 # This is just large enough for four cores. It gets brighter downwards, so each band has other groups.
 WIDTH, HEIGHT = 1259, 1251
@@ -76,16 +54,15 @@ calm = [[1000 + number + (y > 0.8 * HEIGHT) * (1100 + 200 * dy) for y in range(H
 curve = Plain(calm, WIDTH, HEIGHT, "rggb", threshold=0).measured(black=0, flicker=0)
 line = 2 * curve[-1][1]
 for max_value, expected in [(line, (0, option_for(curve) + "\n", "")), (line - 1, not_still(line - 1))]:
-    save(calm, WIDTH, HEIGHT, max_value)
-    expect_everywhere([], expected, "1234")
+    write_shots(calm, WIDTH, HEIGHT, max_value)
+    expect_everywhere(measuring(), expected)
 
 shots[3] = shots[1]
-save(shots, WIDTH, HEIGHT, 16383)
-expect_everywhere([], (1, "", "sensor-shift: shot 1,0 and shot 1,1 have the same samples\n"), "1234")
+write_shots(shots, WIDTH, HEIGHT, 16383)
+expect_everywhere(measuring(), refusal(1, "shot 1,0 and shot 1,1 have the same samples"))
 
 # The first band meets its fault long after the last band has failed.
 shots[2][WIDTH * (HEIGHT // 4 - 2)] = 20_000
 shots[0][WIDTH * (3 * HEIGHT // 4 + 3)] = 30_000
-save(shots, WIDTH, HEIGHT, 16383)
-refusal = f'sensor-shift: "{NAMES[2]}": it has a sample of 20000, above its maximum of 16383\n'
-expect_everywhere([], (1, "", refusal), "1234")
+write_shots(shots, WIDTH, HEIGHT, 16383)
+expect_everywhere(measuring(), refusal(1, f'"{NAMES[2]}": it has a sample of 20000, above its maximum of 16383'))

@@ -10,19 +10,15 @@ import subprocess
 import time
 from pathlib import Path
 
-from pnm import NAMES, command, header, measuring, read
-
-OUTPUTS = ["photo.ppm", "map.pgm"]
+from pnm import NAMES, TINY, header
+from program import command, measuring, take_outputs
 
 rng = random.Random(1)
 
 
 def answer(words):
     run = subprocess.run(words, capture_output=True, timeout=30)
-    saved = {name: read(name) for name in OUTPUTS if Path(name).exists()}
-    for name in saved:
-        os.remove(name)
-    return run.returncode, run.stdout, run.stderr, saved
+    return run.returncode, run.stdout, run.stderr, take_outputs()
 
 
 def expect_as_from_files(words, shots, write):
@@ -52,7 +48,7 @@ def write_in_turn(shots):
             pipe.write(row)
 
 
-tiny = [[header("P5", 2, 2, 255), samples[:2], samples[2:]] for samples in [b"abcd", b"efgh", b"ijkl", b"mnop"]]
+tiny = [[header("P5", 2, 2, 255), samples[:2], samples[2:]] for samples in TINY]
 for words in [command(), measuring()]:
     assert expect_as_from_files(words, tiny, write_in_turn) == 0
 

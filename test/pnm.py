@@ -1,10 +1,12 @@
-"""What the scripts share: a camera, PGM and PPM bytes, and a way to run the built program."""
-import os
+"""The bytes of PGM and PPM files, and the files of a set of shots."""
 import struct
-import subprocess
+from pathlib import Path
 
 SHIFTS = [(0, 0), (1, 0), (0, 1), (1, 1)]
 NAMES = [f"shot{dx}{dy}.pgm" for dx, dy in SHIFTS]
+
+# The samples of README.md's 2x2 shots.
+TINY = [b"abcd", b"efgh", b"ijkl", b"mnop"]
 
 
 def header(kind, width, height, max_value):
@@ -20,25 +22,11 @@ def channel_at(pattern, x, y):
 
 
 def read(path):
-    with open(path, "rb") as file:
-        return file.read()
+    return Path(path).read_bytes()
 
 
-def with_shots(*options):
-    words = [os.environ["PROGRAM"], *options]
-    for (dx, dy), name in zip(SHIFTS, NAMES):
-        words += ["--shot", f"{dx},{dy}", name]
-    return words
-
-
-def command(*options):
-    return with_shots("--out", "photo.ppm", "--map", "map.pgm", *options)
-
-
-def measuring(*options):
-    return with_shots("--measure", *options)
-
-
-def combine(*options):
-    """Writes photo.ppm and map.pgm, and returns what the program printed."""
-    return subprocess.run(command(*options), check=True, stdout=subprocess.PIPE, text=True).stdout
+def write_shots(shots, width, height, max_value):
+    """Each shot is a list of its samples, or their bytes. They're in the order of NAMES."""
+    for name, shot in zip(NAMES, shots):
+        samples = pack(shot, max_value) if isinstance(shot, list) else shot
+        Path(name).write_bytes(header("P5", width, height, max_value) + samples)

@@ -10,7 +10,8 @@ import subprocess
 import sys
 from pathlib import Path
 
-from pnm import NAMES, header, with_shots
+from pnm import TINY, write_shots
+from program import run_with_change_halfway, with_shots
 
 ME, OWNER, COLLEAGUE = os.geteuid(), 1234, 1235
 PHOTO, MAP = "team/photo.ppm", "team/map.pgm"
@@ -59,8 +60,7 @@ if ME != 0 or not shutil.which("setpriv") or run_with("", ["true"]).returncode !
     Path(os.environ["SKIP_FILE"]).write_text("it needs root and setpriv")
     sys.exit()
 
-for name, samples in zip(NAMES, ["abcd", "efgh", "ijkl", "mnop"]):
-    Path(name).write_text(f"P5 2 2 255 {samples}")
+write_shots(TINY, 2, 2, 255)
 
 # I may write my colleague's map, but only its owner may remove it.
 for photo in [(ME, 0o644), None]:
@@ -95,11 +95,6 @@ before = team_files()
 assert combine("", "--max-moved", "0").returncode == 3 and team_files() == before
 
 # The map may also become impossible to replace during a run, which a shot's pipe holds halfway.
-HEADER = header("P5", 1024, 4096, 255)
-HALF = 1024 * 2048  # This is far more than a pipe holds, so writing it waits for the program.
-for name, sample in zip(NAMES, "abc"):
-    Path(name).write_bytes(HEADER + sample.encode() * 2 * HALF)
-
 for change, reason in [
     (f"echo old > {MAP}; chown {COLLEAGUE} {MAP}; chmod 664 {MAP}", "access is denied"),
     ("chmod g-w team", "access is denied"),
@@ -107,12 +102,7 @@ for change, reason in [
 ]:
     set_up((OWNER, 0o3775), None, None)
     Path("mine.ppm").write_text("old")
-    words = ["/dev/stdin" if word == NAMES[3] else word for word in with_shots("--out", "mine.ppm", "--map", MAP)]
-    run = subprocess.Popen(only_with("") + words, stdin=subprocess.PIPE, stderr=subprocess.PIPE)
-    run.stdin.write(HEADER + b"x" * HALF)
-    run.stdin.flush()
-    subprocess.run(change, shell=True, check=True)
-    _, message = run.communicate(b"x" * HALF)
-
-    assert (run.returncode, message.decode()) == (1, f'sensor-shift: "{MAP}": {reason}\n'), (change, message)
+    words = only_with("") + with_shots("--out", "mine.ppm", "--map", MAP)
+    answer = run_with_change_halfway(words, b"abcx", lambda: subprocess.run(change, shell=True, check=True))
+    assert answer == (1, f'sensor-shift: "{MAP}": {reason}\n'), (change, answer)
     assert Path("mine.ppm").read_bytes() == b"old", change

@@ -3,15 +3,14 @@
 import random
 import subprocess
 from concurrent.futures import ThreadPoolExecutor
-from pathlib import Path
 
-from pnm import NAMES, combine, command, header, read
+from pnm import SHIFTS, read, write_shots
+from program import combine, command
 
 THRESHOLDS = ["180", "230"]
 
 rng = random.Random(1)
-for name in NAMES:
-    Path(name).write_bytes(header("P5", 400, 300, 255) + rng.randbytes(400 * 300))
+write_shots([rng.randbytes(400 * 300) for _ in SHIFTS], 400, 300, 255)
 
 pairs = {}
 for threshold in THRESHOLDS:

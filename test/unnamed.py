@@ -4,28 +4,24 @@ import os
 import subprocess
 import tempfile
 
-from pnm import read
+from pnm import NAMES, TINY, header, read, write_shots
+from program import command, with_last_shot_on_stdin
 
-for name, samples in [("a", b"abcd"), ("b", b"efgh"), ("c", b"ijkl")]:
-    with open(name, "wb") as file:
-        file.write(b"P5 2 2 255 " + samples)
+LAST_SHOT = header("P5", 2, 2, 255) + TINY[3]
+WORDS = with_last_shot_on_stdin(command())
 
-LAST_SHOT = b"P5 2 2 255 mnop"
-ARGUMENTS = "--shot 0,0 a --shot 1,0 b --shot 0,1 c --shot 1,1 /dev/stdin -o photo -m map".split()
-
+write_shots(TINY[:3], 2, 2, 255)
 with tempfile.TemporaryFile(dir=".") as deleted:
     deleted.write(LAST_SHOT)
     deleted.seek(0)
     for source in [{"input": LAST_SHOT}, {"stdin": deleted}]:
-        subprocess.run([os.environ["PROGRAM"], *ARGUMENTS], check=True, **source)
-        assert read("photo") == b"P6\n2 2\n255\nacdabdacdmid"
-        os.remove("photo")
+        subprocess.run(WORDS, check=True, **source)
+        assert read("photo.ppm") == b"P6\n2 2\n255\nacdabdacdmid"
+        os.remove("photo.ppm")
+        os.remove("map.pgm")
 
 # A fault in such a shot is reported ahead of a copy among the others, and leaves no new file.
-os.remove("map")
-with open("b", "wb") as file:
-    file.write(read("a"))
-
-run = subprocess.run([os.environ["PROGRAM"], *ARGUMENTS], input=LAST_SHOT + b"q", capture_output=True)
+write_shots([TINY[0], TINY[0], TINY[2]], 2, 2, 255)
+run = subprocess.run(WORDS, input=LAST_SHOT + b"q", capture_output=True)
 assert (run.returncode, run.stdout) == (1, b"") and b"it has more data after its last row" in run.stderr, run
-assert sorted(os.listdir()) == ["a", "b", "c"]
+assert sorted(os.listdir()) == sorted(NAMES[:3])

@@ -7,7 +7,8 @@ import itertools
 import random
 
 from plain import Plain, option_for
-from pnm import NAMES, SHIFTS, combine, header, pack, read
+from pnm import SHIFTS, header, pack, read, write_shots
+from program import combine
 
 HEIGHT = 5
 
@@ -22,9 +23,7 @@ for is_curve, width, max_value, pattern in itertools.product([False, True], widt
         threshold = list(zip(levels, [threshold * 3 // 4, threshold * 7 // 8, threshold]))
 
     shots = [[rng.randint(0, max_value) for _ in range(width * HEIGHT)] for _ in SHIFTS]
-    for name, shot in zip(NAMES, shots):
-        with open(name, "wb") as file:
-            file.write(header("P5", width, HEIGHT, max_value) + pack(shot, max_value))
+    write_shots(shots, width, HEIGHT, max_value)
 
     printed = combine("--pattern", pattern, "--threshold", option_for(threshold))
     plain = Plain(shots, width, HEIGHT, pattern, threshold)
