@@ -3,7 +3,7 @@
 
 part proofs/combine
 
-import ./fallback { Movement, Window }
+import ./fallback { MovedRows, Window }
 import ./netpbm { Header, Side }
 import ./recent { Recent, were_read }
 import ./rules { Shots }
@@ -66,7 +66,7 @@ pub fn bands(height: Side, count: Int) -> List<Band> {
 // which pixels to estimate, so that its colors can go from the shots' bytes straight to the
 // photo's.
 pub type PhotoRow { readings: Readings, home: Window, estimated: [Mask] }
-  where home.here.is_like(readings.level.straight)
+  where home.here.is_like(readings.unlowered.straight)
 
 // A pixel that's black in the map has its measured color, and any other has the estimate.
 spec fn PhotoRow.sample(self, x: Int, color: Filter) -> Int {
@@ -277,7 +277,7 @@ pub fn Combiner.advance<E>(edit self, read_row: fn(Shift, Size, edit [u8]) fails
   @step(read_row)
 
   (upper, lower) = neighbors(y, @job.header.height)
-  moved = Movement { above: @moved[upper % 3], here: @moved[y % 3], below: @moved[lower % 3] }
+  moved = MovedRows { above: @moved[upper % 3], here: @moved[y % 3], below: @moved[lower % 3] }
   fallback.choose(y, @job.header.width, moved, edit @estimated)
   prove every shots: Shots {
     if @holds(shots, max(y - 2, 0)) { is_choice_for(@estimated, shots, y) }

@@ -3,9 +3,12 @@
 
 import ./tally { Point }
 
+// The rules' own number of groups, which is kept apart from the one that the code uses.
+pub const group_count = 13
+
 pub spec fn light(level: Int, black: Int) -> Int { max(level - black, 0) }
 
-// The least light of a group. Each ends where the next begins, and the 13th ends at 65536.
+// The least light of a group. Each ends where the next begins, and the last ends at 65536.
 pub spec fn least_light(number: Int) -> Int {
   if number <= 0 { 0 } else if number == 1 { 16 } else { 2 * least_light(number - 1) }
 }

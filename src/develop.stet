@@ -9,8 +9,8 @@ import ./images { Images }
 import ./movement { TooMuchMoved }
 import ./netpbm { Header }
 import ./outputs { MaybeSaved, Outputs }
+import ./percent { Percent }
 import ./shot_set { ShotSet }
-import ./tally { Percent }
 import ./thresholds { Threshold }
 import ./twins
 import ./weave { Pattern }

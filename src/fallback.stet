@@ -15,20 +15,20 @@ pub data Window { above: read Row, here: read Row, below: read Row }
   where above.is_like(here) and below.is_like(here)
 
 // The points that moved in a row and its neighbors.
-pub data Movement { above: [Mask], here: [Mask], below: [Mask] }
+pub data MovedRows { above: [Mask], here: [Mask], below: [Mask] }
   where above.size == here.size and below.size == here.size
 
-pub spec fn is_near_movement(moved: Movement, x: Int) -> Bool {
+pub spec fn is_near_movement(moved: MovedRows, x: Int) -> Bool {
   has_moved(moved, x - 1) or has_moved(moved, x) or has_moved(moved, x + 1)
 }
 
-spec fn has_moved(moved: Movement, x: Int) -> Bool {
+spec fn has_moved(moved: MovedRows, x: Int) -> Bool {
   has_column(moved.above, x) or has_column(moved.here, x) or has_column(moved.below, x)
 }
 
 // Fills in a mask for each block of row `y`, of the pixels to estimate. Those are the uncovered
 // ones, and those at or beside a point in `moved`.
-pub fn choose(y: Size, width: Side, moved: Movement, edit estimated: [Mask]) {
+pub fn choose(y: Size, width: Side, moved: MovedRows, edit estimated: [Mask]) {
   require estimated.size == samples.block_count(width), moved.here.size == estimated.size
   claim every x in 0..block_size * estimated.size {
     has_column(estimated, x) == (x < width and (x == 0 or y == 0 or is_near_movement(moved, x)))
@@ -60,13 +60,13 @@ pub fn choose(y: Size, width: Side, moved: Movement, edit estimated: [Mask]) {
   estimated[last] &= samples.last_block_mask(width)
 }
 
-spec fn is_block_of(mask: Mask, moved: Movement, number: Int) -> Bool {
+spec fn is_block_of(mask: Mask, moved: MovedRows, number: Int) -> Bool {
   every k in 0..block_size {
     has_pixel(mask, k) == has_moved(moved, block_size * number + k)
   }
 }
 
-inline fn in_any_row(moved: Movement, number: Size) -> Mask {
+inline fn in_any_row(moved: MovedRows, number: Size) -> Mask {
   require number < moved.here.size
   claim is_block_of(result, moved, number)
 

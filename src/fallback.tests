@@ -15,7 +15,7 @@ fn marks(y: Size, above: Str, here: Str, below: Str) -> List<u8> {
   choose(
     y,
     here.size,
-    Movement { above: masks[0], here: masks[1], below: masks[2] },
+    MovedRows { above: masks[0], here: masks[1], below: masks[2] },
     edit estimated,
   )
   expect mark(y, estimated, edit map) == map[..here.size].count(gray => gray == 255)

@@ -1,16 +1,13 @@
 // sensor-shift --shot X,Y FILE (four times) --out PHOTO --map MAP
 // sensor-shift --shot X,Y FILE (four times) --measure
-//
-// Exits with 2 for a mistake in the command line, with 1 for a file that can't be used, and with 3
-// for a set in which too much moved to combine it or to measure it.
 import cli
 import io
 import ./develop
 import ./images { Images }
 import ./measure
 import ./movement { TooMuchMoved }
+import ./percent { Percent }
 import ./shifts
-import ./tally { Percent }
 import ./thresholds { Threshold }
 import ./weave
 
@@ -86,9 +83,15 @@ fn arrange_files(shots: [(Text, cli.File)]) -> List<cli.File> {
   shifts.arrange(given).map(position => shots[position].1)
 }
 
-fn report(exit_code: u8, message: Str) -> u8 {
+table Refusal      | exit_code: u8 {
+  unusable_file    | 1
+  bad_command_line | 2
+  too_much_moved   | 3  // That's too much to combine the set, or to measure it.
+}
+
+fn report(refusal: Refusal, message: Str) -> u8 {
   io.print_error("sensor-shift: {message}")
-  exit_code
+  refusal.exit_code
 }
 
 fn main() -> u8 {
@@ -97,7 +100,7 @@ fn main() -> u8 {
 }
 
 fn print_curve(options: Options) -> u8 {
-  files = arrange_files(options.shots) catch e { return report(2, "{e}") }
+  files = arrange_files(options.shots) catch e { return report(:bad_command_line, "{e}") }
   request = measure.Request {
     shots: files.map(file => file.path()),
     pattern: options.pattern,
@@ -106,7 +109,7 @@ fn print_curve(options: Options) -> u8 {
   }
 
   curve = measure.run(request) catch e {
-    return report(if e is measure.NotStill(_) { 3 } else { 1 }, "{e}")
+    return report(if e is measure.NotStill(_) { :too_much_moved } else { :unusable_file }, "{e}")
   }
 
   Console.print("{curve}")
@@ -114,9 +117,9 @@ fn print_curve(options: Options) -> u8 {
 }
 
 fn save_photo(options: Options) -> u8 {
-  photo = options.out?.path() else return report(2, "--out is needed (see --help)")
-  map = options.map?.path() else return report(2, "--map is needed (see --help)")
-  files = arrange_files(options.shots) catch e { return report(2, "{e}") }
+  photo = options.out?.path() else return report(:bad_command_line, "--out is needed (see --help)")
+  map = options.map?.path() else return report(:bad_command_line, "--map is needed (see --help)")
+  files = arrange_files(options.shots) catch e { return report(:bad_command_line, "{e}") }
   request = develop.Request {
     shots: files.map(file => file.path()),
     photo,
@@ -127,13 +130,13 @@ fn save_photo(options: Options) -> u8 {
   }
 
   summary = develop.run(request) catch e {
-    exit_code: u8 = match e {
-      TooMuchMoved(_) => 3
-      develop.NeedsThreshold(_) => 2
-      else => 1
+    refusal: Refusal = match e {
+      TooMuchMoved(_) => :too_much_moved
+      develop.NeedsThreshold(_) => :bad_command_line
+      else => :unusable_file
     }
 
-    return report(exit_code, "{e}")
+    return report(refusal, "{e}")
   }
 
   size = "{summary.header.width}x{summary.header.height}"

@@ -5,13 +5,14 @@ import ./combine { Band }
 import ./curve_rules
 import ./findings { Findings }
 import ./netpbm { Header }
+import ./percent { Percent }
 import ./recent { Recent, were_read }
 import ./rules { Shots }
 import ./samples { block_size }
 import ./shifts { Shift }
 import ./shot_file { StoredShot }
 import ./shot_set { BandReader, ShotSet }
-import ./tally { Percent, Point, Tally }
+import ./tally { Point, Tally }
 import ./thresholds { Curve }
 import ./twins { Pair }
 import ./weave { Pattern, Readings }
@@ -41,14 +42,20 @@ spec fn is_found_in(found: Findings<Tally>, shots: Shots, start: Int, end: Int) 
   found.counted.points == shots.points(start, end) and found.has_twins_of(shots, start, end)
 }
 
-// Whether a group that remains of the points that were read has a noise of more than half of the
-// shots' maximum, or else whether none has.
-spec fn was_found(is_noisy: Bool) -> Bool {
+// Whether a group that remains of these points has a noise of more than half of the maximum.
+spec fn is_too_noisy(counts: Tally, header: Header) -> Bool {
+  2 * curve_rules.noise(counts.points, counts.black, curve_rules.group_count) > header.max_value
+}
+
+spec fn was_set_still() -> Bool {
   any shot_set.shared_header(_) returned header {
-    any Survey.read_rows(_, _, _) returned found {
-      is_noisy
-        == (2 * curve_rules.noise(found.counted.points, found.counted.black, 13) > header.max_value)
-    }
+    any Survey.read_rows(_, _, _) returned found { not is_too_noisy(found.counted, header) }
+  }
+}
+
+spec fn was_set_too_noisy() -> Bool {
+  any shot_set.shared_header(_) returned header {
+    any Survey.read_rows(_, _, _) returned found { is_too_noisy(found.counted, header) }
   }
 }
 
@@ -57,7 +64,7 @@ pub fn run(request: Request, band_pixels: Int = combine.least_band_pixels) -> Cu
   claim never uses files except [files.read]
 
   // A set that's measured has no group whose noise is more than half of its maximum.
-  claim if succeeds { was_found(is_noisy: false) }
+  claim if succeeds { was_set_still() }
 
   // So unless flicker is allowed for, its curve sees a change of over half of the range.
   claim if succeeds and request.flicker == 0 {
@@ -67,7 +74,7 @@ pub fn run(request: Request, band_pixels: Int = combine.least_band_pixels) -> Cu
   }
 
   // One that's refused as not still has such a group, and has no copy.
-  claim if fails NotStill(_) { was_found(is_noisy: true) and twins.check_none returned _ }
+  claim if fails NotStill(_) { was_set_too_noisy() and twins.check_none returned _ }
 
   var shots = shot_set.open(request.shots)
   header = shots.header
@@ -166,7 +173,7 @@ simd fn add_row(readings: Readings, edit counts: Tally) {
     }
   }
 
-  width = readings.level.straight.width
+  width = readings.unlowered.straight.width
   for number in 0..samples.block_count(width) {
     invariant every shots: Shots {
       if are_from(readings, shots) {
@@ -197,5 +204,5 @@ simd fn add_row(readings: Readings, edit counts: Tally) {
 
 spec fn are_from(readings: Readings, shots: Shots) -> Bool {
   combine.are_readings_of(readings, shots)
-    and readings.level.straight.width == shots.job.header.width
+    and readings.unlowered.straight.width == shots.job.header.width
 }

@@ -1,7 +1,7 @@
 // The limit on how much of a set may have moved.
 
 import ./netpbm { Header }
-import ./tally { Percent }
+import ./percent { Percent }
 
 // `moving` of a set's `covered` points were estimated because of movement, which is over its limit.
 pub data TooMuchMoved { moving: Int, covered: Int, is_map_saved: Bool }

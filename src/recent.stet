@@ -121,7 +121,7 @@ pub fn Recent.readings(self, pattern: Pattern, y: Size) -> Readings {
   Readings {
     pattern,
     y,
-    level: RowPair { straight: @row(:home, y), shifted: @row(:right, y) },
+    unlowered: RowPair { straight: @row(:home, y), shifted: @row(:right, y) },
     lowered: RowPair { straight: @row(:down, y - 1), shifted: @row(:diagonal, y - 1) },
   }
 }

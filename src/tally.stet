@@ -3,13 +3,12 @@
 
 part proofs/tally
 
-import ./curve_rules as rules
+import ./curve_rules
+import ./percent { Percent }
 import ./thresholds { Curve, Knot }
 
 // `level` is the smaller of a covered point's greens, and `difference` is how far apart they are.
 pub data Point { level: u16, difference: u16 }
-
-pub type Percent = Int where 0 <= it <= 100
 
 // The groups have the lights from 0 to 15, from 16 to 31, from 32 to 63, and so on up to 65535.
 const group_count = 13
@@ -22,7 +21,7 @@ const widest: u16 = 8191
 
 // `counts` has the number of points with each difference.
 type Group { points: ProofOnly<List<Point>>, highest_level: u16, counts: List<Size> }
-  claim @highest_level == rules.highest_level(@points)
+  claim @highest_level == curve_rules.highest_level(@points)
   claim @counts.size == widest + 1
   claim every difference in 0..@counts.size {
     @counts[difference] == counted_at(@points, difference)
@@ -38,7 +37,9 @@ pub type Tally {
   groups: List<Group>,
 }
   claim @groups.size == group_count
-  claim every number, group in @groups { group.points == rules.group(@points, @black, number) }
+  claim every number, group in @groups {
+    group.points == curve_rules.group(@points, @black, number)
+  }
 
 pub fn Tally.new(black: u16) -> Tally {
   claim result.black == black and result.points.size == 0
@@ -53,7 +54,8 @@ inline fn light(level: u16, black: u16) -> u16 { max(level, black) - black }
 inline fn group_of(light: u16) -> Int {
   claim 0 <= result < group_count
   claim every number in 0..group_count {
-    (number == result) == (rules.least_light(number) <= light < rules.least_light(number + 1))
+    (number == result)
+      == (curve_rules.least_light(number) <= light < curve_rules.least_light(number + 1))
   }
 
   12 - (light | 15).leading_zeros()
@@ -127,13 +129,13 @@ fn Tally.size(self) -> Int {
 
 // Of two middle differences, this is the lower.
 fn Group.median(self) -> Int {
-  claim result == min(rules.median(@points, 0), widest)
+  claim result == min(curve_rules.median(@points, 0), widest)
 
   half = @size().ceil_div(2)
   var reached = 0
   for difference in 0..Int(widest) {
     invariant reached == @points.count(point => point.difference < difference)
-    invariant rules.median(@points, 0) == rules.median(@points, difference)
+    invariant curve_rules.median(@points, 0) == curve_rules.median(@points, difference)
 
     reached += @counts[difference]
     proof one_more_difference(@points, difference)
@@ -150,7 +152,7 @@ fn Tally.least_group_size(self) -> Int { @size().ceil_div(rarest_share) }
 
 // The largest noise of the groups that remain, or 65536 if it's more than that.
 pub fn Tally.noise(self) -> Int {
-  claim result == min(rules.noise(@points, @black, 13), 65_536)
+  claim result == min(curve_rules.noise(@points, @black, curve_rules.group_count), 65_536)
 
   least = @least_group_size()
   var noise = 0
@@ -164,16 +166,19 @@ pub fn Tally.noise(self) -> Int {
 // `flicker` is how far the flashes may differ.
 pub fn Tally.curve(self, flicker: Percent) -> Curve {
   require @size() > 0
-  claim pairs_of(result.knots) == rules.pairs(@points, @black, flicker, 13)
+  claim pairs_of(result.knots)
+    == curve_rules.pairs(@points, @black, flicker, curve_rules.group_count)
   claim if flicker == 0 {
-    every knot in result.knots { knot.limit <= rules.noise(@points, @black, 13) }
+    every knot in result.knots {
+      knot.limit <= curve_rules.noise(@points, @black, curve_rules.group_count)
+    }
   }
 
   least = @least_group_size()
   var knots = List<Knot>(), noise = 0
   for number, group in @groups {
-    invariant noise == min(rules.noise(@points, @black, number), 8 * (widest + 1))
-    invariant pairs_of(knots) == rules.pairs(@points, @black, flicker, number)
+    invariant noise == min(curve_rules.noise(@points, @black, number), 8 * (widest + 1))
+    invariant pairs_of(knots) == curve_rules.pairs(@points, @black, flicker, number)
 
     if group.size() < least { continue }
 

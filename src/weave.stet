@@ -23,10 +23,10 @@ inline fn parity(n: Int) -> u16 { u16.wrap(n) & 1 }
 // What two shots read along one row of the photo. `shifted` was taken one pixel to the right.
 pub data RowPair { straight: read Row, shifted: read Row } where shifted.is_like(straight)
 
-// What all four read along the photo's row `y`. `level` is row y of the shots 0,0 and 1,0, and
+// What all four read along the photo's row `y`. `unlowered` is row y of the shots 0,0 and 1,0, and
 // `lowered` is row y - 1 of the shots 0,1 and 1,1.
-pub data Readings { pattern: Pattern, y: Size, level: RowPair, lowered: RowPair }
-  where lowered.straight.is_like(level.straight)
+pub data Readings { pattern: Pattern, y: Size, unlowered: RowPair, lowered: RowPair }
+  where lowered.straight.is_like(unlowered.straight)
 
 // The claims describe the sensor by its pattern's name, and use none of the code's parity tests.
 pub type Filter = r | g | b
@@ -50,8 +50,8 @@ spec fn Readings.filter(self, shift: Shift, x: Int) -> Filter { filter_at(@patte
 // What a shot read at the photo's column `x`.
 pub spec fn Readings.reading(self, shift: Shift, x: Int) -> Int {
   match shift {
-    :home => @level.straight.at(x)
-    :right => @level.shifted.at(x - 1)
+    :home => @unlowered.straight.at(x)
+    :right => @unlowered.shifted.at(x - 1)
     :down => @lowered.straight.at(x)
     :diagonal => @lowered.shifted.at(x - 1)
   }
@@ -86,8 +86,8 @@ pub proof fn each_point_has_a_red_a_blue_and_two_greens(pattern: Pattern, x: Int
 data Separated { red: Block, first_green: Block, second_green: Block, blue: Block }
 
 inline fn Readings.separate(self, number: BlockNumber) -> Separated {
-  reds = if @pattern.has_red_in_row(@y) { @level } else { @lowered }
-  blues = if @pattern.has_red_in_row(@y) { @lowered } else { @level }
+  reds = if @pattern.has_red_in_row(@y) { @unlowered } else { @lowered }
+  blues = if @pattern.has_red_in_row(@y) { @lowered } else { @unlowered }
   (red, first_green) =
     untangle(@pattern, reds.straight.block(number, 0), reds.shifted.block(number, -1))
   (second_green, blue) =
@@ -214,9 +214,9 @@ inline fn far_apart(a: Block, b: Block, limits: Block) -> Mask {
 // Fills in a mask for each block, of the points that moved. Column 0 never counts, as the shifted
 // shots don't cover it, and nor does anything past the end of the row.
 pub simd fn Readings.find_movement(self, threshold: Threshold, edit moved: [Mask]) {
-  require moved.size == samples.block_count(@level.straight.width)
+  require moved.size == samples.block_count(@unlowered.straight.width)
   claim every x in 0..block_size * moved.size {
-    has_column(moved, x) == (1 <= x < @level.straight.width and @greens_differ(x, threshold))
+    has_column(moved, x) == (1 <= x < @unlowered.straight.width and @greens_differ(x, threshold))
   }
 
   // Each arm gets its own copy of the loop, so a plain number doesn't pay for a curve's lookups.
@@ -226,11 +226,11 @@ pub simd fn Readings.find_movement(self, threshold: Threshold, edit moved: [Mask
   }
 
   moved[0] &= ~u32(1)
-  moved[moved.size - 1] &= samples.last_block_mask(@level.straight.width)
+  moved[moved.size - 1] &= samples.last_block_mask(@unlowered.straight.width)
 }
 
 inline fn Readings.compare_blocks(self, threshold: Threshold, edit moved: [Mask]) {
-  require moved.size == samples.block_count(@level.straight.width)
+  require moved.size == samples.block_count(@unlowered.straight.width)
   claim every x in 0..block_size * moved.size {
     has_column(moved, x) == @greens_differ(x, threshold)
   }

@@ -8,9 +8,9 @@ expect average(0, 65_535) == 32_768
 // shot, and its units are its column.
 fn weave_sample(pattern: Pattern, y: Size, threshold: u16) -> (List<List<u16>>, Mask) {
   shots = [10, 20, 30, 40].map(tens => row_of([u16(tens), u16(tens + 1), u16(tens + 2)]))
-  level = RowPair { straight: shots[0], shifted: shots[1] }
+  unlowered = RowPair { straight: shots[0], shifted: shots[1] }
   lowered = RowPair { straight: shots[2], shifted: shots[3] }
-  readings = Readings { pattern, y, level, lowered }
+  readings = Readings { pattern, y, unlowered, lowered }
 
   var moved = [u32(9)]
   readings.find_movement(:plain(threshold), edit moved)

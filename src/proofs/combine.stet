@@ -3,11 +3,11 @@
 part of combine
 
 pub spec fn are_readings_of(readings: Readings, shots: Shots) -> Bool {
-  Readings { pattern, y, level, lowered } = readings
+  Readings { pattern, y, unlowered, lowered } = readings
   pattern == shots.job.pattern
     and 1 <= y < shots.job.header.height
-    and recent.is_row_of(level.straight, shots, :home, y)
-    and recent.is_row_of(level.shifted, shots, :right, y)
+    and recent.is_row_of(unlowered.straight, shots, :home, y)
+    and recent.is_row_of(unlowered.shifted, shots, :right, y)
     and recent.is_row_of(lowered.straight, shots, :down, y - 1)
     and recent.is_row_of(lowered.shifted, shots, :diagonal, y - 1)
 }
@@ -41,7 +41,7 @@ proof fn measurements_agree(readings: Readings, shots: Shots) {
   readings_agree(readings, shots)
 }
 
-proof fn nearness_agrees(moved: Movement, shots: Shots, y: Int) {
+proof fn nearness_agrees(moved: MovedRows, shots: Shots, y: Int) {
   spec height = shots.job.header.height
 
   require 0 <= y < height

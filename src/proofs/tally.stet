@@ -20,19 +20,19 @@ proof fn counts_add_up(group: Group, end: Int) {
 
 // How many points are in the groups before `number`.
 spec fn darker_than(points: [Point], black: Int, number: Int) -> Int {
-  points.count(point => rules.light(point.level, black) < rules.least_light(number))
+  points.count(point => curve_rules.light(point.level, black) < curve_rules.least_light(number))
 }
 
 proof fn one_more_group(points: [Point], black: Int, number: Int) {
   require 0 <= number < group_count
   claim darker_than(points, black, number + 1)
-    == darker_than(points, black, number) + rules.group(points, black, number).size
+    == darker_than(points, black, number) + curve_rules.group(points, black, number).size
 }
 
 // If no group remained, they'd have fewer than 13 in 1,000 of the points between them.
 proof fn a_group_remains(points: [Point], black: Int, flicker: Int, count: Int) {
   require 0 <= count <= group_count
-  claim rules.pairs(points, black, flicker, count).size > 0
+  claim curve_rules.pairs(points, black, flicker, count).size > 0
     or 1000 * darker_than(points, black, count) <= count * points.size
 
   if count > 0 {
@@ -43,26 +43,27 @@ proof fn a_group_remains(points: [Point], black: Int, flicker: Int, count: Int) 
 
 // A later group has more light than any pair so far, and no less noise.
 proof fn pairs_rise(points: [Point], black: u16, flicker: Percent, count: Int) {
-  spec pairs = rules.pairs(points, black, flicker, count)
+  spec pairs = curve_rules.pairs(points, black, flicker, count)
 
   require 0 <= count <= group_count, points.size > 0
 
   claim every k in 1..pairs.size { pairs[k - 1].0 < pairs[k].0 and pairs[k - 1].1 <= pairs[k].1 }
   claim if pairs.last() is some((level, limit)) {
-    rules.light(level, black) < rules.least_light(count)
+    curve_rules.light(level, black) < curve_rules.least_light(count)
       and limit <= 65_535
-      and limit <= rules.noise(points, black, count) + flicker * rules.light(level, black) / 100
+      and limit
+        <= curve_rules.noise(points, black, count) + flicker * curve_rules.light(level, black) / 100
   }
 
   claim if flicker == 0 {
-    every pair in pairs { pair.1 <= rules.noise(points, black, count) }
+    every pair in pairs { pair.1 <= curve_rules.noise(points, black, count) }
   }
 
   if count > 0 { pairs_rise(points, black, flicker, count - 1) }
 }
 
 proof fn pairs_are_a_curve(points: [Point], black: u16, flicker: Percent, knots: [Knot]) {
-  require points.size > 0, pairs_of(knots) == rules.pairs(points, black, flicker, group_count)
+  require points.size > 0, pairs_of(knots) == curve_rules.pairs(points, black, flicker, group_count)
   claim knots.size > 0
   claim every k in 1..knots.size {
     knots[k - 1].level < knots[k].level and knots[k - 1].limit <= knots[k].limit
