@@ -12,8 +12,8 @@ import ./recent { were_read }
 import ./rules { Shots }
 import ./samples { BlockNumber, block_size }
 import ./shifts { Shift }
-import ./shot_file { BadShot, ShotFiles, StoredShot }
-import ./shot_set { BandReader }
+import ./shot_file { BadShot, ShotFiles }
+import ./stored_shot { BandReader, StoredShot }
 import ./twins { Pair }
 
 // Smaller chunks take longer to write, and larger ones only take more memory.

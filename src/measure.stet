@@ -10,8 +10,8 @@ import ./recent { Recent, were_read }
 import ./rules { Shots }
 import ./samples { block_size }
 import ./shifts { Shift }
-import ./shot_file { StoredShot }
-import ./shot_set { BandReader, ShotSet }
+import ./shot_set { ShotSet }
+import ./stored_shot { BandReader, StoredShot }
 import ./tally { Point, Tally }
 import ./thresholds { Curve }
 import ./twins { Pair }

@@ -1,5 +1,4 @@
-// Reads shots from PGM files or pipes, a row at a time. Any shot can be read in order, and one
-// that's stored whole in a file can also be read from any row, by several cores at once.
+// Reads shots from PGM files or pipes, a row at a time and in order.
 
 import io
 import tasks
@@ -10,30 +9,17 @@ import ./side_by_side
 // The most that's asked of the reader before any of it has arrived.
 const first_fill = 1 << 16
 
-// Short rows are read from a stored shot several at a time, in up to this many bytes.
-const batch_size = 1 << 15
-
 // `stored_at` is where the first row is, if it's an ordinary file of the right length.
 pub type ShotFile {
-  file: io.File,
+  pub readonly file: io.File,
   when_opened: io.Stat,
   pub readonly header: Header,
-  stored_at: Size?,
+  pub readonly stored_at: Size?,
   rows_read: Size = 0,
 }
 
 // The shots of a set, and a reader for each. Those are kept together to be read side by side.
 pub type ShotFiles { pub readonly all: List<ShotFile>, readers: List<io.Reader> }
-
-// A shot in an ordinary file that has exactly the rows that its header promises.
-pub type StoredShot { file: read io.File, header: Header, first_row_at: Size }
-
-// The short rows that one core last read from a stored shot, and where they are in its file.
-pub type Batch { at: Size = 0, bytes: List<u8> = [] }
-
-pub fn Batch.new() -> Batch { Batch {} }
-
-pub spec fn Batch.is_from(self, contents: [u8]) -> Bool { appears_at(contents, @bytes, @at) }
 
 pub data BadShot { name: Text, reason: Text }
 
@@ -89,12 +75,6 @@ fn whole_rows_at(reader: io.Reader, header: Header) -> Size? {
   if rest == header.height * header.row_size() { reader.position() } else { none }
 }
 
-// Gives the shot, to be read from any row. Returns none for a pipe, or a file of the wrong length,
-// where only reading in order finds the first thing that's wrong.
-pub fn ShotFile.as_stored(self) -> StoredShot? {
-  StoredShot { file: @file, header: @header, first_row_at: try @stored_at }
-}
-
 // Call this after the last read. If someone has written to the file since it was opened, its rows
 // may be from two exposures. Giving its name to another file does no harm.
 pub fn ShotFile.check_unchanged(self) {
@@ -128,7 +108,7 @@ pub fn ShotFiles.read_row(edit self, number: Size, y: Size, edit row: [u8]) {
   check_samples(shot.name(), shot.header, row)
 }
 
-fn check_samples(name: Str, header: Header, row: [u8]) {
+pub fn check_samples(name: Str, header: Header, row: [u8]) {
   claim succeeds == samples.are_at_most(row, header)
 
   largest = samples.largest(row, header.is_wide())
@@ -157,40 +137,3 @@ fn ShotFiles.buffer_row(edit self, number: Size) {
 }
 
 fn ShotFile.refusal(self, reason: Str) -> BadShot { BadShot { name: @name(), reason } }
-
-fn StoredShot.offset_of(self, y: Size) -> Size { @first_row_at + y * @header.row_size() }
-
-pub fn StoredShot.read_row(self, y: Size, edit batch: Batch, edit row: [u8]) {
-  require y < @header.height, row.size == @header.row_size()
-  claim never uses files except [files.read]
-  claim if succeeds { samples.are_at_most(row, @header) }
-
-  // It's the file's row `y`, unless someone changes the file meanwhile.
-  claim every contents: List<u8> {
-    if succeeds and io.holds(@file.name, contents) and (old batch).is_from(contents) {
-      appears_at(contents, row, @first_row_at + y * row.size) and batch.is_from(contents)
-    }
-  }
-
-  at = @offset_of(y)
-  if 2 * row.size > batch_size {
-    @read_at(at, edit row)
-  } else {
-    if at < batch.at or at + row.size > batch.at + batch.bytes.size {
-      size = min(batch_size / row.size * row.size, @offset_of(@header.height) - at)
-      batch.bytes.grow_to(size, 0)
-      batch.bytes.truncate(size)
-      @read_at(at, edit batch.bytes)
-      batch.at = at
-    }
-
-    row.copy_from(batch.bytes[at - batch.at..at - batch.at + row.size])
-  }
-
-  check_samples(@file.name, @header, row)
-}
-
-fn StoredShot.read_at(self, at: Size, edit bytes: [u8]) {
-  // The file was long enough when it was opened, so someone has cut it since.
-  if @file.read_at(at, edit bytes) < bytes.size { fail @file.error(:busy) }
-}

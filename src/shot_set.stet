@@ -5,8 +5,8 @@ import io
 import ./file_names
 import ./findings { Findings }
 import ./netpbm { Header }
-import ./shifts { Shift }
-import ./shot_file { BadShot, Batch, ShotFile, ShotFiles, StoredShot }
+import ./shot_file { BadShot, ShotFile, ShotFiles }
+import ./stored_shot { StoredShot }
 import ./twins
 
 pub type ShotSet { pub readonly header: Header, files: ShotFiles }
@@ -40,7 +40,7 @@ pub fn ShotSet.scan<T: Owned>(
   in_order: fn(edit ShotFiles) -> Findings<T> fails BadShot | io.Error,
 ) -> Findings<T> {
   found = {
-    stored = @files.all.filter_map(shot => shot.as_stored())
+    stored = @files.all.filter_map(shot => stored_shot.of(shot))
     if stored.size == @files.all.size {
       in_bands(stored)
     } else {
@@ -61,15 +61,4 @@ pub fn ShotSet.scan<T: Owned>(
 
 fn ShotSet.check_unchanged(self) {
   for shot in @files.all { shot.check_unchanged() }
-}
-
-// Reads any rows of a set's stored shots. Each core needs its own.
-pub type BandReader { shots: [StoredShot], batches: List<Batch> }
-
-pub fn BandReader.new(shots: [StoredShot]) -> BandReader {
-  BandReader { shots, batches: shots.map(_ => Batch()) }
-}
-
-pub fn BandReader.read_row(edit self, shift: Shift, y: Size, edit row: [u8]) {
-  @shots[Int(shift)].read_row(y, edit @batches[Int(shift)], edit row)
 }
