@@ -11,6 +11,7 @@ import ./netpbm { Header }
 import ./outputs { MaybeSaved, Outputs }
 import ./percent { Percent }
 import ./shot_set { ShotSet }
+import ./side_by_side
 import ./thresholds { Threshold }
 import ./twins
 import ./weave { Pattern }
@@ -40,12 +41,12 @@ pub NeedsThreshold is Shown {
 
 // Whether the shots have this header, and writing their rows found this many moving pixels.
 spec fn was_counted(moving: Int, header: Header) -> Bool {
-  (any shot_set.shared_header(_) returned shared { shared == header })
+  (any side_by_side.shared_header(_, _) returned shared { shared == header })
     and any write_rows(_, _, _) returned found { found.counted == moving }
 }
 
 spec fn was_within(limit: Percent?) -> Bool {
-  any shot_set.shared_header(_) returned header {
+  any side_by_side.shared_header(_, _) returned header {
     any write_rows(_, _, _) returned found {
       not movement.is_too_much(found.counted, header, limit)
     }
@@ -75,7 +76,7 @@ pub fn run(request: Request, band_pixels: Int = combine.least_band_pixels) -> Su
 
   // One that's refused for movement is over its limit, has no copy and is given its own numbers.
   claim if fails TooMuchMoved { moving, covered, .. } {
-    twins.check_none returned _ and any shot_set.shared_header(_) returned header {
+    twins.check_none returned _ and any side_by_side.shared_header(_, _) returned header {
       was_counted(moving, header)
         and covered == (header.width - 1) * (header.height - 1)
         and movement.is_too_much(moving, header, request.max_moved)
@@ -93,7 +94,7 @@ pub fn run(request: Request, band_pixels: Int = combine.least_band_pixels) -> Su
   claim if fails and not fails TooMuchMoved { (fails MaybeSaved) == (Disk.publish called) }
 
   var shots = shot_set.open(request.shots, outputs: [request.photo, request.map])
-  header = shots.header
+  header = shots.header()
   threshold = request.threshold else default_threshold(header)
   job = combine.Job { header, pattern: request.pattern, threshold }
 
@@ -118,6 +119,6 @@ fn default_threshold(header: Header) -> Threshold {
 fn write_rows(output: Images, edit shots: ShotSet, band_pixels: Int) -> Findings<Int> {
   shots.scan(
     in_bands: stored => output.write_in_bands(stored, band_pixels),
-    in_order: (edit streams) => output.write_in_order(edit streams),
+    in_order: (edit files) => output.write_in_order(edit files),
   )
 }

@@ -12,7 +12,8 @@ import ./recent { were_read }
 import ./rules { Shots }
 import ./samples { BlockNumber, block_size }
 import ./shifts { Shift }
-import ./shot_file { BadShot, ShotFiles }
+import ./shot_file { BadShot }
+import ./side_by_side { SideBySide }
 import ./stored_shot { BandReader, StoredShot }
 import ./twins { Pair }
 
@@ -164,7 +165,7 @@ fn Images.write_stored_band(self, band: Band, shots: [StoredShot]) -> Findings<I
 }
 
 // Like `write_in_bands`, for shots that can only be read from the top.
-pub fn Images.write_in_order(self, edit shots: ShotFiles) -> Findings<Int> {
+pub fn Images.write_in_order(self, edit shots: SideBySide) -> Findings<Int> {
   claim every seen: Shots {
     if succeeds and seen.job == @job and were_read(seen) {
       @has_written(seen, 0, @job.header.height) and is_found_in(result, seen, 0, @job.header.height)
@@ -172,7 +173,7 @@ pub fn Images.write_in_order(self, edit shots: ShotFiles) -> Findings<Int> {
   }
 
   whole = Band.whole(@job.header)
-  @write_band(whole, (shift, y, edit row) => shots.read_row(Int(shift), y, edit row))
+  @write_band(whole, (shift, y, edit row) => shots.read_row(shift, y, edit row))
 }
 
 fn Images.write_band<E>(

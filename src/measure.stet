@@ -11,6 +11,7 @@ import ./rules { Shots }
 import ./samples { block_size }
 import ./shifts { Shift }
 import ./shot_set { ShotSet }
+import ./side_by_side
 import ./stored_shot { BandReader, StoredShot }
 import ./tally { Point, Tally }
 import ./thresholds { Curve }
@@ -48,13 +49,13 @@ spec fn is_too_noisy(counts: Tally, header: Header) -> Bool {
 }
 
 spec fn was_set_still() -> Bool {
-  any shot_set.shared_header(_) returned header {
+  any side_by_side.shared_header(_, _) returned header {
     any Survey.read_rows(_, _, _) returned found { not is_too_noisy(found.counted, header) }
   }
 }
 
 spec fn was_set_too_noisy() -> Bool {
-  any shot_set.shared_header(_) returned header {
+  any side_by_side.shared_header(_, _) returned header {
     any Survey.read_rows(_, _, _) returned found { is_too_noisy(found.counted, header) }
   }
 }
@@ -68,7 +69,7 @@ pub fn run(request: Request, band_pixels: Int = combine.least_band_pixels) -> Cu
 
   // So unless flicker is allowed for, its curve sees a change of over half of the range.
   claim if succeeds and request.flicker == 0 {
-    any shot_set.shared_header(_) returned header {
+    any side_by_side.shared_header(_, _) returned header {
       every knot in result.knots { 2 * knot.limit <= header.max_value }
     }
   }
@@ -77,7 +78,7 @@ pub fn run(request: Request, band_pixels: Int = combine.least_band_pixels) -> Cu
   claim if fails NotStill(_) { was_set_too_noisy() and twins.check_none returned _ }
 
   var shots = shot_set.open(request.shots)
-  header = shots.header
+  header = shots.header()
   survey = Survey { header, pattern: request.pattern, black: request.black }
   counts = survey.read_rows(edit shots, band_pixels).counted
   if 2 * counts.noise() > header.max_value { fail NotStill { max_value: header.max_value } }
@@ -85,9 +86,9 @@ pub fn run(request: Request, band_pixels: Int = combine.least_band_pixels) -> Cu
 }
 
 fn Survey.read_rows(self, edit shots: ShotSet, band_pixels: Int) -> Findings<Tally> {
-  shots.scan(in_bands: stored => @read_in_bands(stored, band_pixels), in_order: (edit streams) => {
+  shots.scan(in_bands: stored => @read_in_bands(stored, band_pixels), in_order: (edit files) => {
     whole = Band.whole(@header)
-    @read_band(whole, (shift, y, edit row) => streams.read_row(Int(shift), y, edit row))
+    @read_band(whole, (shift, y, edit row) => files.read_row(shift, y, edit row))
   })
 }
 

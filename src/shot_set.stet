@@ -5,43 +5,33 @@ import io
 import ./file_names
 import ./findings { Findings }
 import ./netpbm { Header }
-import ./shot_file { BadShot, ShotFile, ShotFiles }
+import ./shot_file { BadShot }
+import ./side_by_side { SideBySide }
 import ./stored_shot { StoredShot }
 import ./twins
 
-pub type ShotSet { pub readonly header: Header, files: ShotFiles }
+// Its rows can be read only by way of `scan`.
+pub type ShotSet { files: SideBySide }
 
 // `shots` are in the order of `Shift.all`. `outputs` are the photo and the map, if the run has
 // them.
 pub fn open(shots: [Path], outputs: [Path] = []) -> ShotSet {
   file_names.check(shots, outputs)
-  files = shot_file.open(shots)
-  ShotSet { header: shared_header(files.all), files }
+  ShotSet { files: side_by_side.open(shots) }
 }
 
-fn shared_header(shots: [ShotFile]) -> Header {
-  require shots.size > 0
-
-  header = shots[0].header
-  for shot in shots {
-    if shot.header != header {
-      fail BadShot { name: shot.name(), reason: "it's {shot.header}, but shot 0,0 is {header}" }
-    }
-  }
-
-  header
-}
+pub fn ShotSet.header(self) -> Header { @files.header }
 
 // Has all of the rows read, and then refuses a shot that has changed or is a copy. If the shots are
 // stored in files, `in_bands` reads them. Otherwise `in_order` does, from the top.
 pub fn ShotSet.scan<T: Owned>(
   edit self,
   in_bands: fn([StoredShot]) -> Findings<T> fails BadShot | io.Error,
-  in_order: fn(edit ShotFiles) -> Findings<T> fails BadShot | io.Error,
+  in_order: fn(edit SideBySide) -> Findings<T> fails BadShot | io.Error,
 ) -> Findings<T> {
   found = {
-    stored = @files.all.filter_map(shot => stored_shot.of(shot))
-    if stored.size == @files.all.size {
+    stored = @files.shots.filter_map(shot => stored_shot.of(shot, @files.header))
+    if stored.size == @files.shots.size {
       in_bands(stored)
     } else {
       all = in_order(edit @files)
@@ -60,5 +50,5 @@ pub fn ShotSet.scan<T: Owned>(
 }
 
 fn ShotSet.check_unchanged(self) {
-  for shot in @files.all { shot.check_unchanged() }
+  for shot in @files.shots { shot.check_unchanged() }
 }

@@ -19,10 +19,10 @@ fn Batch.new() -> Batch { Batch {} }
 
 spec fn Batch.is_from(self, contents: [u8]) -> Bool { appears_at(contents, @bytes, @at) }
 
-// Returns none for a pipe, or a file of the wrong length, where only reading in order finds the
-// first thing that's wrong.
-pub fn of(shot: ShotFile) -> StoredShot? {
-  StoredShot { file: shot.file, header: shot.header, first_row_at: try shot.stored_at }
+// Takes a shot whose header has just been read. Returns none for a pipe, or a file of the wrong
+// length, where only reading in order finds the first thing that's wrong.
+pub fn of(shot: ShotFile, header: Header) -> StoredShot? {
+  StoredShot { file: shot.file, header, first_row_at: try shot.whole_rows_at(header) }
 }
 
 fn StoredShot.offset_of(self, y: Size) -> Size { @first_row_at + y * @header.row_size() }

@@ -1,8 +1,9 @@
 import system { FakeDisk }
+import ./shot_file { BadShot }
 
 with Fs, Disk, FileInfo, FileControl = FakeDisk.new()
 
-pub fn opened(file: [u8]) -> ShotFiles {
+pub fn opened(file: [u8]) -> SideBySide {
   Fs.files["a"] = copy file
   paths: List<Path> = ["a"]
   open(paths)
@@ -10,10 +11,10 @@ pub fn opened(file: [u8]) -> ShotFiles {
 
 fn read_all(file: [u8]) -> List<u8> {
   var shots = opened(file), all = List<u8>()
-  header = shots.all[0].header
+  header = shots.header
   var row = List.filled(header.row_size(), u8(0))
   for y in 0..header.height {
-    shots.read_row(0, y, edit row)
+    shots.read_row(:home, y, edit row)
     all.extend(row)
   }
 
