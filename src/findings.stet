@@ -18,7 +18,7 @@ pub spec fn Findings.has_twins_of(self, shots: Shots, start: Int, end: Int) -> B
 
 // Drops the twins that differ in their own row `y`. Real shots all differ in a band's first row, so
 // the rest of it compares nothing.
-pub fn Findings.compare_row(edit self, rows: Recent, y: Size) {
+pub inline fn Findings.compare_row(edit self, rows: Recent, y: Size) {
   claim every shots: Shots {
     every start: Size {
       if start <= y

@@ -36,7 +36,7 @@ pub fn ShotFile.whole_rows_at(self, header: Header) -> Size? {
 }
 
 // The reader has to have buffered the whole row.
-pub fn ShotFile.take_row(edit self, header: Header, edit row: [u8]) {
+pub inline fn ShotFile.take_row(edit self, header: Header, edit row: [u8]) {
   claim if succeeds { samples.are_at_most(row, header) }
 
   row.copy_from(@reader.buffered()[..row.size])

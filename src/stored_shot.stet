@@ -69,6 +69,6 @@ pub fn BandReader.new(shots: [StoredShot]) -> BandReader {
   BandReader { shots, batches: shots.map(_ => Batch()) }
 }
 
-pub fn BandReader.read_row(edit self, shift: Shift, y: Size, edit row: [u8]) {
+pub inline fn BandReader.read_row(edit self, shift: Shift, y: Size, edit row: [u8]) {
   @shots[Int(shift)].read_row(y, edit @batches[Int(shift)], edit row)
 }
