@@ -6,7 +6,7 @@ import io
 import system { FileId, FileName, OpenFile }
 
 // It's removed when it's dropped, unless it has been committed. `name` is the file's name in
-// `folder`.
+// `folder`, and `_file` keeps `id` open.
 pub unique type Draft { id: FileId, path: Path, name: FileName, _file: OpenFile, folder: OpenFile }
   cleanup Disk.unlink(id)
 
